@@ -42,7 +42,14 @@ fn parse_symbol(text: Str) -> Symbol {
 pub fn Symbol.spaced(self) -> Text { "{@lattice} {@parts.join(" ")}" }
 pub fn Symbol.compact(self) -> Text { "{@lattice}{@parts.join("")}" }
 
+pub fn numbered(number: SettingNumber) -> read Setting { all[number - 1] }
+
 pub fn is_monoclinic(group: Group) -> Bool { 3 <= group <= 15 }
+pub fn is_cubic(group: Group) -> Bool { group >= 195 }
+
+pub fn Setting.has_unique_axis_b(self) -> Bool {
+  is_monoclinic(@group) and @full_symbols[0].parts[1] != "1"
+}
 
 // Tetragonal, trigonal and hexagonal groups have one main axis, which comes first in the symbol.
 fn has_main_axis(group: Group) -> Bool { 75 <= group <= 194 }

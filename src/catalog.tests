@@ -1,0 +1,58 @@
+// Returns what each spelling stands for, as "group setting", or "-" if it isn't in the catalog.
+fn Catalog.look_up(self, spellings: [Str]) -> List<Text> {
+  spellings.map(spelling => {
+    meaning = @meanings.get(spelling) else return "-"
+    "{meaning.group} {meaning.setting_label()}"
+  })
+}
+
+fn Catalog.expect_all(self, expected: Str, spellings: [Str]) {
+  expect @look_up(spellings) == spellings.map(_ => "{expected}")
+}
+
+test "the ways to spell one symbol all stand for the same setting" {
+  catalog = built_in()
+  catalog.expect_all("14 81", ["P 21/c", "P2_1/c", "P121/c1", "P 1 21/c 1"])
+  catalog.expect_all("14 81", ["P2(1)/c", "P2₁/c", `P2_{1}/c`, "P2~1~/c", "P21/C", "P 21 / c"])
+  catalog.expect_all("19 115", ["P212121", "P 212121", "P21 21 21", "P2(1)2(1)2(1)"])
+  catalog.expect_all("2 2", ["P-1", "P -1", "P−1", "P–1", "P1\u{304}", "P1\u{305}", "P1bar"])
+  catalog.expect_all("62 292", ["Pnma", "P n m a", "PNMA", "P 21/n 21/m 21/a"])
+  catalog.expect_all("64 304", ["Cmca", "Cmce", "C 2/m 2/c 21/e"])
+  catalog.expect_all("194 488", ["P63/mmc", "P 63/m m c", "P6₃/mmc", "P 63/m 2/m 2/c"])
+  catalog.expect_all("225 523", ["Fm-3m", "Fm3m", "FM3M", `Fm\bar{3}m`, "F 4/m -3 2/m"])
+}
+
+test "symbols that look alike are told apart" {
+  catalog = built_in()
+  expect catalog.look_up(["P21/n", "P21/a", "P1121/a", "P21/c11"])
+    == ["14 82", "14 83", "14 84", "14 89"]
+  expect catalog.look_up(["P321", "P3121", "P3221", "P32", "P3", "P-3"])
+    == ["150 439", "152 441", "154 443", "145 432", "143 430", "147 435"]
+  expect catalog.look_up(["Pbnm", "Pmna", "P4212", "P4222"])
+    == ["62 294", "53 251", "90 367", "93 370"]
+}
+
+test "a setting that the spelling leaves open is marked as assumed" {
+  catalog = built_in()
+  expect catalog.look_up(["Fd-3m", "Fd-3m:1", "F d -3 m :2"]) == ["227 525?", "227 525", "227 526"]
+  expect catalog.look_up(["R-3m", "R-3m:H", "R-3m:R"]) == ["166 458?", "166 458", "166 459"]
+  expect catalog.look_up(["P21/b", "Cmme", "Cmma", "Cmmb"])
+    == ["14 86?", "67 316?", "67 316", "67 317"]
+}
+
+test "every setting has a spelling that stands for it alone" {
+  catalog = built_in()
+  for setting in settings.all {
+    suffix = if setting.choice is some(choice) { ":{choice}" } else { "" }
+    catalog.expect_all("{setting.group} {setting.number}", [
+      setting.full_symbols[0].spaced() + suffix,
+    ])
+  }
+}
+
+test "ordinary words aren't symbols" {
+  catalog = built_in()
+  catalog.expect_all("-", ["An", "Pa", "Pb", "A 2", "PMMA", "PM", "CC", "p21", ""])
+  expect catalog.look_up(["A n", "P1a1", "Pmma", "Pm", "Cc"])
+    == ["9 40", "7 23", "51 239", "6 18", "9 39"]
+}

@@ -1,0 +1,94 @@
+// The ways in which people type a symbol. One spelling keeps to one style throughout.
+import ./settings { Group, Symbol }
+
+// How the 1 of the screw axis 2₁ is written.
+type ScrewStyle = plain | underscore | parentheses | subscript | tex | cif
+
+fn ScrewStyle.write(self, digit: u8) -> Text {
+  typed = Char(digit)
+  match self {
+    :plain => "{typed}"
+    :underscore => "_{typed}"
+    :parentheses => "({typed})"
+    :subscript => "{"₀₁₂₃₄₅₆₇₈₉".char_list()[digit - '0']}"
+    :tex => "_\{{typed}}"
+    :cif => "~{typed}~"
+  }
+}
+
+// What goes around the digit that has a bar over it.
+table BarStyle | before: Str | after: Str {
+  hyphen       | "-"         | ""
+  minus        | "\u{2212}"  | ""
+  en_dash      | "\u{2013}"  | ""
+  macron       | ""          | "\u{304}"
+  overline     | ""          | "\u{305}"
+  word         | ""          | "bar"
+  tex          | "\\bar\{"   | "}"
+}
+
+table Spacing   | after_lattice: Str | between_parts: Str {
+  spaced        | " "                | " "
+  compact       | ""                 | ""
+  lattice_apart | " "                | ""
+  parts_apart   | ""                 | " "
+}
+
+fn with_screw(part: Str, style: ScrewStyle) -> Text {
+  is_screw = part.size >= 2 and part[0].is_digit() and part[1].is_digit()
+  if is_screw { "{part[..1]}{style.write(part[1])}{part[2..]}" } else { part }
+}
+
+fn with_bar(part: Str, style: BarStyle) -> Text {
+  digit = part.strip_prefix("-") else return part
+  "{style.before}{digit}{style.after}"
+}
+
+// Returns each different symbol that comes of rewriting all of a symbol's parts in one style.
+fn restyled<Style>(
+  symbols: [Symbol],
+  styles: [Style],
+  rewrite: fn(Str, Style) -> Text,
+) -> List<Symbol> {
+  symbols.flat_map(symbol => {
+    var results = List<Symbol>()
+    for style in styles {
+      results.push_unique(Symbol {
+        ..symbol,
+        parts: symbol.parts.map(part => rewrite(part, style)),
+      })
+    }
+
+    results
+  })
+}
+
+// Returns the symbol, and the ways it was written in the past.
+fn with_old_forms(symbol: Symbol, group: Group) -> List<Symbol> {
+  var forms: List<Symbol> = [symbol]
+
+  // Until 1983, cubic symbols had no bar over the 3, as in Fm3m.
+  if settings.is_cubic(group) {
+    forms = restyled(forms, ["-3", "3"], (part, three) => part.replace("-3", three))
+  }
+
+  // Line printers had only capitals. But two alone, as in PM or CC, are seldom a space group.
+  if symbol.compact().size > 2 {
+    forms = restyled(forms, [false, true], (part, is_upper) => {
+      if is_upper { part.upper_ascii() } else { part }
+    })
+  }
+
+  forms
+}
+
+// Returns every spelling of a symbol of this group. Some may be listed twice.
+pub fn spellings(symbol: Symbol, group: Group) -> List<Text> {
+  var forms = with_old_forms(symbol, group)
+  forms = restyled(forms, ScrewStyle.all, (part, style) => with_screw(part, style))
+  forms = restyled(forms, BarStyle.all, (part, style) => with_bar(part, style))
+  forms = restyled(forms, ["/", " / "], (part, slash) => part.replace("/", slash))
+  forms.flat_map(form => Spacing.all.map(spacing => {
+    "{form.lattice}{spacing.after_lattice}{form.parts.join(spacing.between_parts)}"
+  }))
+}
