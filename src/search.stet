@@ -12,32 +12,118 @@ pub spec fn are_apart(mentions: [Mention], size: Int) -> Bool {
     and every i in 1..mentions.size { mentions[i - 1].end <= mentions[i].start }
 }
 
-// `meanings` has an item for each of the searcher's needles.
-pub type Finder { searcher: Searcher, meanings: List<Meaning> }
+spec fn occurs(text: [u8], spelling: Str, at: Int) -> Bool {
+  0 <= at <= text.size - spelling.size
+    and every k in 0..spelling.size { text[at + k] == spelling[k] }
+}
+
+spec fn occurs_as_word(text: [u8], spelling: Str, at: Int) -> Bool {
+  occurs(text, spelling, at) and can_start_word(text, at) and can_end_word(text, at + spelling.size)
+}
+
+spec fn is_match(spellings: [Text], text: [u8], found: Match) -> Bool {
+  0 <= found.index < spellings.size
+    and occurs(text, spellings[found.index], found.start)
+    and found.end == found.start + spellings[found.index].size
+}
+
+// `found` is the leftmost match from `from` on, and the longest one there, ignoring boundaries.
+spec fn is_first_and_longest(spellings: [Text], text: [u8], from: Int, found: Match?) -> Bool {
+  (if found is some(first) { is_match(spellings, text, first) }) and every spelling in spellings {
+    every at in from..text.size + 1 {
+      if occurs(text, spelling, at) {
+        found is some(first)
+          and first.start <= at
+          and if first.start == at { at + spelling.size <= first.end }
+      }
+    }
+  }
+}
+
+// The searcher's needles are `spellings`, and each stands for the same item of `meanings`.
+pub type Finder { searcher: Searcher, spellings: List<Text>, meanings: List<Meaning> }
+  claim every text: [u8] {
+    every from in 0..text.size + 1 {
+      is_first_and_longest(@spellings, text, from, @searcher.find(text, from))
+    }
+  }
 
 // Returns none if a spelling is empty, or if there are too many to hold.
-pub fn Finder.of(spellings: Map<Text, Meaning>) -> Finder? {
+pub fn Finder.of(meanings: Map<Text, Meaning>) -> Finder? {
+  claim if result is some(finder) {
+    finder.spellings == meanings.keys() and finder.meanings == meanings.values()
+  }
+
+  spellings = meanings.keys()
   var needles = List<[u8]>()
-  for spelling, _ in spellings { needles.push(spelling.bytes) }
+  for index, spelling in spellings {
+    invariant needles.size == index and every i in 0..index { needles[i] == spellings[i].bytes }
+
+    needles.push(spelling.bytes)
+  }
 
   searcher = try multi_search.compile(needles, :longest, ignore_case: false)
-  Finder { searcher, meanings: spellings.values() }
+  Finder { searcher, spellings, meanings: meanings.values() }
 }
 
 // Takes the longest match at some place, and returns the longest one there that ends a word.
 fn Finder.shorten_to_word(self, text: [u8], longest: Match) -> Match? {
   require 0 <= longest.start <= longest.end <= text.size
+  proved require is_first_and_longest(@spellings, text, longest.start, longest)
   claim if result is some(found) {
-    found.start == longest.start <= found.end <= longest.end and can_end_word(text, found.end)
+    found.start == longest.start
+      and is_match(@spellings, text, found)
+      and can_end_word(text, found.end)
+  }
+
+  claim every spelling in @spellings {
+    if occurs(text, spelling, longest.start) and can_end_word(text, longest.start + spelling.size) {
+      result is some(found) and longest.start + spelling.size <= found.end
+    }
   }
 
   var found = longest
   while not can_end_word(text, found.end) {
-    found = try @searcher.find(text[..found.end - 1], found.start)
+    invariant found.start == longest.start and is_match(@spellings, text, found)
+    invariant every spelling in @spellings {
+      if occurs(text, spelling, longest.start)
+          and can_end_word(text, longest.start + spelling.size) {
+        longest.start + spelling.size <= found.end
+      }
+    }
+
+    shorter_text = text[..found.end - 1]
+    prove every spelling in @spellings {
+      if occurs(text, spelling, found.start) and found.start + spelling.size < found.end {
+        occurs(shorter_text, spelling, found.start)
+      }
+    }
+
+    shorter = @searcher.find(shorter_text, found.start)
+    prove is_first_and_longest(@spellings, shorter_text, found.start, shorter)
+    found = try shorter
     if found.start != longest.start { return none }
   }
 
   found
+}
+
+// The mention is a spelling, with its meaning, and no longer one starts there and ends a word.
+spec fn Finder.is_longest_word(self, text: [u8], mention: Mention) -> Bool {
+  (any i in 0..@spellings.size {
+    occurs_as_word(text, @spellings[i], mention.start)
+      and mention.end == mention.start + @spellings[i].size
+      and @meanings.get(i) == mention.meaning
+  })
+    and every spelling in @spellings {
+      if occurs_as_word(text, spelling, mention.start) {
+        mention.start + spelling.size <= mention.end
+      }
+    }
+}
+
+spec fn Finder.word_starts_at(self, text: [u8], at: Int) -> Bool {
+  any spelling in @spellings { occurs_as_word(text, spelling, at) }
 }
 
 fn Finder.next_mention(self, text: [u8], from: Int) -> Mention? {
@@ -48,8 +134,14 @@ fn Finder.next_mention(self, text: [u8], from: Int) -> Mention? {
       and can_end_word(text, mention.end)
   }
 
+  claim if result is some(mention) { @is_longest_word(text, mention) }
+  claim every skipped in from..(result?.start else text.size) { not @word_starts_at(text, skipped) }
+
   var at = from
   while @searcher.find(text, at) is some(longest) {
+    invariant from <= at
+    invariant every skipped in from..at { not @word_starts_at(text, skipped) }
+
     if can_start_word(text, longest.start) and @shorten_to_word(text, longest) is some(found) {
       return Mention { start: found.start, end: found.end, meaning: @meanings[found.index] }
     }
@@ -67,8 +159,23 @@ pub fn Finder.mentions(self, text: [u8]) -> List<Mention> {
     can_start_word(text, mention.start) and can_end_word(text, mention.end)
   }
 
+  claim every mention in result { @is_longest_word(text, mention) }
+
+  // A spelling is passed over only if it starts inside an earlier mention.
+  claim every start in 0..text.size {
+    if @word_starts_at(text, start) {
+      any mention in result { mention.start <= start < mention.end }
+    }
+  }
+
   var mentions = List<Mention>(), at = 0
   while @next_mention(text, at) is some(mention) {
+    invariant every start in 0..at {
+      if @word_starts_at(text, start) {
+        any found in mentions { found.start <= start < found.end }
+      }
+    }
+
     mentions.push(mention)
     at = mention.end
   }
