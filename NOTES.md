@@ -14,4 +14,4 @@
 4. No symbol is missed, and when several spellings start at the same place, the longest wins.
 5. A tag names the group and the setting that the symbol stands for.
 6. The table lists just the groups that are tagged in each copy.
-7. My reports are never overwritten, and one report's copy never replaces another's in a run.
+7. A run never overwrites one of its inputs, or one report's copy with another's.
