@@ -22,6 +22,24 @@ test "the spec's spellings are tagged in a copy" with scenarios {
   })
 }
 
+test "the table has the groups of each report" with scenarios {
+  with_tool(() => {
+    write_file("a.txt", "Pnma, once P21/n and then P 21/c")
+    write_file("blank.txt", "")
+    expected = """
+      report,group,symbol,settings,mentions
+      a.txt,14,P21/c,81 82,2
+      a.txt,62,Pnma,292,1
+      blank.txt,,,,0
+      1987/quartz.txt,152,P3121,441,1
+
+      """
+    expect run_command("tag a.txt blank.txt 1987/quartz.txt -o out")
+      == CommandResult { stdout: expected }
+    expect read_file("out/blank.txt") == ""
+  })
+}
+
 test "untag gives back a report, even one that has tags of its own" with scenarios {
   with_tool(() => {
     expect run_command("untag -", input: tagged_quartz) == CommandResult { stdout: quartz }
@@ -47,6 +65,7 @@ test "a report that can't be read doesn't stop the others" with scenarios {
     run = run_command("tag gone.txt quartz.txt -o out")
     expect run.exit_code == 1
     expect run.stderr == "sgtag: left out gone.txt: \"gone.txt\": no such file or folder\n"
+    expect run.stdout == summary.header + "quartz.txt,154,P3221,443,1\n"
     expect read_file("out/quartz.txt") == tagged_quartz
   })
 }
@@ -67,6 +86,7 @@ test "a copy replaces one from an earlier run, but not from this one" with scena
     run = run_command("tag quartz.txt 1987/quartz.txt -o out")
     expect run.exit_code == 1
     expect run.stderr.contains("its copy would replace that of a report with the same name")
+    expect not run.stdout.contains("1987")
     expect read_file("out/quartz.txt") == tagged_quartz
   })
 }
