@@ -1,4 +1,5 @@
 // The list of spellings, and what each one stands for.
+import unicode
 import ./notation
 import ./settings { Group, Setting, SettingNumber }
 
@@ -50,4 +51,49 @@ fn Catalog.add_built_in(edit self, spelling: Str, setting: Setting) {
   if meaning.setting != own.setting {
     meaning.is_assumed = not settings.numbered(meaning.setting).has_unique_axis_b()
   }
+}
+
+pub table Problem | message: LogLine {
+  not_utf8        | "the line isn't UTF-8"
+  bad_line        | "expected SPELLING = SYMBOL, as in H3 = R3:H"
+  unknown_symbol  | "what follows the = isn't a known spelling"
+  other_group     | "that spelling already stands for another group"
+  other_setting   | "an earlier line gave that spelling another setting"
+}
+
+pub data BadLine { number: Int, problem: Problem }
+
+// Adds the spellings in a user's file, whose lines are blank, # comments or SPELLING = SYMBOL.
+pub fn Catalog.add_file(edit self, file: [u8]) {
+  // No spelling is lost, or moved to another group.
+  claim every spelling, meaning in old @meanings { @meanings.get(spelling)?.group == meaning.group }
+
+  var added = Set<Text>(), number = 0
+  for bytes in (file.strip_prefix("\u{feff}") else file).split('\n') {
+    number += 1
+    line = unicode.trim(bytes.utf8() else fail BadLine { number, problem: :not_utf8 })
+    if line.is_empty() or line.starts_with("#") { continue }
+    @add_line(line, edit added) catch problem { fail BadLine { number, problem } }
+  }
+}
+
+fn Catalog.add_line(edit self, line: Str, edit added: Set<Text>) {
+  (left, some(right)) = line.cut_last('=') else fail Problem.bad_line
+  spelling = unicode.trim(left)
+  if spelling.is_empty() { fail Problem.bad_line }
+
+  meaning = @meaning_of(unicode.trim(right)) else fail Problem.unknown_symbol
+  if @meanings.get(spelling) is some(known) {
+    if known.group != meaning.group { fail Problem.other_group }
+    if known != meaning and added.has(spelling) { fail Problem.other_setting }
+  }
+
+  @meanings[spelling] = meaning
+  added.add(spelling)
+}
+
+// A ? after the symbol marks its setting as assumed.
+fn Catalog.meaning_of(self, symbol: Str) -> Meaning? {
+  doubted = symbol.strip_suffix("?") else return @meanings.get(symbol)
+  Meaning { ..try @meanings.get(unicode.trim(doubted)), is_assumed: true }
 }

@@ -56,3 +56,31 @@ test "ordinary words aren't symbols" {
   expect catalog.look_up(["A n", "P1a1", "Pmma", "Pm", "Cc"])
     == ["9 40", "7 23", "51 239", "6 18", "9 39"]
 }
+
+test "a file adds spellings" {
+  var catalog = built_in()
+  catalog.add_file("\u{feff}# Ours\r\n\r\n H 3 = R3:H\r\nC-1=P-1?\nNo. = 14 =\u{a0}P21/c\nH3 = H 3")
+  expect catalog.look_up(["H 3", "C-1", "No. = 14", "H3", "P21/c", "# Ours"])
+    == ["146 433", "2 2?", "14 81", "146 433", "14 81", "-"]
+}
+
+test "a file may settle a built-in spelling's setting, and repeat itself" {
+  var catalog = built_in()
+  catalog.add_file("Fd-3m = Fd-3m:2\nFd-3m = F d -3 m :2\n")
+  expect catalog.look_up(["Fd-3m", "Fd3m"]) == ["227 526", "227 525?"]
+}
+
+test "a mistake in a file is reported with its line" {
+  var catalog = built_in()
+  latin_1: [u8; 1] = [0xe9]
+  expect catalog.add_file(concat(["\n", latin_1])) fails BadLine { number: 2, problem: :not_utf8 }
+  expect catalog.add_file("H3") fails BadLine { number: 1, problem: :bad_line }
+  expect catalog.add_file(" = P1") fails BadLine { number: 1, problem: :bad_line }
+  expect catalog.add_file("H3 =") fails BadLine { number: 1, problem: :unknown_symbol }
+  expect catalog.add_file("H3 = 146") fails BadLine { number: 1, problem: :unknown_symbol }
+  expect catalog.add_file("Pnma = P1") fails BadLine { number: 1, problem: :other_group }
+  expect catalog.add_file("x = P21/c\n#\nx = P21/n") fails BadLine {
+    number: 3,
+    problem: :other_setting,
+  }
+}

@@ -1,9 +1,8 @@
 // The sgtag command. It exits with 1 if a report was left out or a file couldn't be read or
-// written, and with 2 if the command line is wrong.
+// written, and with 2 if the command line or a line of the spellings file is wrong.
 import cli
 import io
-import system
-import ./catalog
+import ./catalog { BadLine, Catalog }
 import ./copies { Copies, WouldReplace }
 import ./search { Finder }
 import ./summary
@@ -17,11 +16,20 @@ type Command =
 type Reports = List<cli.File> where it.size > 0
 
 data TagOptions {
-  out: cli.File,  // the folder for the copies
+  out: cli.File,         // the folder for the copies
+  spellings: cli.File?,  // more spellings, each on a line such as H3 = R3:H
 }
 
 Command is cli.Cli
-TagOptions is cli.Cli { out as "-o --out FOLDER" }
+TagOptions is cli.Cli { out as "-o --out FOLDER", spellings as "-s --spellings FILE" }
+
+type TooManySpellings {}
+
+fn load_catalog(file: cli.File?) -> Catalog {
+  var known = catalog.built_in()
+  if file is some(named) { known.add_file(io.reader(named.path()).read_all()) }
+  known
+}
 
 // Saves the report's copy, and returns its lines of the table.
 fn tag_report(report: cli.File, finder: Finder, edit output: Copies) -> Text {
@@ -33,8 +41,11 @@ fn tag_report(report: cli.File, finder: Finder, edit output: Copies) -> Text {
 
 // A report that fails doesn't stop the others.
 fn tag(reports: [cli.File], options: TagOptions) -> u8 {
-  finder = Finder.of(catalog.built_in().meanings) else panic("the built-in spellings don't fit")
-  var output = Copies.open(options.out.path(), reports.map(report => report.path()))
+  finder = Finder.of(load_catalog(options.spellings).meanings) else fail TooManySpellings {}
+  var inputs = reports.map(report => report.path())
+  if options.spellings is some(file) { inputs.push(file.path()) }
+
+  var output = Copies.open(options.out.path(), inputs)
   var exit_code: u8 = 0
   var csv_table: Text = summary.header
   for report in reports {
@@ -73,5 +84,12 @@ fn run(command: Command) -> u8 {
 
 fn main() -> u8 {
   command = cli.read<Command>("sgtag") catch e { return cli.report(e) }
-  run(command) catch e { io.report(1, "sgtag: {e}") }
+  run(command) catch e {
+    match e {
+      io.Error(failure) => io.report(1, "sgtag: {failure}")
+      BadLine(line) =>
+        io.report(2, "sgtag: --spellings, line {line.number}: {line.problem.message}")
+      TooManySpellings(_) => io.report(2, "sgtag: --spellings has too much to hold in memory")
+    }
+  }
 }

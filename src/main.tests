@@ -91,6 +91,35 @@ test "a copy replaces one from an earlier run, but not from this one" with scena
   })
 }
 
+test "a user's spellings compete with the built-in ones by length" with scenarios {
+  with_tool(() => {
+    write_file("ours", "P 21 = P21\nP 21 upon c = P21/c\n")
+    write_file("a.txt", "P 21 upon c, P 21/n")
+    expect run_command("tag a.txt -o out --spellings ours").exit_code == 0
+    expect read_file("out/a.txt")
+      == `<sg group="14" setting="81">P 21 upon c</sg>, <sg group="14" setting="82">P 21/n</sg>`
+  })
+}
+
+test "nothing is written if the spellings can't be used" with scenarios {
+  with_tool(() => {
+    write_file("ours", "H3 = R3:H\nPnma = P1\n")
+    stderr = "sgtag: --spellings, line 2: that spelling already stands for another group\n"
+    expect run_command("tag quartz.txt -o out -s ours") == CommandResult { exit_code: 2, stderr }
+    expect run_command("tag quartz.txt -o out -s gone")
+      == CommandResult { exit_code: 1, stderr: "sgtag: \"gone\": no such file or folder\n" }
+    expect read_file("out/quartz.txt") is none
+  })
+}
+
+test "a copy never replaces the spellings" with scenarios {
+  with_tool(() => {
+    write_file("1987/quartz.txt", "H3 = R3:H")
+    expect run_command("tag quartz.txt -o 1987 -s 1987/quartz.txt").exit_code == 1
+    expect read_file("1987/quartz.txt") == "H3 = R3:H"
+  })
+}
+
 test "a wrong command line exits with 2" with scenarios {
   with_tool(() => {
     expect run_command(each("", "tag -o out", "tag quartz.txt", "untag")).exit_code == 2
