@@ -5,6 +5,7 @@ import io
 import ./catalog { BadLine, Catalog }
 import ./copies { Copies, WouldReplace }
 import ./search { Finder }
+import ./settings
 import ./summary
 import ./tags
 
@@ -12,6 +13,7 @@ import ./tags
 type Command =
   | tag(reports: Reports, TagOptions)  // write tagged copies, and print a table of their groups
   | untag(file: cli.FileOrDash)        // print a copy without its tags
+  | settings                           // print the symbol that each setting number stands for
 
 type Reports = List<cli.File> where it.size > 0
 
@@ -77,6 +79,7 @@ fn run(command: Command) -> u8 {
   match command {
     :tag(reports, options) => return tag(reports, options)
     :untag(file) => untag(file.path())
+    :settings => io.with_stdout(add => add(settings.listing()))
   }
 
   0

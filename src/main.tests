@@ -120,6 +120,16 @@ test "a copy never replaces the spellings" with scenarios {
   })
 }
 
+test "settings says what each number stands for" with scenarios {
+  with_tool(() => {
+    lines = run_command("settings").stdout.lines().map(line => "{line}")
+    expect lines.size == 531
+    expect lines[0] == "setting,group,symbol"
+    expect lines[81] == "81,14,P 1 21/c 1"
+    expect lines[526] == "526,227,F 41/d -3 2/m :2"
+  })
+}
+
 test "a wrong command line exits with 2" with scenarios {
   with_tool(() => {
     expect run_command(each("", "tag -o out", "tag quartz.txt", "untag")).exit_code == 2

@@ -76,3 +76,14 @@ pub fn group_name(group: Group) -> Text {
     else standard.full_symbols[0]
   full.shortened(group).compact()
 }
+
+// Returns a CSV table in which to look up the setting numbers.
+pub fn listing() -> Text {
+  var text = "setting,group,symbol\n"
+  for setting in all {
+    suffix = if setting.choice is some(choice) { " :{choice}" } else { "" }
+    text.add("{setting.number},{setting.group},{setting.full_symbols[0].spaced()}{suffix}\n")
+  }
+
+  text
+}
