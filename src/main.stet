@@ -36,6 +36,10 @@ fn load_catalog(file: cli.File?) -> Catalog {
 // Saves the report's copy, and returns its lines of the table.
 fn tag_report(report: cli.File, finder: Finder, edit output: Copies) -> Text {
   text = io.reader(report.path()).read_all()
+  if text.be16(0) is some(0xfffe | 0xfeff) {
+    Log.line("sgtag: {report} looks like UTF-16, so save it as UTF-8 to have its symbols found")
+  }
+
   mentions = finder.mentions(text)
   output.save(report.text(), tags.add(text, mentions))
   summary.lines(report.text(), mentions)

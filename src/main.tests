@@ -60,6 +60,19 @@ test "bytes that aren't UTF-8 are kept" with scenarios {
   })
 }
 
+test "a UTF-16 report is copied, with a warning" with scenarios {
+  with_tool(() => {
+    utf_16: [u8; 6] = [0xff, 0xfe, 'P', 0, '1', 0]
+    write_file("a.txt", utf_16)
+    expect run_command("tag a.txt -o out") == CommandResult {
+      stdout: summary.header + "a.txt,,,,0\n",
+      stderr: "sgtag: a.txt looks like UTF-16, so save it as UTF-8 to have its symbols found\n",
+    }
+
+    expect read_file_bytes("out/a.txt") == concat([utf_16])
+  })
+}
+
 test "a report that can't be read doesn't stop the others" with scenarios {
   with_tool(() => {
     run = run_command("tag gone.txt quartz.txt -o out")
