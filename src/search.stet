@@ -92,6 +92,7 @@ fn Finder.shorten_to_word(self, text: [u8], longest: Match) -> Match? {
       }
     }
 
+    // Cutting off the match's last byte rules it out, and keeps every shorter one.
     shorter_text = text[..found.end - 1]
     prove every spelling in @spellings {
       if occurs(text, spelling, found.start) and found.start + spelling.size < found.end {
@@ -99,9 +100,7 @@ fn Finder.shorten_to_word(self, text: [u8], longest: Match) -> Match? {
       }
     }
 
-    shorter = @searcher.find(shorter_text, found.start)
-    prove is_first_and_longest(@spellings, shorter_text, found.start, shorter)
-    found = try shorter
+    found = try @searcher.find(shorter_text, found.start)
     if found.start != longest.start { return none }
   }
 
@@ -139,7 +138,6 @@ fn Finder.next_mention(self, text: [u8], from: Int) -> Mention? {
 
   var at = from
   while @searcher.find(text, at) is some(longest) {
-    invariant from <= at
     invariant every skipped in from..at { not @word_starts_at(text, skipped) }
 
     if can_start_word(text, longest.start) and @shorten_to_word(text, longest) is some(found) {

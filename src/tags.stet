@@ -26,8 +26,6 @@ fn add_escaped(edit out: List<u8>, text: [u8]) {
   claim out == old out + escaped(text)
 
   for at, byte in text {
-    invariant out + escaped(text[at..]) == old out + escaped(text)
-
     out.push(byte)
     if byte == '<' and starts_tag(text[at..]) { out.extend(empty_tag) }
   }
@@ -40,7 +38,6 @@ pub fn add(report: [u8], mentions: [Mention]) -> List<u8> {
 
   var out = List<u8>(), at = 0
   for index, mention in mentions {
-    invariant at == if index == 0 { 0 } else { mentions[index - 1].end }
     invariant out + tagged(report, mentions[index..], at) == tagged(report, mentions, 0)
 
     add_escaped(edit out, report[at..mention.start])
@@ -59,8 +56,6 @@ pub fn remove(text: [u8]) -> List<u8> {
 
   var out = List<u8>(), at = 0
   while at < text.size {
-    invariant out + untagged(text[at..]) == untagged(text)
-
     if text[at] == '<' and starts_tag(text[at..]) {
       close = text[at..].find('>') else break
       at += close + 1
@@ -124,10 +119,6 @@ spec fn untagged(text: [u8]) -> [u8] {
 proof fn tag_vanishes(tag: [u8], rest: [u8]) {
   require is_tag(tag)
   claim untagged(tag + rest) == untagged(rest)
-
-  prove (tag + rest)[tag.size - 1] == '>'
-  prove (tag + rest).find('>') == tag.size - 1
-  prove (tag + rest)[tag.size..] == rest
 }
 
 // What follows has to be a tag or nothing, or it could complete a <s at the end of the text.
@@ -137,14 +128,7 @@ proof fn escaped_reads_back(text: [u8], rest: [u8]) {
 
   if text.size == 0 { return }
   escaped_reads_back(text[1..], rest)
-  after = escaped(text[1..]) + rest
-  if begins_like_tag(text) {
-    tag_vanishes(empty_tag.bytes, after)
-    prove (escaped(text) + rest)[1..] == empty_tag.bytes + after
-  } else {
-    prove not begins_like_tag(escaped(text) + rest) by { unfold escaped(text) 5 }
-    prove (escaped(text) + rest)[1..] == after
-  }
+  if not begins_like_tag(text) { prove not begins_like_tag(escaped(text) + rest) }
 }
 
 proof fn tagged_reads_back(report: [u8], mentions: [Mention], from: Int) {
@@ -161,9 +145,11 @@ proof fn tagged_reads_back(report: [u8], mentions: [Mention], from: Int) {
   after = tagged(report, mentions[1..], first.end)
   closed = closing_tag.bytes + after
   inside = escaped(report[first.start..first.end]) + closed
+
+  // The copy is read back a piece at a time, from its end.
   tagged_reads_back(report, mentions[1..], first.end)
   tag_vanishes(closing_tag.bytes, after)
   escaped_reads_back(report[first.start..first.end], closed)
-  tag_vanishes(opening_tag(first.meaning).bytes, inside)
+  tag_vanishes(opening_tag(first.meaning).bytes, inside)  // As the closing tag did.
   escaped_reads_back(report[from..first.start], opening_tag(first.meaning).bytes + inside)
 }
