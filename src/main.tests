@@ -40,6 +40,26 @@ test "the table has the groups of each report" with scenarios {
   })
 }
 
+test "a symbol with its first part set off is tagged whole" with scenarios {
+  with_tool(() => {
+    write_file("d.txt", "Space group P 32 21; also P 43 212, P 61 22, P63/m mc and F 41 32.\n")
+    write_file("e.txt", "P4(3) 2(1)2, Fd 3m and F d -3m :2. In P1 21 reflections were lost.\n")
+    expected = """
+      report,group,symbol,settings,mentions
+      d.txt,96,P43212,373,1
+      d.txt,154,P3221,443,1
+      d.txt,178,P6122,472,1
+      d.txt,194,P63/mmc,488,1
+      d.txt,210,F4132,506,1
+      e.txt,1,P1,1,1
+      e.txt,96,P43212,373,1
+      e.txt,227,Fd-3m,525? 526,2
+
+      """
+    expect run_command("tag d.txt e.txt --out out") == CommandResult { stdout: expected }
+  })
+}
+
 test "untag gives back a report, even one that has tags of its own" with scenarios {
   with_tool(() => {
     expect run_command("untag -", input: tagged_quartz) == CommandResult { stdout: quartz }
