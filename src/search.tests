@@ -26,6 +26,38 @@ test "every built-in spelling is found whole, with its meaning" {
   }
 }
 
+// Returns the lattice letter, the parts and any choice, if the spelling has spaces between them
+// all.
+fn words_of(spelling: Str) -> (List<Text>, Text) {
+  symbol_size = spelling.cut(':').0.trim_end().size
+  words = spelling[..symbol_size].replace(" / ", "|").words().map(word => word.replace("|", " / "))
+  (words, spelling[symbol_size..])
+}
+
+test "a three-part symbol means the same in each spacing that its group allows, in every style" {
+  finder = built_in_finder()
+  meanings = catalog.built_in().meanings
+  var groups = Set<Int>()
+  for spelling, meaning in meanings {
+    (words, choice) = words_of(spelling)
+    [lattice, first, second, third] = words else continue
+    groups.add(meaning.group)
+    for start in ["{lattice} {first}", "{lattice}{first}"] {
+      for rest in [" {second} {third}", "{second}{third}", " {second}{third}"] {
+        typed = "{start}{rest}{choice}"
+        if meaning.group < 75 and rest == " {second}{third}" {
+          expect not meanings.has(typed)
+        } else if not ["A 2mm", "PCBM", "PCNA", "PMMA"].has(typed) {
+          expect finder.mentions(typed) == [Mention { start: 0, end: typed.size, meaning }]
+        }
+      }
+    }
+  }
+
+  // The other 48 groups have no symbol with three parts.
+  expect groups.size == 182
+}
+
 // There are few pieces, so that spellings often nest, overlap and touch.
 table Piece | text: Str | is_word: Bool {
   letter    | "P"       | true
