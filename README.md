@@ -36,6 +36,7 @@ The full and short symbols of all 530 settings are built in, in these styles:
 | | |
 |-|-|
 | Spaces | `P 1 21/c 1`, `P121/c1`, `P 212121`, `P21 21 21`, `P 21 / c` |
+| Spaces, for three parts in groups 75 to 230 | `P 32 21`, `P63/m mc`, `Fd 3m` |
 | Screw axes | `P21`, `P2_1`, `P2(1)`, `P2₁`, `P2_{1}`, `P2~1~` |
 | Bars | `P-1`, `P−1`, `P–1`, `P1̄`, `P1̅`, `P1bar`, `P\bar{1}` |
 | Older forms | `Fm3m` for `Fm-3m`, `Cmca` for `Cmce`, and capitals, as in `P21/C` and `PNMA` |
@@ -43,7 +44,8 @@ The full and short symbols of all 530 settings are built in, in these styles:
 
 These are left out, since they usually mean something else: `A 2`, `A 2mm`, `Am`, `An`, `Pa`, `Pb`,
 `PCBM`, `PCNA`, `PM3`, `PMMA`, and two letters that are both capitals, such as `PM`. The tool doesn't
-read the context, so an atom that's labelled `C2` is tagged as group 5.
+read the context, so an atom that's labelled `C2` is tagged as group 5, and `P3 21 reflections` as
+P321. Groups below 75 don't have that spacing, so `P1 21 reflections` is P1.
 
 To add spellings, write each on a line of a UTF-8 file, with a known spelling that means the same.
 End the line with `?` to mark the setting as assumed. A line may change a built-in spelling's

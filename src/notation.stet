@@ -27,11 +27,19 @@ table BarStyle | before: Str | after: Str {
   tex          | "\\bar\{"   | "}"
 }
 
-table Spacing   | after_lattice: Str | between_parts: Str {
-  spaced        | " "                | " "
-  compact       | ""                 | ""
-  lattice_apart | " "                | ""
-  parts_apart   | ""                 | " "
+type Spacing = apart | together | first_apart
+
+// Below group 75, setting off the first part would take the 21 of "P1 21 reflections" for P 1 2 1.
+fn spacings(symbol: Symbol, group: Group) -> List<Spacing> {
+  Spacing.all.filter(spacing => spacing != :first_apart or (group >= 75 and symbol.parts.size == 3))
+}
+
+fn Spacing.join(self, parts: [Text]) -> Text {
+  match self {
+    :apart => parts.join(" ")
+    :together => parts.join("")
+    :first_apart => "{parts[0]} {parts[1..].join("")}"
+  }
 }
 
 fn with_screw(part: Str, style: ScrewStyle) -> Text {
@@ -88,7 +96,8 @@ pub fn spellings(symbol: Symbol, group: Group) -> List<Text> {
   forms = restyled(forms, ScrewStyle.all, (part, style) => with_screw(part, style))
   forms = restyled(forms, BarStyle.all, (part, style) => with_bar(part, style))
   forms = restyled(forms, ["/", " / "], (part, slash) => part.replace("/", slash))
-  forms.flat_map(form => Spacing.all.map(spacing => {
-    "{form.lattice}{spacing.after_lattice}{form.parts.join(spacing.between_parts)}"
+  forms.flat_map(form => spacings(form, group).flat_map(spacing => {
+    parts = spacing.join(form.parts)
+    ["{form.lattice} {parts}", "{form.lattice}{parts}"]
   }))
 }
