@@ -60,6 +60,59 @@ test "a symbol with its first part set off is tagged whole" with scenarios {
   })
 }
 
+test "a symbol that runs on to the next line is one mention" with scenarios {
+  with_tool(() => {
+    write_file("a.txt", "The crystals are orthorhombic, space group P 21\n21 21, with Z = 4.\n")
+    write_file("e.txt", "P4(3) 2(1)2 and P 31\n21.\n")
+    rows = "a.txt,19,P212121,115,1\ne.txt,96,P43212,373,1\ne.txt,152,P3121,441,1\n"
+    expect run_command("tag a.txt e.txt -o out") == CommandResult { stdout: summary.header + rows }
+    expect read_file("out/a.txt")
+      == "The crystals are orthorhombic, space group "
+        + "<sg group=\"19\" setting=\"115\">P 21\n21 21</sg>, with Z = 4.\n"
+  })
+}
+
+test "a wrap may have any line break and indent, and untag gives them back" with scenarios {
+  with_tool(() => {
+    report = "Form one is P 21/\r\n    c and form two is P \r\n\t21/n. The salt is F m -3\rm,\r\n"
+      + "and the spinel is F d\r\n-3 m\r\n:2.\r\n"
+    write_file("b.txt", report)
+    rows = "b.txt,14,P21/c,81 82,2\nb.txt,225,Fm-3m,523,1\nb.txt,227,Fd-3m,526,1\n"
+    expect run_command("tag b.txt -o out") == CommandResult { stdout: summary.header + rows }
+    expect run_command("untag out/b.txt") == CommandResult { stdout: report }
+  })
+}
+
+test "a wrap doesn't add just one digit to a whole spelling" with scenarios {
+  with_tool(() => {
+    write_file("list.txt", "2. Space group: P21\n3. Cell: see below\n")
+    write_file("end.txt", "Solved in P 21 21\n2. Also tried P 1 21/c\n1.\n")
+    rows = "list.txt,4,P21,6,1\nend.txt,14,P21/c,81,1\nend.txt,18,P21212,112,1\n"
+    expect run_command("tag list.txt end.txt -o out")
+      == CommandResult { stdout: summary.header + rows }
+  })
+}
+
+test "a blank line or a gap between columns ends a symbol" with scenarios {
+  with_tool(() => {
+    write_file("blank.txt", "Solved in P 21\n \n21 21 were measured.\n")
+    write_file("columns.txt", "P 21   21 21\nP 21\t21 21\n")
+    write_file("touch.txt", "Solved in P 21\n21 21st time lucky.\n")
+    rows = "blank.txt,4,P21,6,1\ncolumns.txt,4,P21,6,2\ntouch.txt,4,P21,6,1\n"
+    expect run_command("tag blank.txt columns.txt touch.txt -o out")
+      == CommandResult { stdout: summary.header + rows }
+  })
+}
+
+test "a user's spellings may be wrapped" with scenarios {
+  with_tool(() => {
+    write_file("ours.txt", "H 3 2 = R32:H\nP 21 upon c = P21/c\n")
+    write_file("c.txt", "Indexed in H\n  3 2, or in P 21 upon\nc.\n")
+    expect run_command("tag c.txt -o out --spellings ours.txt")
+      == CommandResult { stdout: summary.header + "c.txt,14,P21/c,81,1\nc.txt,155,R32,444,1\n" }
+  })
+}
+
 test "untag gives back a report, even one that has tags of its own" with scenarios {
   with_tool(() => {
     expect run_command("untag -", input: tagged_quartz) == CommandResult { stdout: quartz }
