@@ -2,6 +2,7 @@
 import extra/multi_search { Match, Searcher }
 import ./boundary { can_end_word, can_start_word }
 import ./catalog { Meaning }
+import ./wraps { is_wrap, is_written }
 
 // A symbol at text[start..end].
 pub data Mention { start: Int, end: Int, meaning: Meaning }
@@ -15,10 +16,6 @@ pub spec fn are_apart(mentions: [Mention], size: Int) -> Bool {
 spec fn occurs(text: [u8], spelling: Str, at: Int) -> Bool {
   0 <= at <= text.size - spelling.size
     and every k in 0..spelling.size { text[at + k] == spelling[k] }
-}
-
-spec fn occurs_as_word(text: [u8], spelling: Str, at: Int) -> Bool {
-  occurs(text, spelling, at) and can_start_word(text, at) and can_end_word(text, at + spelling.size)
 }
 
 spec fn is_match(spellings: [Text], text: [u8], found: Match) -> Bool {
@@ -107,22 +104,38 @@ fn Finder.shorten_to_word(self, text: [u8], longest: Match) -> Match? {
   found
 }
 
-// The mention is a spelling, with its meaning, and no longer one starts there and ends a word.
-spec fn Finder.is_longest_word(self, text: [u8], mention: Mention) -> Bool {
-  (any i in 0..@spellings.size {
-    occurs_as_word(text, @spellings[i], mention.start)
-      and mention.end == mention.start + @spellings[i].size
-      and @meanings.get(i) == mention.meaning
-  })
-    and every spelling in @spellings {
-      if occurs_as_word(text, spelling, mention.start) {
-        mention.start + spelling.size <= mention.end
-      }
-    }
+spec fn Finder.is_spelling(self, text: [u8], start: Int, end: Int) -> Bool {
+  0 <= start < end <= text.size
+    and any spelling in @spellings { is_written(spelling.bytes, text, start, end) }
 }
 
-spec fn Finder.word_starts_at(self, text: [u8], at: Int) -> Bool {
-  any spelling in @spellings { occurs_as_word(text, spelling, at) }
+// text[start..end] is a whole spelling, a wrap and one digit.
+spec fn Finder.wraps_one_digit(self, text: [u8], start: Int, end: Int) -> Bool {
+  text.get(end - 1) is some('0'..='9') and any wrap in start..end {
+    @is_spelling(text, start, wrap) and is_wrap(text, wrap, end - 1)
+  }
+}
+
+// text[start..end] may be tagged, if nothing longer starts there.
+spec fn Finder.is_word(self, text: [u8], start: Int, end: Int) -> Bool {
+  @is_spelling(text, start, end)
+    and can_start_word(text, start)
+    and can_end_word(text, end)
+    and not @wraps_one_digit(text, start, end)
+}
+
+// The mention is a spelling, with its meaning, and no longer one starts there and ends a word.
+spec fn Finder.is_longest_word(self, text: [u8], mention: Mention) -> Bool {
+  @is_word(text, mention.start, mention.end)
+    and (any i in 0..@spellings.size {
+      is_written(@spellings[i].bytes, text, mention.start, mention.end)
+        and @meanings.get(i) == mention.meaning
+    })
+    and every end in mention.end + 1..text.size + 1 { not @is_word(text, mention.start, end) }
+}
+
+spec fn Finder.word_starts_at(self, text: [u8], start: Int) -> Bool {
+  any end in start..text.size + 1 { @is_word(text, start, end) }
 }
 
 fn Finder.next_mention(self, text: [u8], from: Int) -> Mention? {

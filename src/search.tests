@@ -58,16 +58,85 @@ test "a three-part symbol means the same in each spacing that its group allows, 
   expect groups.size == 182
 }
 
+// Returns the spelling with this wrap in each place that can have one, and then in all of them.
+fn wrapped(spelling: Str, wrap: Str) -> List<Text> {
+  var forms = List<Text>()
+  for at, byte in spelling.bytes {
+    if byte == ' ' { forms.push("{spelling[..at]}{wrap}{spelling[at + 1..]}") }
+    if byte == '/' { forms.push("{spelling[..at + 1]}{wrap}{spelling[at + 1..]}") }
+  }
+
+  forms + [spelling.replace("/ ", "/").replace("/", "/ ").replace(" ", wrap)]
+}
+
+test "every built-in spelling means the same wrapped, but for the rule on one digit" {
+  finder = built_in_finder()
+  meanings = catalog.built_in().meanings
+  wrap = each("\n", " \r\n\t ")
+  for spelling, meaning in meanings {
+    (before, last_word) = spelling.cut_last(' ')
+    shorter = if last_word is some("1" | "2" | "3" | "4" | "6") {
+      meanings.get(before)
+    } else {
+      none
+    }
+
+    for form in wrapped(spelling, wrap) {
+      expected = if shorter is some(kept) and form[..form.size - 1].ends_with(wrap) {
+        Mention { start: 3, end: 3 + form.size - wrap.size - 1, meaning: kept }
+      } else {
+        Mention { start: 3, end: 3 + form.size, meaning }
+      }
+
+      expect finder.mentions("in {form}.") == [expected]
+    }
+  }
+}
+
 // There are few pieces, so that spellings often nest, overlap and touch.
-table Piece | text: Str | is_word: Bool {
-  letter    | "P"       | true
-  digit     | "1"       | true
-  accented  | "é"       | true
-  space     | " "       | false
-  dash      | "–"       | false
+table Piece       | text: Str | is_word: Bool | is_whitespace: Bool {
+  letter          | "P"       | true          | false
+  digit           | "1"       | true          | false
+  accented        | "é"       | true          | false
+  space           | " "       | false         | true
+  dash            | "–"       | false         | false
+  slash           | "/"       | false         | false
+  tab             | "\t"      | false         | true
+  line_feed       | "\n"      | false         | true
+  carriage_return | "\r"      | false         | true
 }
 
 fn text_of(pieces: [Piece]) -> Text { pieces.map(piece => piece.text).join("") }
+
+fn is_one_wrap(run: [Piece]) -> Bool {
+  text_of(run).trim_chars(ascii_set(" \t")) is "\n" | "\r\n" | "\r"
+}
+
+// Tries each way to put the span on one line. No spelling here has over three spaces in a row.
+fn meaning_of(spellings: Map<Text, Meaning>, span: [Piece]) -> Meaning? {
+  runs = span.chunks_by(piece => piece.is_whitespace)
+  var lines: List<Text> = [""]
+  for index, run in runs {
+    lines = lines.flat_map(line => {
+      if not (0 < index < runs.size - 1 and is_one_wrap(run)) { return [line + text_of(run)] }
+      spaced: List<Text> = ["{line} ", "{line}  ", "{line}   "]
+      if line.ends_with("/") { spaced + [line] } else { spaced }
+    })
+
+    lines.retain(line => spellings.any((spelling, _) => spelling.starts_with(line)))
+    if lines.is_empty() { return none }
+  }
+
+  lines.filter_map(line => spellings.get(line)).first()
+}
+
+fn has_lone_digit(spellings: Map<Text, Meaning>, span: [Piece]) -> Bool {
+  runs = span.chunks_by(piece => piece.is_whitespace)
+  [.., wrap, last] = runs else return false
+  text_of(last) == "1"
+    and is_one_wrap(wrap)
+    and meaning_of(spellings, span[..span.size - wrap.size - 1]) is not none
+}
 
 // The spec's rule, by trying every span. It works on pieces, so it never has to decode a character.
 fn model(spellings: Map<Text, Meaning>, pieces: [Piece]) -> List<Mention> {
@@ -77,7 +146,8 @@ fn model(spellings: Map<Text, Meaning>, pieces: [Piece]) -> List<Mention> {
       is_touched =
         (start > 0 and pieces[start - 1].is_word) or (end < pieces.size and pieces[end].is_word)
       if start < taken or is_touched { continue }
-      meaning = spellings.get(text_of(pieces[start..end])) else continue
+      meaning = meaning_of(spellings, pieces[start..end]) else continue
+      if has_lone_digit(spellings, pieces[start..end]) { continue }
       mentions.push(Mention {
         start: text_of(pieces[..start]).size,
         end: text_of(pieces[..end]).size,
@@ -105,30 +175,88 @@ fn expect_same_as_model(words: [List<Piece>], texts: [List<Piece>]) {
   }
 }
 
-// Each spelling is a stretch of the text, so that there's something to find.
+// Each spelling is a stretch of the text, put on one line, so that there's something to find.
 test "agrees with a model, for any spellings" (pieces: List<Piece>, stretches: [(u8, u8); 12]) {
   words = stretches.map(((from, size)) => {
-    copy pieces[Int(from) % (pieces.size + 1)..].first_items(1 + Int(size) % 5)
+    stretch = pieces[Int(from) % (pieces.size + 1)..].first_items(1 + Int(size) % 5)
+    stretch
+      .filter(piece => piece != :carriage_return)
+      .map(piece => if piece == :line_feed { Piece.space } else { piece })
   })
 
   expect_same_as_model(words, [copy pieces])
 }
 
-test "agrees with a model, for every text of up to six pieces" {
+const words_to_wrap: List<List<Piece>> = [[:letter], [:digit], [:digit, :digit], [:letter, :slash]]
+
+const gaps: List<List<Piece>> = [
+  [:line_feed],
+  [:space],
+  [:carriage_return, :line_feed],
+  [:space, :carriage_return, :tab, :space],
+  [:tab, :line_feed],
+  [:line_feed, :space, :line_feed],
+  [:line_feed, :carriage_return],
+  [:space, :space],
+  [:tab],
+  [],
+]
+
+// The spellings have the text's words, but with up to two spaces in each gap.
+test "agrees with a model, for words with any gaps" (drawn: [(u8, u8, u8); 10]) {
+  words = drawn.map(((word, _, _)) => words_to_wrap[Int(word) % words_to_wrap.size])
+  var text = List<Piece>(), spellings = List<List<Piece>>()
+  for index, (_, gap, spacing) in drawn {
+    text += words[index] + gaps[Int(gap) % gaps.size]
+
+    var spelling = words[index]
+    spellings.push(spelling)
+    for next in words[index + 1..].first_items(Int(spacing) % 4) {
+      spelling += List.filled((Int(spacing) / 4 + 1) % 3, Piece.space) + next
+      spellings.push(spelling)
+    }
+  }
+
+  expect_same_as_model(spellings, [text])
+}
+
+fn expect_same_up_to_six(pieces: [Piece], words: [List<Piece>]) {
   var texts: List<List<Piece>> = [[]]
   for _ in 0..6 {
-    texts = texts.flat_map(text => Piece.all.map(piece => text + [piece]))
-    expect_same_as_model(
-      [
-        [:letter],
-        [:letter, :digit],
-        [:letter, :space, :digit],
-        [:letter, :space, :digit, :space, :digit],
-        [:space, :letter],
-        [:digit, :dash],
-        [:digit, :space, :letter],
-      ],
-      texts,
-    )
+    texts = texts.flat_map(text => pieces.map(piece => text + [piece]))
+    expect_same_as_model(words, texts)
   }
+}
+
+test "agrees with a model, for every line of up to six pieces" {
+  expect_same_up_to_six(
+    [:letter, :digit, :accented, :space, :dash],
+    [
+      [:letter],
+      [:letter, :digit],
+      [:letter, :space, :digit],
+      [:letter, :space, :digit, :space, :digit],
+      [:space, :letter],
+      [:digit, :dash],
+      [:digit, :space, :letter],
+    ],
+  )
+}
+
+test "agrees with a model, for every way to wrap up to six pieces" {
+  expect_same_up_to_six(
+    [:letter, :digit, :space, :slash, :line_feed, :carriage_return],
+    [
+      [:letter],
+      [:letter, :space, :digit],
+      [:letter, :space, :digit, :space, :digit],
+      [:letter, :slash, :letter],
+      [:letter, :slash, :space, :letter],
+      [:letter, :slash, :digit],
+      [:digit, :slash],
+      [:digit, :slash, :digit],
+      [:digit, :space, :digit, :digit],
+      [:digit, :space, :space, :letter],
+    ],
+  )
 }
