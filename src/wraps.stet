@@ -3,6 +3,29 @@
 // A wrap is one line break, with all the spaces and tabs around it. It stands for a space inside a
 // spelling, or comes directly after a slash.
 
+const blanks = ascii_set(" \t")
+
+fn is_whitespace(byte: u8) -> Bool { byte is ' ' | '\t' | '\r' | '\n' }
+
+// If a wrap starts at `from`, returns where it ends.
+pub fn wrap_end(text: [u8], from: Int) -> Int? {
+  require 0 <= from <= text.size
+  claim if result is some(to) { is_wrap(text, from, to) }
+  claim every to in from..text.size {
+    if is_wrap(text, from, to) { result == to }
+  }
+
+  is_word_end =
+    0 < from < text.size and is_whitespace(text[from]) and not is_whitespace(text[from - 1])
+  if not is_word_end { return none }
+
+  line_end = text.skip(from, blanks)
+  if text.get(line_end) is not some('\r' | '\n') { return none }
+  break_size = if text[line_end..].starts_with("\r\n") { 2 } else { 1 }
+  to = text.skip(line_end + break_size, blanks)
+  if to == text.size or is_whitespace(text[to]) { none } else { to }
+}
+
 spec fn are_blanks(text: [u8], from: Int, to: Int) -> Bool {
   0 <= from <= to <= text.size and every i in from..to { text[i] is ' ' | '\t' }
 }
@@ -49,4 +72,15 @@ pub proof fn exact_bytes_are_written(spelling: [u8], text: [u8], start: Int) {
   if spelling.size > 0 {
     exact_bytes_are_written(spelling[..spelling.size - 1], text, start)
   }
+}
+
+test "a wrap is one line break, with any spaces and tabs around it" {
+  wrap = each("", " ", "\t  ") + each("\n", "\r\n", "\r") + each("", "\t", "  \t ")
+  expect wrap_end("P{wrap}21", 1) == 1 + wrap.size
+}
+
+test "a gap within a line, a blank line or the end of the text isn't a wrap" {
+  gap = each("", " ", "  ", "\t", "\n\n", "\n \n", "\r\r", "\n\r", "\r\n\t\r\n")
+  expect wrap_end("P{gap}21", 1) is none
+  expect wrap_end("P \n ", 1) is none
 }
