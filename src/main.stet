@@ -25,8 +25,6 @@ data TagOptions {
 Command is cli.Cli
 TagOptions is cli.Cli { out as "-o --out FOLDER", spellings as "-s --spellings FILE" }
 
-type TooManySpellings {}
-
 fn load_catalog(file: cli.File?) -> Catalog {
   var known = catalog.built_in()
   if file is some(named) { known.add_file(io.reader(named.path()).read_all()) }
@@ -47,7 +45,7 @@ fn tag_report(report: cli.File, finder: Finder, edit output: Copies) -> Text {
 
 // A report that fails doesn't stop the others.
 fn tag(reports: [cli.File], options: TagOptions) -> u8 {
-  finder = Finder.of(load_catalog(options.spellings).meanings) else fail TooManySpellings {}
+  finder = Finder.of(load_catalog(options.spellings).meanings)
   var inputs = reports.map(report => report.path())
   if options.spellings is some(file) { inputs.push(file.path()) }
 
@@ -96,7 +94,6 @@ fn main() -> u8 {
       io.Error(failure) => io.report(1, "sgtag: {failure}")
       BadLine(line) =>
         io.report(2, "sgtag: --spellings, line {line.number}: {line.problem.message}")
-      TooManySpellings(_) => io.report(2, "sgtag: --spellings has too much to hold in memory")
     }
   }
 }

@@ -1,8 +1,9 @@
 // Finds the symbols that a report mentions.
-import extra/multi_search { Match, Searcher }
 import ./boundary { can_end_word, can_start_word }
 import ./catalog { Meaning }
-import ./wraps { is_wrap, is_written }
+import ./readings { Reading }
+import ./trie { Trie }
+import ./wraps { is_wrap, is_written, wrap_end }
 
 // A symbol at text[start..end].
 pub data Mention { start: Int, end: Int, meaning: Meaning }
@@ -13,95 +14,28 @@ pub spec fn are_apart(mentions: [Mention], size: Int) -> Bool {
     and every i in 1..mentions.size { mentions[i - 1].end <= mentions[i].start }
 }
 
-spec fn occurs(text: [u8], spelling: Str, at: Int) -> Bool {
-  0 <= at <= text.size - spelling.size
-    and every k in 0..spelling.size { text[at + k] == spelling[k] }
+// Each of `spellings` stands for the same item of `meanings`.
+pub type Finder {
+  spellings: List<Text>,
+  meanings: List<Meaning>,
+  trie: Trie,
+  is_first_byte: [Bool; 256],  // With this, most of a report is passed over without the trie.
 }
-
-spec fn is_match(spellings: [Text], text: [u8], found: Match) -> Bool {
-  0 <= found.index < spellings.size
-    and occurs(text, spellings[found.index], found.start)
-    and found.end == found.start + spellings[found.index].size
-}
-
-// `found` is the leftmost match from `from` on, and the longest one there, ignoring boundaries.
-spec fn is_first_and_longest(spellings: [Text], text: [u8], from: Int, found: Match?) -> Bool {
-  (if found is some(first) { is_match(spellings, text, first) }) and every spelling in spellings {
-    every at in from..text.size + 1 {
-      if occurs(text, spelling, at) {
-        found is some(first)
-          and first.start <= at
-          and if first.start == at { at + spelling.size <= first.end }
-      }
-    }
-  }
-}
-
-// The searcher's needles are `spellings`, and each stands for the same item of `meanings`.
-pub type Finder { searcher: Searcher, spellings: List<Text>, meanings: List<Meaning> }
-  claim every text: [u8] {
-    every from in 0..text.size + 1 {
-      is_first_and_longest(@spellings, text, from, @searcher.find(text, from))
-    }
+  claim @trie.holds(@spellings) and @meanings.size == @spellings.size
+  claim every spelling in @spellings {
+    if spelling.size > 0 { @is_first_byte[spelling[0]] }
   }
 
-// Returns none if a spelling is empty, or if there are too many to hold.
-pub fn Finder.of(meanings: Map<Text, Meaning>) -> Finder? {
-  claim if result is some(finder) {
-    finder.spellings == meanings.keys() and finder.meanings == meanings.values()
-  }
+pub fn Finder.of(meanings: Map<Text, Meaning>) -> Finder {
+  claim result.spellings == meanings.keys() and result.meanings == meanings.values()
 
   spellings = meanings.keys()
-  var needles = List<[u8]>()
-  for index, spelling in spellings {
-    invariant needles.size == index and every i in 0..index { needles[i] == spellings[i].bytes }
-
-    needles.push(spelling.bytes)
+  var is_first_byte = [false; 256]
+  for spelling in spellings {
+    if spelling.get(0) is some(byte) { is_first_byte[byte] = true }
   }
 
-  searcher = try multi_search.compile(needles, :longest, ignore_case: false)
-  Finder { searcher, spellings, meanings: meanings.values() }
-}
-
-// Takes the longest match at some place, and returns the longest one there that ends a word.
-fn Finder.shorten_to_word(self, text: [u8], longest: Match) -> Match? {
-  require 0 <= longest.start <= longest.end <= text.size
-  proved require is_first_and_longest(@spellings, text, longest.start, longest)
-  claim if result is some(found) {
-    found.start == longest.start
-      and is_match(@spellings, text, found)
-      and can_end_word(text, found.end)
-  }
-
-  claim every spelling in @spellings {
-    if occurs(text, spelling, longest.start) and can_end_word(text, longest.start + spelling.size) {
-      result is some(found) and longest.start + spelling.size <= found.end
-    }
-  }
-
-  var found = longest
-  while not can_end_word(text, found.end) {
-    invariant found.start == longest.start and is_match(@spellings, text, found)
-    invariant every spelling in @spellings {
-      if occurs(text, spelling, longest.start)
-          and can_end_word(text, longest.start + spelling.size) {
-        longest.start + spelling.size <= found.end
-      }
-    }
-
-    // Cutting off the match's last byte rules it out, and keeps every shorter one.
-    shorter_text = text[..found.end - 1]
-    prove every spelling in @spellings {
-      if occurs(text, spelling, found.start) and found.start + spelling.size < found.end {
-        occurs(shorter_text, spelling, found.start)
-      }
-    }
-
-    found = try @searcher.find(shorter_text, found.start)
-    if found.start != longest.start { return none }
-  }
-
-  found
+  Finder { spellings, meanings: meanings.values(), trie: Trie.of(spellings), is_first_byte }
 }
 
 spec fn Finder.is_spelling(self, text: [u8], start: Int, end: Int) -> Bool {
@@ -138,27 +72,85 @@ spec fn Finder.word_starts_at(self, text: [u8], start: Int) -> Bool {
   any end in start..text.size + 1 { @is_word(text, start, end) }
 }
 
-fn Finder.next_mention(self, text: [u8], from: Int) -> Mention? {
-  require 0 <= from <= text.size
-  claim if result is some(mention) {
-    from <= mention.start <= mention.end <= text.size
-      and can_start_word(text, mention.start)
-      and can_end_word(text, mention.end)
+// The readings that are whole spellings end just where the spellings that start here do.
+spec fn Finder.are_all(self, found: [Reading], text: [u8], start: Int) -> Bool {
+  readings.are_true(found, @trie, text, start) and every end in start..text.size + 1 {
+    @is_spelling(text, start, end) == any reading in found {
+      reading.end == end and @trie.spelling_at(reading.node) is not none
+    }
+  }
+}
+
+// A lone digit at the start of a line is more likely to number an item of a list.
+fn Finder.is_lone_digit(self, text: [u8], found: [Reading], end: Int) -> Bool {
+  proved require 0 < end <= text.size
+  proved require every r in found { @trie.has_node(r.node) and 0 <= r.end <= text.size }
+  claim every start in 0..end {
+    if @are_all(found, text, start) { result == @wraps_one_digit(text, start, end) }
   }
 
-  claim if result is some(mention) { @is_longest_word(text, mention) }
-  claim every skipped in from..(result?.start else text.size) { not @word_starts_at(text, skipped) }
+  text[end - 1].is_digit() and found.any(shorter => {
+    @trie.spelling_at(shorter.node) is not none and wrap_end(text, shorter.end) == end - 1
+  })
+}
 
-  var at = from
-  while @searcher.find(text, at) is some(longest) {
-    invariant every skipped in from..at { not @word_starts_at(text, skipped) }
+// Of two readings with the same end, the earlier wins. `found` is only a list to work in.
+fn Finder.mention_at(self, text: [u8], start: Int, edit found: List<Reading>) -> Mention? {
+  require 0 <= start < text.size
+  claim if result is some(mention) { mention.start == start and @is_longest_word(text, mention) }
+  claim if result is none { not @word_starts_at(text, start) }
 
-    if can_start_word(text, longest.start) and @shorten_to_word(text, longest) is some(found) {
-      return Mention { start: found.start, end: found.end, meaning: @meanings[found.index] }
+  if not can_start_word(text, start) { return none }
+  readings.find(@trie, text, start, edit found)
+  prove @are_all(found, text, start)
+
+  var longest: Mention? = none
+  for done, reading in found {
+    invariant if longest is some(mention) {
+      mention.start == start
+        and @is_word(text, start, mention.end)
+        and any i in 0..@spellings.size {
+          is_written(@spellings[i].bytes, text, mention.start, mention.end)
+            and @meanings.get(i) == mention.meaning
+        }
     }
 
-    // Another spelling may start inside the one that was turned down.
-    at = longest.start + 1
+    invariant every i in 0..done {
+      if @trie.spelling_at(found[i].node) is not none and @is_word(text, start, found[i].end) {
+        longest is some(mention) and found[i].end <= mention.end
+      }
+    }
+
+    index = @trie.spelling_at(reading.node) else continue
+    if reading.end > (longest?.end else start)
+        and can_end_word(text, reading.end)
+        and not @is_lone_digit(text, found, reading.end) {
+      longest = Mention { start, end: reading.end, meaning: @meanings[index] }
+    }
+  }
+
+  longest
+}
+
+fn Finder.next_mention(self, text: [u8], from: Int, edit found: List<Reading>) -> Mention? {
+  require 0 <= from <= text.size
+  claim if result is some(mention) { from <= mention.start and @is_longest_word(text, mention) }
+  claim every skipped in from..(result?.start else text.size) { not @word_starts_at(text, skipped) }
+
+  for at in from..text.size {
+    invariant every skipped in from..at { not @word_starts_at(text, skipped) }
+
+    prove every spelling in @spellings {
+      every end in at + 1..text.size + 1 {
+        if is_written(spelling.bytes, text, at, end) { @is_first_byte[text[at]] }
+      }
+    } by {
+      wraps.first_byte_is_written(spelling.bytes, text, at, end)
+    }
+
+    if @is_first_byte[text[at]] and @mention_at(text, at, edit found) is some(mention) {
+      return mention
+    }
   }
 
   none
@@ -179,8 +171,8 @@ pub fn Finder.mentions(self, text: [u8]) -> List<Mention> {
     }
   }
 
-  var mentions = List<Mention>(), at = 0
-  while @next_mention(text, at) is some(mention) {
+  var mentions = List<Mention>(), at = 0, scratch = List<Reading>()
+  while @next_mention(text, at, edit scratch) is some(mention) {
     invariant every start in 0..at {
       if @word_starts_at(text, start) {
         any found in mentions { found.start <= start < found.end }

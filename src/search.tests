@@ -1,6 +1,4 @@
-fn built_in_finder() -> Finder {
-  Finder.of(catalog.built_in().meanings) else panic("no finder")
-}
+fn built_in_finder() -> Finder { Finder.of(catalog.built_in().meanings) }
 
 fn Finder.found_in(self, text: Str) -> List<Text> {
   @mentions(text).map(mention => "{text[mention.start..mention.end]}={mention.meaning.group}")
@@ -16,6 +14,22 @@ test "the longest spelling that lies between word boundaries wins" {
   expect finder.found_in("Pnma/Cmcm") == ["Pnma=62", "Cmcm=63"]
   expect finder.found_in("XP21/c Pnma2 2Pnma éPnma Pnmaé P21₁").is_empty()
   expect finder.found_in("").is_empty()
+}
+
+test "a wrap adds one digit only to what isn't yet a whole spelling" {
+  finder = built_in_finder()
+  expect finder.found_in("P 21\n3, P\n21\n3, R 3\n2") == ["P 21=4", "P\n21=4", "R 3=146"]
+  expect finder.found_in("P\n1, P 3\n2 1, P 3\n2\n1") == ["P\n1=1", "P 3\n2 1=150", "P 3\n2\n1=150"]
+  expect finder.found_in("P m\n-3, R 3\n2:H") == ["P m\n-3=200", "R 3\n2:H=155"]
+}
+
+test "a user's spelling wraps whatever its spaces, and one space is the first choice" {
+  var known = catalog.built_in()
+  known.add_file("P21/ c = P1\nH  3 = R3\nH 4 = P4\nH  4 = P2\nH\t6 = P6\nx/y/ z = P3")
+  finder = Finder.of(known.meanings)
+  expect finder.found_in("H  3, H \n3, H\n3, H 3, H\n\n3") == ["H  3=146", "H \n3=146", "H\n3=146"]
+  expect finder.found_in("P21/\nc, H\n4, x/\ny/\nz") == ["P21/\nc=1", "H\n4=75", "x/\ny/\nz=143"]
+  expect finder.found_in("H\t6, H\n6") == ["H\t6=168"]
 }
 
 test "every built-in spelling is found whole, with its meaning" {
@@ -169,7 +183,7 @@ fn expect_same_as_model(words: [List<Piece>], texts: [List<Piece>]) {
     }
   }
 
-  finder = Finder.of(spellings) else panic("no finder")
+  finder = Finder.of(spellings)
   for text in texts {
     expect finder.mentions(text_of(text)) == model(spellings, text)
   }

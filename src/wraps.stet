@@ -74,6 +74,23 @@ pub proof fn exact_bytes_are_written(spelling: [u8], text: [u8], start: Int) {
   }
 }
 
+pub proof fn first_byte_is_written(spelling: [u8], text: [u8], start: Int, end: Int) {
+  decreases spelling.size
+  claim if start < end and is_written(spelling, text, start, end) {
+    spelling.size > 0 and text[start] == spelling[0]
+  }
+
+  if spelling.size > 0 {
+    prove every size in 0..spelling.size {
+      every at in start + 1..end {
+        if is_written(spelling[..size], text, start, at) { text.get(start) == spelling[0] }
+      }
+    } by {
+      first_byte_is_written(spelling[..size], text, start, at)
+    }
+  }
+}
+
 test "a wrap is one line break, with any spaces and tabs around it" {
   wrap = each("", " ", "\t  ") + each("\n", "\r\n", "\r") + each("", "\t", "  \t ")
   expect wrap_end("P{wrap}21", 1) == 1 + wrap.size
