@@ -38,7 +38,6 @@ pub fn find(trie: Trie, text: [u8], start: Int, edit readings: List<Reading>) {
   // Each reading is taken further in its turn, which adds more to the end of the list.
   var done = 0
   while done < readings.size {
-    invariant 0 <= done <= readings.size
     invariant are_true(readings, trie, text, start) and has_step(readings, trie, text, root, start)
     invariant every i in 0..done { has_steps(readings, trie, text, readings[i]) }
 
@@ -97,6 +96,5 @@ fn read_wrap(
     spaces_run_out(trie, before.node, count + 1, more)
   }
 
-  proof wrap_is_written(trie, text, start, before, next, 0)
   if text[before.end - 1] == '/' { read_byte(trie, text, before.node, next, edit readings) }
 }

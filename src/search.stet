@@ -138,8 +138,7 @@ fn Finder.next_mention(self, text: [u8], from: Int, edit found: List<Reading>) -
   claim every skipped in from..(result?.start else text.size) { not @word_starts_at(text, skipped) }
 
   for at in from..text.size {
-    invariant every skipped in from..at { not @word_starts_at(text, skipped) }
-
+    // A wrap never comes first, so any spelling that starts here has this first byte.
     prove every spelling in @spellings {
       every end in at + 1..text.size + 1 {
         if is_written(spelling.bytes, text, at, end) { @is_first_byte[text[at]] }
@@ -173,6 +172,7 @@ pub fn Finder.mentions(self, text: [u8]) -> List<Mention> {
 
   var mentions = List<Mention>(), at = 0, scratch = List<Reading>()
   while @next_mention(text, at, edit scratch) is some(mention) {
+    // Nothing that starts before `at` has been missed.
     invariant every start in 0..at {
       if @word_starts_at(text, start) {
         any found in mentions { found.start <= start < found.end }

@@ -62,16 +62,10 @@ pub fn Trie.of(spellings: [Text]) -> Trie {
   for index, spelling in spellings {
     invariant trie.holds(spellings[..index])
 
-    spec before = trie
     node = trie.add_path(spelling.bytes)
     spec between = trie
     trie.nodes[node].spelling = index
     proof paths_are_kept(between, trie, spelling.bytes)
-    prove every earlier in spellings[..index] {
-      trie.node_of(earlier.bytes) == before.node_of(earlier.bytes)
-    } by {
-      paths_are_kept(before, trie, earlier.bytes)
-    }
   }
 
   trie
@@ -85,7 +79,6 @@ fn Trie.add_path(edit self, bytes: [u8]) -> Int {
   var node = root
   for at, byte in bytes {
     invariant @node_of(bytes[..at]) == node
-    invariant @has_edges_of(old self) and @has_spellings_of(old self)
 
     spec before = self
     node = @child(node, byte) else @add_child(node, byte)

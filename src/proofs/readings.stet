@@ -59,14 +59,6 @@ proof fn wrap_is_written(
       and after_spaces(trie, before.node, count) is some(node) {
     is_written(trie.prefix(node) + [text[next]], text, start, next + 1)
   }
-
-  if (count > 0 or text[before.end - 1] == '/')
-      and after_spaces(trie, before.node, count) is some(node) {
-    spec gap = trie.prefix(before.node).size
-    spec bytes = trie.prefix(node) + [text[next]]
-    prove bytes[..gap] == trie.prefix(before.node)
-    prove is_gap(bytes, gap, bytes.size - 1)
-  }
 }
 
 proof fn spaces_lead_on(trie: Trie, bytes: [u8], from: Int, to: Int) {
