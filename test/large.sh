@@ -23,3 +23,30 @@ done
 
 "$PROGRAM" untag unclosed.txt > untagged
 cmp untagged unclosed.txt
+
+# Filling a report into lines, however narrow, doesn't change its table.
+line='Sample 12 is in P 21 21 21, or P 32 21, or P 21 / c, with F d -3 m :2 beside it.'
+for width in 8 17 72; do
+  yes "$line" | head -n 100000 | tr '\n' ' ' | fold -s -w "$width" > filled.txt
+  "$PROGRAM" tag filled.txt --out tagged > table.csv
+  diff - table.csv <<TABLE
+report,group,symbol,settings,mentions
+filled.txt,14,P21/c,81,100000
+filled.txt,19,P212121,115,100000
+filled.txt,154,P3221,443,100000
+filled.txt,227,Fd-3m,526,100000
+TABLE
+  "$PROGRAM" untag tagged/filled.txt > untagged
+  cmp untagged filled.txt
+done
+
+# A wrap may have any number of spaces, and every line may start a symbol that comes to nothing.
+spaces() { head -c 10000000 /dev/zero | tr '\0' ' '; }
+{ printf 'P 21'; spaces; echo; spaces; printf '21 21'; spaces; } > wide.txt
+yes P | head -n 2000000 > letters.txt
+"$PROGRAM" tag wide.txt letters.txt --out tagged > table.csv
+diff - table.csv <<TABLE
+report,group,symbol,settings,mentions
+wide.txt,19,P212121,115,1
+letters.txt,,,,0
+TABLE
