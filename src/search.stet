@@ -58,13 +58,16 @@ spec fn Finder.is_word(self, text: [u8], start: Int, end: Int) -> Bool {
     and not @wraps_one_digit(text, start, end)
 }
 
-// The mention is a spelling, with its meaning, and no longer one starts there and ends a word.
+// The mention may be tagged, and has the meaning of a spelling that's written there.
+spec fn Finder.is_known_word(self, text: [u8], mention: Mention) -> Bool {
+  @is_word(text, mention.start, mention.end) and any i in 0..@spellings.size {
+    is_written(@spellings[i].bytes, text, mention.start, mention.end)
+      and @meanings.get(i) == mention.meaning
+  }
+}
+
 spec fn Finder.is_longest_word(self, text: [u8], mention: Mention) -> Bool {
-  @is_word(text, mention.start, mention.end)
-    and (any i in 0..@spellings.size {
-      is_written(@spellings[i].bytes, text, mention.start, mention.end)
-        and @meanings.get(i) == mention.meaning
-    })
+  @is_known_word(text, mention)
     and every end in mention.end + 1..text.size + 1 { not @is_word(text, mention.start, end) }
 }
 
@@ -73,7 +76,7 @@ spec fn Finder.word_starts_at(self, text: [u8], start: Int) -> Bool {
 }
 
 // The readings that are whole spellings end just where the spellings that start here do.
-spec fn Finder.are_all(self, found: [Reading], text: [u8], start: Int) -> Bool {
+spec fn Finder.lists_every_spelling(self, found: [Reading], text: [u8], start: Int) -> Bool {
   readings.are_true(found, @trie, text, start) and every end in start..text.size + 1 {
     @is_spelling(text, start, end) == any reading in found {
       reading.end == end and @trie.spelling_at(reading.node) is not none
@@ -84,9 +87,12 @@ spec fn Finder.are_all(self, found: [Reading], text: [u8], start: Int) -> Bool {
 // A lone digit at the start of a line is more likely to number an item of a list.
 fn Finder.is_lone_digit(self, text: [u8], found: [Reading], end: Int) -> Bool {
   proved require 0 < end <= text.size
-  proved require every r in found { @trie.has_node(r.node) and 0 <= r.end <= text.size }
+  proved require every reading in found {
+    @trie.has_node(reading.node) and 0 <= reading.end <= text.size
+  }
+
   claim every start in 0..end {
-    if @are_all(found, text, start) { result == @wraps_one_digit(text, start, end) }
+    if @lists_every_spelling(found, text, start) { result == @wraps_one_digit(text, start, end) }
   }
 
   text[end - 1].is_digit() and found.any(shorter => {
@@ -102,27 +108,23 @@ fn Finder.mention_at(self, text: [u8], start: Int, edit found: List<Reading>) ->
 
   if not can_start_word(text, start) { return none }
   readings.find(@trie, text, start, edit found)
-  prove @are_all(found, text, start)
+  prove @lists_every_spelling(found, text, start)
 
+  // The longer readings tend to come last, so going backward saves testing the shorter ones.
   var longest: Mention? = none
-  for done, reading in found {
+  for at, reading in reverse found {
     invariant if longest is some(mention) {
-      mention.start == start
-        and @is_word(text, start, mention.end)
-        and any i in 0..@spellings.size {
-          is_written(@spellings[i].bytes, text, mention.start, mention.end)
-            and @meanings.get(i) == mention.meaning
-        }
+      mention.start == start and @is_known_word(text, mention)
     }
 
-    invariant every i in 0..done {
+    invariant every i in at..found.size {
       if @trie.spelling_at(found[i].node) is not none and @is_word(text, start, found[i].end) {
         longest is some(mention) and found[i].end <= mention.end
       }
     }
 
     index = @trie.spelling_at(reading.node) else continue
-    if reading.end > (longest?.end else start)
+    if reading.end >= (longest?.end else start)
         and can_end_word(text, reading.end)
         and not @is_lone_digit(text, found, reading.end) {
       longest = Mention { start, end: reading.end, meaning: @meanings[index] }

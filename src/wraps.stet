@@ -8,7 +8,7 @@ const blanks = ascii_set(" \t")
 fn is_whitespace(byte: u8) -> Bool { byte is ' ' | '\t' | '\r' | '\n' }
 
 // If a wrap starts at `from`, returns where it ends.
-pub fn wrap_end(text: [u8], from: Int) -> Int? {
+pub inline fn wrap_end(text: [u8], from: Int) -> Int? {
   require 0 <= from <= text.size
   claim if result is some(to) { is_wrap(text, from, to) }
   claim every to in from..text.size {
