@@ -1,27 +1,28 @@
 # Notes
 
 ## Open questions
-- **What is a setting number?** SPEC.md doesn't say. It's the setting's position, from 1 to 530, in
-  the list in International Tables Vol. B, which spglib calls the Hall number.
-- **What if the longest spelling runs into a letter or a digit?** The longest one that does end at
-  a word boundary wins. That's right for `P 21 3rd run`, which is P 21. But it also finds P21 in
-  the typo `P21/x`, since a slash is a boundary.
-- **Should a symbol match across a line break, or a run of spaces?** It doesn't, since that would
-  also join a symbol to a number in the next line or column. So `P 21 21 21`, wrapped before its
-  last 21, is tagged as P 21.
-- **Does "every spelling" include ordinary words, such as An, Pa and Pb?** No. README.md lists those
-  that are left out, and a user can add them.
+- **Which spelling is meant, if a wrap fits two?** That takes a user's spelling, such as `P21/ c`
+  beside `P21/c`, with another meaning. The wrap is read as one space if it can be, then as several,
+  and last as nothing after a slash.
 
 ## Rules that must always hold
-1. Removing the tags from a copy gives back the report, byte for byte, whatever was in it.
+1. Removing the tags from a copy gives back the report, byte for byte, whatever was in it, with
+   every line break and indent.
 2. Tags never overlap.
 3. No letter or digit touches a tagged span on either side.
 4. No symbol is missed, and when several spellings start at the same place, the longest wins.
 5. A tag names the group and the setting that the symbol stands for.
 6. The table lists just the groups that are tagged in each copy.
 7. A run never overwrites one of its inputs, or one report's copy with another's.
+8. A symbol gets the same group and setting wrapped as on one line, but for the rule on one digit.
 
 ## Other rules
+- The longest spelling that ends at a word boundary wins. So `P 21 3rd run` is P 21, and the typo
+  `P21/x` is tagged as P21.
+- The rule on one digit is about a symbol's last wrap, and the digits 0 to 9. So `R 3` above `2:H`
+  is R32:H, and `P 3` above `2` above `1` is P321.
+- A run of spaces or a tab in a user's spelling matches itself. A wrap may stand for the whole run
+  of spaces, but not for a gap that has a tab.
 - Letters and digits of every script join a word, and so do subscripts, superscripts and combining
   marks. An underscore doesn't. A byte that isn't UTF-8 counts as its Latin-1 character.
 - Spellings are matched exactly, so `p21/c` isn't a symbol. A user's spelling gets no other styles.

@@ -62,20 +62,41 @@ setting, but not its group.
     report.txt,14,P21/c,81 82,2
     report.txt,227,Fd-3m,526,1
 
+## Wrapped symbols
+A *wrap* is one line break (LF, CR LF or CR), with any spaces or tabs around it. It may stand for a
+space inside any spelling, including yours, or come directly after a slash inside one. So `P 21`
+above `21 21` is group 19, and `P 21/` above `c` is group 14. A wrapped symbol is one mention, and
+its tags go around the wrap, which is unchanged. A blank line ends a symbol, and so does a tab or a
+run of spaces within a line.
+
+A wrap never adds just one digit to what's already a whole spelling. So `P21` above `3. Cell` is
+P21, while `P 21 21` above `2` is group 18.
+
+The text can't always tell which was meant, so check symbols at the ends of lines for these:
+- A symbol that really is wrapped before such a digit is cut short. `P 21` above `3` gets group 4,
+  though P 21 3 is group 198.
+- A line that only happens to continue a symbol is joined to it. `P 32` above `21 reflections` gets
+  group 154, and `vitamin C` above `2. Results` gets group 5.
+- A break anywhere else isn't a wrap. `P21` above `/c` gets group 4, and so does a symbol like
+  `P 21 21 21` with a blank line or a page break after its first `21`.
+
 ## How sure it is
 Proved, for every report and every list of spellings:
 - Removing the tags from a copy gives back the report, byte for byte.
 - Tagged spans never overlap.
-- Each span is a listed spelling at word boundaries, and the longest such one that starts there.
-  No ASCII letter or digit touches it. Which other characters count as boundaries is only tested.
-- A listed spelling at word boundaries is passed over only if it starts inside a tagged span.
+- Each span is a listed spelling, on one line or wrapped, that lies at word boundaries and keeps the
+  rule on one digit. It's the longest such one that starts there. No ASCII letter or digit touches
+  it. Which other characters count as boundaries is only tested.
+- Such a spelling is passed over only if it starts inside a tagged span.
 - A spellings file never removes a built-in spelling or moves it to another group.
 
 Only tested:
 - Which spellings are listed, and the numbers in their tags. The list of settings was written
   without a copy of International Tables to hand. It's tested against separately written lists of
   the 230 names and their Hall numbers, but hasn't been compared with a published table.
+- That no wrapped built-in spelling can be read as another with other numbers, and which spelling
+  wins if one of yours makes that possible.
 - The table, reading and saving files, and that a copy never replaces an input or another copy from
   the same run.
 
-A report is held in memory. One of 1 GB, with 15 million symbols, took 6 seconds and 3 GB.
+A report is held in memory. One of 1 GB, with 23 million symbols, took 7 seconds and 3.6 GB.
