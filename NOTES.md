@@ -17,6 +17,8 @@
 8. A symbol gets the same group and setting wrapped as on one line, but for the rule on one digit.
 
 ## Other rules
+- A setting's number is its Hall number: its position in the list in International Tables Vol. B.
+- Ordinary words such as An, Pa and Pb aren't symbols, unless a user adds them.
 - The longest spelling that ends at a word boundary wins. So `P 21 3rd run` is P 21, and the typo
   `P21/x` is tagged as P21.
 - The rule on one digit is about a symbol's last wrap, and the digits 0 to 9. So `R 3` above `2:H`
