@@ -1,5 +1,5 @@
 // Finds the symbols that a report mentions.
-import ./boundary { can_end_word, can_start_word }
+import ./boundary { can_end_word, can_start_word, is_joined_after, is_joined_before }
 import ./catalog { Meaning }
 import ./readings { Reading }
 import ./trie { Trie }
@@ -53,8 +53,8 @@ spec fn Finder.wraps_one_digit(self, text: [u8], start: Int, end: Int) -> Bool {
 // text[start..end] may be tagged, if nothing longer starts there.
 spec fn Finder.is_word(self, text: [u8], start: Int, end: Int) -> Bool {
   @is_spelling(text, start, end)
-    and can_start_word(text, start)
-    and can_end_word(text, end)
+    and not is_joined_before(text, start)
+    and not is_joined_after(text, end)
     and not @wraps_one_digit(text, start, end)
 }
 
@@ -160,7 +160,7 @@ fn Finder.next_mention(self, text: [u8], from: Int, edit found: List<Reading>) -
 pub fn Finder.mentions(self, text: [u8]) -> List<Mention> {
   claim are_apart(result, text.size)
   claim every mention in result {
-    can_start_word(text, mention.start) and can_end_word(text, mention.end)
+    not is_joined_before(text, mention.start) and not is_joined_after(text, mention.end)
   }
 
   claim every mention in result { @is_longest_word(text, mention) }
