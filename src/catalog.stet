@@ -9,8 +9,14 @@ pub data Meaning {
   is_assumed: Bool = false,  // The spelling fits other settings of the group just as well.
 }
 
-// Returns the setting's number, with a ? if it's assumed.
+// A setting is shown as its number, with a ? if it's assumed.
+pub spec fn Meaning.shown_setting(self) -> [u8] {
+  signed_decimal(@setting) + if @is_assumed { "?".bytes } else { [] }
+}
+
 pub fn Meaning.setting_label(self) -> Text {
+  claim result.bytes == @shown_setting()
+
   if @is_assumed { "{@setting}?" } else { "{@setting}" }
 }
 

@@ -9,7 +9,7 @@ const closing_tag = "</sg>"
 const empty_tag = "<sg/>"
 
 fn opening_tag(meaning: Meaning) -> Text {
-  claim is_tag(result.bytes)
+  claim result.bytes == tag_for(meaning)
   claim never panics
   claim terminates
 
@@ -77,6 +77,20 @@ pub proof fn removing_undoes_adding(report: [u8], mentions: [Mention]) {
   tagged_reads_back(report, mentions, 0)
 }
 
+// The tags that a reader finds in a copy are those of the mentions, whatever the report's own text
+// has.
+pub proof fn only_mentions_are_tagged(report: [u8], mentions: [Mention]) {
+  require are_apart(mentions, report.size)
+  claim tags_in(add(report, mentions)) == tags_for(mentions)
+
+  tagged_reads_back(report, mentions, 0)
+}
+
+// A tag can't be taken for that of another group or setting, or hide that the setting is assumed.
+pub proof fn a_tag_has_one_meaning(a: Meaning, b: Meaning) {
+  claim if tag_for(a) == tag_for(b) { a == b }
+}
+
 spec fn begins_like_tag(text: [u8]) -> Bool {
   text.size >= 3
     and text[0] == '<'
@@ -96,13 +110,23 @@ spec fn escaped(text: [u8]) -> [u8] {
   [text[0]] + escaped(text[1..])
 }
 
+spec fn tag_for(meaning: Meaning) -> [u8] {
+  claim is_tag(result)
+
+  `<sg group="`.bytes
+    + signed_decimal(meaning.group)
+    + `" setting="`.bytes
+    + meaning.shown_setting()
+    + `">`.bytes
+}
+
 // The tagged copy of report[from..].
 spec fn tagged(report: [u8], mentions: [Mention], from: Int) -> [u8] {
   if not 0 <= from <= report.size { return [] }
   first = mentions.first() else return escaped(report[from..])
   if not from <= first.start <= first.end <= report.size { return [] }
   escaped(report[from..first.start]) + (
-    opening_tag(first.meaning).bytes + (
+    tag_for(first.meaning) + (
       escaped(report[first.start..first.end])
         + (closing_tag.bytes + tagged(report, mentions[1..], first.end))
     )
@@ -116,15 +140,32 @@ spec fn untagged(text: [u8]) -> [u8] {
   untagged(text[close + 1..])
 }
 
+// The text's tags in order, apart from the empty ones.
+spec fn tags_in(text: [u8]) -> List<List<u8>> {
+  if text.size == 0 { return [] }
+  if not begins_like_tag(text) { return tags_in(text[1..]) }
+  close = text.find('>') else return []
+  if text[..close + 1] == empty_tag.bytes { return tags_in(text[close + 1..]) }
+  [text[..close + 1]] + tags_in(text[close + 1..])
+}
+
+spec fn tags_for(mentions: [Mention]) -> List<List<u8>> {
+  first = mentions.first() else return []
+  [tag_for(first.meaning), closing_tag.bytes] + tags_for(mentions[1..])
+}
+
 proof fn tag_vanishes(tag: [u8], rest: [u8]) {
   require is_tag(tag)
   claim untagged(tag + rest) == untagged(rest)
+  claim tags_in(tag + rest)
+    == if tag == empty_tag.bytes { tags_in(rest) } else { [tag] + tags_in(rest) }
 }
 
 // What follows has to be a tag or nothing, or it could complete a <s at the end of the text.
 proof fn escaped_reads_back(text: [u8], rest: [u8]) {
   require rest.size == 0 or rest[0] == '<'
   claim untagged(escaped(text) + rest) == text + untagged(rest)
+  claim tags_in(escaped(text) + rest) == tags_in(rest)
 
   if text.size == 0 { return }
   escaped_reads_back(text[1..], rest)
@@ -135,6 +176,7 @@ proof fn tagged_reads_back(report: [u8], mentions: [Mention], from: Int) {
   require are_apart(mentions, report.size)
   require 0 <= from <= (mentions.first()?.start else report.size)
   claim untagged(tagged(report, mentions, from)) == report[from..]
+  claim tags_in(tagged(report, mentions, from)) == tags_for(mentions)
 
   if mentions.size == 0 {
     escaped_reads_back(report[from..], [])
@@ -150,6 +192,6 @@ proof fn tagged_reads_back(report: [u8], mentions: [Mention], from: Int) {
   tagged_reads_back(report, mentions[1..], first.end)
   tag_vanishes(closing_tag.bytes, after)
   escaped_reads_back(report[first.start..first.end], closed)
-  tag_vanishes(opening_tag(first.meaning).bytes, inside)  // As the closing tag did.
-  escaped_reads_back(report[from..first.start], opening_tag(first.meaning).bytes + inside)
+  tag_vanishes(tag_for(first.meaning), inside)  // As the closing tag did.
+  escaped_reads_back(report[from..first.start], tag_for(first.meaning) + inside)
 }
