@@ -1,3 +1,4 @@
+import system { FakeDisk }
 import server/scenarios { check_all_or_nothing }
 
 // This stands in for main, which would build its searcher again for every fault that's tried.
@@ -10,4 +11,25 @@ fn save_one_copy() -> u8 {
 test "whatever fails, a copy is the old one or the new one" with scenarios {
   files: List<(Str, [u8])> = [("a.txt", "the report"), ("out/a.txt", "the old copy")]
   scenarios.run(save_one_copy, autostart: false, files: files, () => check_all_or_nothing(""))
+}
+
+// The second a.txt would replace the copy of the first, and the copy of out/b.txt would replace it.
+test "whichever call fails, no input or saved copy is replaced"
+    with Fs, Disk, FileInfo, FileControl = FakeDisk.new() {
+  for name in ["a.txt", "1987/a.txt", "out/b.txt"] { Fs.files[name] = copy "a report".bytes }
+  Fs.failing_calls = [each(0..60)]
+
+  var copies = Copies.open("out", ["a.txt", "1987/a.txt", "out/b.txt"]) catch _ { return }
+  is_saved = {
+    copies.save("a.txt", "the first copy")
+    true
+  } catch _ {
+    false
+  }
+
+  _ = copies.save("1987/a.txt", "the second copy") catch _ {}
+  _ = copies.save("out/b.txt", "the third copy") catch _ {}
+
+  expect Fs.files.get("out/b.txt")?.utf8() == "a report"
+  if is_saved { expect Fs.files.get("out/a.txt")?.utf8() == "the first copy" }
 }
