@@ -1,20 +1,36 @@
 // Saves the tagged copies in one folder, without replacing a file that the run still needs.
 import io
 
-pub type WouldReplace = an_input | another_copy
+pub type WouldReplace = an_input | another_copy | an_unknown_file
 
 // Files are known by device and inode, since links and letter case give one file many names.
-pub type Copies { folder: Path, protected: Map<(Int, Int), WouldReplace> }
+type FileId = (Int, Int)
+
+// Where a path leads. It's unknown if the disk failed, and then it might lead to any file.
+type Target = file(FileId) | nothing | unknown
+
+fn look_up(path: Path) -> Target {
+  found = io.stat(path) catch e {
+    return if e.reason is :denied | :invalid { :nothing } else { :unknown }
+  }
+
+  if found is some(file) { :file((file.device, file.inode)) } else { :nothing }
+}
+
+pub type Copies { folder: Path, protected: Map<FileId, WouldReplace>, protects_all: Bool }
+
+fn Copies.protect(edit self, path: Path, reason: WouldReplace) {
+  match look_up(path) {
+    :file(id) => @protected[id] = reason
+    :unknown => @protects_all = true
+    :nothing => {}  // An input that can't be reached is reported when it's read.
+  }
+}
 
 pub fn Copies.open(folder: Path, inputs: [Path]) -> Copies {
   io.make_folders(folder)
-  var copies = Copies { folder, protected: Map() }
-  for input in inputs {
-    // An input that can't be reached is reported when it's read.
-    found = io.stat(input) catch _ { continue }
-    if found is some(file) { copies.protected[(file.device, file.inode)] = :an_input }
-  }
-
+  var copies = Copies { folder, protected: Map(), protects_all: false }
+  for input in inputs { copies.protect(input, :an_input) }
   copies
 }
 
@@ -22,11 +38,11 @@ pub fn Copies.open(folder: Path, inputs: [Path]) -> Copies {
 pub fn Copies.save(edit self, report_path: Str, contents: [u8]) {
   (before_slash, after_slash) = report_path.cut_last('/')
   path: Path = "{@folder}/{after_slash else before_slash}"
-  if io.stat(path) is some(file) and @protected.get((file.device, file.inode)) is some(reason) {
-    fail reason
+  if io.stat(path) is some(file) {
+    if @protected.get((file.device, file.inode)) is some(reason) { fail reason }
+    if @protects_all { fail WouldReplace.an_unknown_file }
   }
 
   io.save(path, contents)
-  saved = io.stat(path) else fail io.error(path, :missing)
-  @protected[(saved.device, saved.inode)] = :another_copy
+  @protect(path, :another_copy)
 }

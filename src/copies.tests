@@ -17,7 +17,8 @@ test "whatever fails, a copy is the old one or the new one" with scenarios {
 test "whichever call fails, no input or saved copy is replaced"
     with Fs, Disk, FileInfo, FileControl = FakeDisk.new() {
   for name in ["a.txt", "1987/a.txt", "out/b.txt"] { Fs.files[name] = copy "a report".bytes }
-  Fs.failing_calls = [each(0..60)]
+  good_calls = each(0..=100)
+  Fs.failing_calls = [good_calls]
 
   var copies = Copies.open("out", ["a.txt", "1987/a.txt", "out/b.txt"]) catch _ { return }
   is_saved = {
@@ -32,4 +33,26 @@ test "whichever call fails, no input or saved copy is replaced"
 
   expect Fs.files.get("out/b.txt")?.utf8() == "a report"
   if is_saved { expect Fs.files.get("out/a.txt")?.utf8() == "the first copy" }
+
+  // By the last run, every call has had its turn to fail.
+  if good_calls == 100 { expect not Fs.failing_calls.is_empty() }
+}
+
+test "after an input's look-up fails, new copies are saved but no file is replaced"
+    with Fs, Disk, FileInfo, FileControl = FakeDisk.new() {
+  Fs.files["out/old.txt"] = copy "an old copy".bytes
+  var copies = Copies.open("out", [])
+  Fs.failing_calls = [0]
+  copies.protect("a.txt", :an_input)
+
+  expect copies.save("old.txt", "a new copy") fails WouldReplace.an_unknown_file
+  expect copies.save("new.txt", "a new copy") succeeds
+}
+
+test "an input that's missing or out of reach doesn't stop an old copy from being replaced"
+    with Fs, Disk, FileInfo, FileControl = FakeDisk.new() {
+  for name in ["secret.txt", "out/a.txt"] { Fs.files[name] = [] }
+  Fs.denied = ["secret.txt"]
+  var copies = Copies.open("out", ["gone.txt", "secret.txt"])
+  expect copies.save("a.txt", "a new copy") succeeds
 }
