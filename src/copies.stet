@@ -10,6 +10,13 @@ type FileId = (Int, Int)
 type Target = file(FileId) | nothing | unknown
 
 fn look_up(path: Path) -> Target {
+  claim io.stat(path) called
+  claim every io.stat(_) returned found {
+    result == if found is some(file) { :file((file.device, file.inode)) } else { :nothing }
+  }
+
+  claim every io.stat(_) failed e { result == :unknown or e.reason is :denied | :invalid }
+
   found = io.stat(path) catch e {
     return if e.reason is :denied | :invalid { :nothing } else { :unknown }
   }
@@ -18,6 +25,29 @@ fn look_up(path: Path) -> Target {
 }
 
 pub type Copies { folder: Path, protected: Map<FileId, WouldReplace>, protects_all: Bool }
+
+spec fn Copies.protects(self, target: Target) -> Bool {
+  match target {
+    :file(id) => @protected.has(id) or @protects_all
+    :unknown => @protects_all
+    :nothing => true
+  }
+}
+
+pub spec fn Copies.protects_each_target(self) -> Bool {
+  every look_up(_) returned target { @protects(target) }
+}
+
+// The disk has just said that the path is free, or leads to none of the files that were looked up.
+pub spec fn is_safe_to_save(path: Path) -> Bool {
+  last io.stat(checked) returned found
+    and checked == path
+    and if found is some(file) {
+      every look_up(_) returned target {
+        target != :unknown and target != :file((file.device, file.inode))
+      }
+    }
+}
 
 fn Copies.protect(edit self, path: Path, reason: WouldReplace) {
   match look_up(path) {
@@ -28,6 +58,11 @@ fn Copies.protect(edit self, path: Path, reason: WouldReplace) {
 }
 
 pub fn Copies.open(folder: Path, inputs: [Path]) -> Copies {
+  claim if succeeds { result.protects_each_target() }
+  claim if succeeds {
+    every input in inputs { look_up(input) called }
+  }
+
   io.make_folders(folder)
   var copies = Copies { folder, protected: Map(), protects_all: false }
   for input in inputs { copies.protect(input, :an_input) }
@@ -36,6 +71,14 @@ pub fn Copies.open(folder: Path, inputs: [Path]) -> Copies {
 
 // Saves the copy of the report at `report_path`, under the last name in that path.
 pub fn Copies.save(edit self, report_path: Str, contents: [u8]) {
+  claim before io.save(_, saved, _) { saved == contents }
+  claim succeeds == io.save returned _
+
+  // A copy is refused only if it would replace a protected file.
+  claim if fails WouldReplace(_) {
+    any io.stat(_) returned some(file) { (old self).protects(:file((file.device, file.inode))) }
+  }
+
   (before_slash, after_slash) = report_path.cut_last('/')
   path: Path = "{@folder}/{after_slash else before_slash}"
   if io.stat(path) is some(file) {

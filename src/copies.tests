@@ -56,3 +56,13 @@ test "an input that's missing or out of reach doesn't stop an old copy from bein
   var copies = Copies.open("out", ["gone.txt", "secret.txt"])
   expect copies.save("a.txt", "a new copy") succeeds
 }
+
+test "on a disk that ignores case, a name in capitals is the same file"
+    with Fs, Disk, FileInfo, FileControl = FakeDisk.new() {
+  Fs.ignores_case = true
+  Fs.files["out/b.txt"] = []
+  var copies = Copies.open("out", ["out/b.txt"])
+  copies.save("a.txt", "a copy")
+  expect copies.save("A.TXT", "a copy") fails WouldReplace.another_copy
+  expect copies.save("B.TXT", "a copy") fails WouldReplace.an_input
+}

@@ -25,6 +25,10 @@ data TagOptions {
 Command is cli.Cli
 TagOptions is cli.Cli { out as "-o --out FOLDER", spellings as "-s --spellings FILE" }
 
+// Only `tag` changes files, and it runs once.
+claim never uses files except [files.read, tag]
+claim before tag(_, _) { tag never called }
+
 fn load_catalog(file: cli.File?) -> Catalog {
   var known = catalog.built_in()
   if file is some(named) { known.add_file(io.reader(named.path()).read_all()) }
@@ -45,6 +49,23 @@ fn tag_report(report: cli.File, finder: Finder, edit output: Copies) -> Text {
 
 // A report that fails doesn't stop the others.
 fn tag(reports: [cli.File], options: TagOptions) -> u8 {
+  claim never uses files except [files.read, io.make_folders, io.save]
+
+  // No input is replaced, and nor is a copy that this run has saved.
+  // - It believes the disk's answers, so another program could still move a file in between.
+  claim before io.save(path, _, _) { copies.is_safe_to_save(path) }
+  claim before io.save(_, _, _) {
+    every report in reports { copies.look_up(report.path()) called }
+  }
+
+  claim before io.save(_, _, _) {
+    if options.spellings is some(file) { copies.look_up(file.path()) called }
+  }
+
+  claim before io.save(_, _, _) {
+    after io.save(saved, _, _) returned _ { copies.look_up(saved) called }
+  }
+
   finder = Finder.of(load_catalog(options.spellings).meanings)
   var inputs = reports.map(report => report.path())
   if options.spellings is some(file) { inputs.push(file.path()) }
@@ -53,6 +74,8 @@ fn tag(reports: [cli.File], options: TagOptions) -> u8 {
   var exit_code: u8 = 0
   var csv_table: Text = summary.header
   for report in reports {
+    invariant output.protects_each_target()
+
     lines = tag_report(report, finder, edit output) catch e {
       reason: LogLine = match e {
         io.Error(failure) => "{failure}"

@@ -30,7 +30,17 @@ mkdir links
 ln -s ../report.txt links/report.txt
 expect_exit 1 tag report.txt --out links
 expect_exit 1 tag links/report.txt --out .
+mkdir hard
+ln report.txt hard/report.txt
+expect_exit 1 tag report.txt --out hard
 cmp report.txt original
+
+# Nor is a copy, if a link gives it the name of the next one.
+echo Pnma > other.txt
+mkdir twins
+ln -s report.txt twins/other.txt
+expect_exit 1 tag report.txt other.txt --out twins
+cmp twins/report.txt tagged/report.txt
 
 expect_exit 0 --help
 grep -q usage stdout
