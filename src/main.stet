@@ -37,6 +37,22 @@ fn load_catalog(file: cli.File?) -> Catalog {
 
 // Saves the report's copy, and returns its lines of the table.
 fn tag_report(report: cli.File, finder: Finder, edit output: Copies) -> Text {
+  claim before io.reader(path) { path == report.path() }
+
+  // The copy and the lines are made from the same mentions, in the bytes that were read.
+  claim before Copies.save(_, name, contents) {
+    name == report.text()
+      and last io.Reader.read_all returned text
+      and contents == tags.add(text, finder.mentions(text))
+  }
+
+  claim if succeeds {
+    last io.Reader.read_all returned text
+      and result == summary.lines(report.text(), finder.mentions(text))
+  }
+
+  claim succeeds == Copies.save returned _
+
   text = io.reader(report.path()).read_all()
   if text.be16(0) is some(0xfffe | 0xfeff) {
     Log.line("sgtag: {report} looks like UTF-16, so save it as UTF-8 to have its symbols found")
@@ -45,6 +61,10 @@ fn tag_report(report: cli.File, finder: Finder, edit output: Copies) -> Text {
   mentions = finder.mentions(text)
   output.save(report.text(), tags.add(text, mentions))
   summary.lines(report.text(), mentions)
+}
+
+spec fn table_so_far() -> [u8] {
+  summary.header.bytes + tag_report.calls.flat_map(call => call.result?.bytes else [])
 }
 
 // A report that fails doesn't stop the others.
@@ -66,6 +86,20 @@ fn tag(reports: [cli.File], options: TagOptions) -> u8 {
     after io.save(saved, _, _) returned _ { copies.look_up(saved) called }
   }
 
+  // Reports are searched for the spellings that were loaded.
+  claim before tag_report(_, finder, _) {
+    last load_catalog(options.spellings) returned known
+      and identical(finder, Finder.of(known.meanings))
+  }
+
+  // Each report is tried, and the table has the lines of just those whose copies were saved.
+  claim if succeeds {
+    tag_report.calls.size == reports.size and every report in reports { tag_report(report) called }
+  }
+
+  claim if succeeds { io.printed() == table_so_far() }
+  claim if succeeds { (result == 0) == tag_report never failed }
+
   finder = Finder.of(load_catalog(options.spellings).meanings)
   var inputs = reports.map(report => report.path())
   if options.spellings is some(file) { inputs.push(file.path()) }
@@ -75,6 +109,7 @@ fn tag(reports: [cli.File], options: TagOptions) -> u8 {
   var csv_table: Text = summary.header
   for report in reports {
     invariant output.protects_each_target()
+    invariant csv_table.bytes == table_so_far()
 
     lines = tag_report(report, finder, edit output) catch e {
       reason: LogLine = match e {
@@ -98,6 +133,10 @@ fn tag(reports: [cli.File], options: TagOptions) -> u8 {
 }
 
 fn untag(file: Path?) {
+  claim if succeeds {
+    last io.Reader.read_all returned text and io.printed() == tags.remove(text)
+  }
+
   text = io.reader_or_stdin(file).read_all()
   io.with_stdout(add => add(tags.remove(text)))
 }

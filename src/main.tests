@@ -1,4 +1,5 @@
 // These tests run the real main on a simulated machine.
+import csv
 import server/scenarios { CommandResult, read_file, read_file_bytes, run_command, write_file }
 
 const quartz = "Quartz is P 32 2 1.\r\n"
@@ -37,6 +38,29 @@ test "the table has the groups of each report" with scenarios {
     expect run_command("tag a.txt blank.txt 1987/quartz.txt -o out")
       == CommandResult { stdout: expected }
     expect read_file("out/blank.txt") == ""
+  })
+}
+
+// Returns the group and the setting in each opening tag.
+fn tags_in(tagged: Str) -> List<(Text, Text)> {
+  tagged.split_text(`<sg group="`).list()[1..].map(rest => {
+    parts = rest.split('"').list()
+    ("{parts[0]}", "{parts[2]}")
+  })
+}
+
+test "the table lists just the tags in the copy, for every setting" with scenarios {
+  with_tool(() => {
+    symbols = settings.all.map(setting => setting.full_symbols[0].spaced())
+    write_file("a.txt", symbols.reversed().join("; ") + ` <sg group="2" setting="1">`)
+    rows = csv.rows(run_command("tag a.txt -o out").stdout, ',')[1..]
+    found = tags_in(read_file("out/a.txt") else panic("the copy is missing"))
+    expect found.size == 530 and rows.size == 230
+    for index, row in rows {
+      labels = found.filter(((group, _)) => group == row[1]).map(((_, setting)) => setting)
+      expect row[1] == "{index + 1}" and row[4] == "{labels.size}"
+      expect Set.of(row[3].words().map(word => "{word}")) == Set.of(labels)
+    }
   })
 }
 
