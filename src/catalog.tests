@@ -64,6 +64,14 @@ test "a file adds spellings" {
     == ["146 433", "2 2?", "14 81", "146 433", "14 81", "-"]
 }
 
+test "a file's lines may end as a report's do" {
+  var catalog = built_in()
+  end = each("\n", "\r\n", "\r")
+  catalog.add_file("# Ours{end}H3 = R3:H{end}H32 = R32:H{end}")
+  expect catalog.look_up(["H3", "H32"]) == ["146 433", "155 444"]
+  expect catalog.add_file("{end}{end}H3") fails BadLine { number: 3, problem: :bad_line }
+}
+
 test "a file may settle a built-in spelling's setting, and repeat itself" {
   var catalog = built_in()
   catalog.add_file("Fd-3m = Fd-3m:2\nFd-3m = F d -3 m :2\n")
