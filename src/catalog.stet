@@ -75,7 +75,8 @@ pub fn Catalog.add_file(edit self, file: [u8]) {
   claim every spelling, meaning in old @meanings { @meanings.get(spelling)?.group == meaning.group }
 
   var added = Set<Text>(), number = 0
-  for bytes in (file.strip_prefix("\u{feff}") else file).split('\n') {
+  text = (file.strip_prefix("\u{feff}") else file).replace("\r\n", "\n").replace("\r", "\n")
+  for bytes in text.split('\n') {
     number += 1
     line = unicode.trim(bytes.utf8() else fail BadLine { number, problem: :not_utf8 })
     if line.is_empty() or line.starts_with("#") { continue }
