@@ -1,7 +1,7 @@
 // The list of spellings, and what each one stands for.
-import unicode
 import ./notation
 import ./settings { Group, Setting, SettingNumber }
+import ./spellings_file { Line }
 
 pub data Meaning {
   group: Group,
@@ -69,38 +69,31 @@ pub table Problem | message: LogLine {
 
 pub data BadLine { number: Int, problem: Problem }
 
-// Adds the spellings in a user's file, whose lines are blank, # comments or SPELLING = SYMBOL.
 pub fn Catalog.add_file(edit self, file: [u8]) {
   // No spelling is lost, or moved to another group.
   claim every spelling, meaning in old @meanings { @meanings.get(spelling)?.group == meaning.group }
 
-  var added = Set<Text>(), number = 0
-  text = (file.strip_prefix("\u{feff}") else file).replace("\r\n", "\n").replace("\r", "\n")
-  for bytes in text.split('\n') {
-    number += 1
-    line = unicode.trim(bytes.utf8() else fail BadLine { number, problem: :not_utf8 })
-    if line.is_empty() or line.starts_with("#") { continue }
-    @add_line(line, edit added) catch problem { fail BadLine { number, problem } }
+  var added = Set<Text>()
+  for index, line in spellings_file.parse(file) {
+    @add_line(line, edit added) catch problem { fail BadLine { number: index + 1, problem } }
   }
 }
 
-fn Catalog.add_line(edit self, line: Str, edit added: Set<Text>) {
-  (left, some(right)) = line.cut_last('=') else fail Problem.bad_line
-  spelling = unicode.trim(left)
-  if spelling.is_empty() { fail Problem.bad_line }
+fn Catalog.add_line(edit self, line: Line, edit added: Set<Text>) {
+  entry = match line {
+    :entry(entry) => entry
+    :skipped => return
+    :malformed => fail Problem.bad_line
+    :not_utf8 => fail Problem.not_utf8
+  }
 
-  meaning = @meaning_of(unicode.trim(right)) else fail Problem.unknown_symbol
-  if @meanings.get(spelling) is some(known) {
+  var meaning = @meanings.get(entry.symbol) else fail Problem.unknown_symbol
+  if entry.is_assumed { meaning.is_assumed = true }
+  if @meanings.get(entry.spelling) is some(known) {
     if known.group != meaning.group { fail Problem.other_group }
-    if known != meaning and added.has(spelling) { fail Problem.other_setting }
+    if known != meaning and added.has(entry.spelling) { fail Problem.other_setting }
   }
 
-  @meanings[spelling] = meaning
-  added.add(spelling)
-}
-
-// A ? after the symbol marks its setting as assumed.
-fn Catalog.meaning_of(self, symbol: Str) -> Meaning? {
-  doubted = symbol.strip_suffix("?") else return @meanings.get(symbol)
-  Meaning { ..try @meanings.get(unicode.trim(doubted)), is_assumed: true }
+  @meanings[entry.spelling] = meaning
+  added.add(entry.spelling)
 }

@@ -1,0 +1,53 @@
+// Reads a user's file of spellings, whose lines are blank, # comments or SPELLING = SYMBOL.
+import unicode
+
+// A ? after the symbol marks its setting as assumed.
+pub data Entry { spelling: Text, symbol: Text, is_assumed: Bool }
+
+pub type Line = entry(Entry) | skipped | malformed | not_utf8
+
+pub fn parse(file: [u8]) -> List<Line> {
+  claim result.size == lines_in(file).size
+  claim every i, bytes in lines_in(file) { result[i].is_read_from(bytes) }
+
+  text = (file.strip_prefix("\u{feff}") else file).replace("\r\n", "\n").replace("\r", "\n")
+  text.split('\n').list().map(bytes => parse_line(bytes))
+}
+
+fn parse_line(bytes: [u8]) -> Line {
+  claim result.is_read_from(bytes)
+
+  line = unicode.trim(bytes.utf8() else return :not_utf8)
+  if line.is_empty() or line.starts_with("#") { return :skipped }
+
+  (left, some(right)) = line.cut_last('=') else return :malformed
+  spelling = unicode.trim(left)
+  if spelling.is_empty() { return :malformed }
+
+  symbol = unicode.trim(right)
+  doubted =
+    symbol.strip_suffix("?") else return :entry(Entry { spelling, symbol, is_assumed: false })
+  :entry(Entry { spelling, symbol: unicode.trim(doubted), is_assumed: true })
+}
+
+// A line ends at LF, CR LF or CR. A byte-order mark isn't part of the first.
+spec fn lines_in(file: [u8]) -> List<List<u8>> {
+  body = if file.starts_with("\u{feff}") { file[3..] } else { file }
+  body.replace("\r\n", "\n").replace("\r", "\n").parts('\n')
+}
+
+spec fn Line.is_read_from(self, bytes: [u8]) -> Bool {
+  text = bytes.utf8() else return self is :not_utf8
+  line = unicode.trim(text)
+  if line.size == 0 or line[0] == '#' { return self is :skipped }
+
+  // A spelling may have an = in it, so the last one counts.
+  equals = line.find_last('=') else return self is :malformed
+  left = unicode.trim(line[..equals])
+  right = unicode.trim(line[equals + 1..])
+  if left.size == 0 { return self is :malformed }
+  self is :entry(entry)
+    and entry.spelling == left
+    and entry.is_assumed == right.ends_with("?")
+    and entry.symbol == if entry.is_assumed { unicode.trim(right[..right.size - 1]) } else { right }
+}

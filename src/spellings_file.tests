@@ -1,0 +1,13 @@
+test "an entry reads back, whatever spaces are around its parts" {
+  spelling = each("H3", "No. = 14", "a  b", "a#", "P2₁?")
+  gap = each("", " ", "\t\u{a0}")
+  is_assumed = each(false, true)
+  mark = if is_assumed { "?" } else { "" }
+  expect parse("{gap}{spelling}{gap}={gap}R 3 :H{gap}{mark}{gap}")
+    == [Line.entry(Entry { spelling, symbol: "R 3 :H", is_assumed })]
+}
+
+test "one file may mix its line ends" {
+  expect parse("\u{feff}#\ra\r\n\r=\n # b = c")
+    == [Line.skipped, :malformed, :skipped, :malformed, :skipped]
+}
