@@ -1,7 +1,7 @@
 // The list of spellings, and what each one stands for.
 import ./notation
 import ./settings { Group, Setting, SettingNumber }
-import ./spellings_file { Line }
+import ./spellings_file { Entry, Line }
 
 pub data Meaning {
   group: Group,
@@ -69,12 +69,101 @@ pub table Problem | message: LogLine {
 
 pub data BadLine { number: Int, problem: Problem }
 
+// What the spelling stands for once these lines have been added, one after another.
+spec fn Catalog.meaning_after(self, lines: [Line], spelling: Text) -> Meaning? {
+  last = lines.last() else return @meanings.get(spelling)
+  earlier = lines[..lines.size - 1]
+  if last is :entry(entry) and entry.spelling == spelling {
+    @meaning_given(earlier, entry)
+  } else {
+    @meaning_after(earlier, spelling)
+  }
+}
+
+// An entry gives the meaning that its symbol has after the earlier lines.
+spec fn Catalog.meaning_given(self, earlier: [Line], entry: Entry) -> Meaning? {
+  known = try @meaning_after(earlier, entry.symbol)
+  Meaning { ..known, is_assumed: known.is_assumed or entry.is_assumed }
+}
+
+spec fn names(lines: [Line], spelling: Text) -> Bool {
+  any line in lines { line is :entry(entry) and entry.spelling == spelling }
+}
+
+// What's wrong with a line that follows these, if anything is.
+spec fn Catalog.problem_after(self, earlier: [Line], line: Line) -> Problem? {
+  match line {
+    :skipped => none
+    :malformed => :bad_line
+    :not_utf8 => :not_utf8
+    :entry(entry) => {
+      given = @meaning_given(earlier, entry) else return :unknown_symbol
+      known = try @meaning_after(earlier, entry.spelling)
+      if known.group != given.group { return :other_group }
+      if known != given and names(earlier, entry.spelling) { :other_setting } else { none }
+    }
+  }
+}
+
+spec fn Catalog.accepts(self, lines: [Line]) -> Bool {
+  every i in 0..lines.size { @problem_after(lines[..i], lines[i]) is none }
+}
+
 pub fn Catalog.add_file(edit self, file: [u8]) {
+  spec was = old self
+  spec lines = spellings_file.parse(file)
+
+  // A file is refused only for a mistake, and the first is reported.
+  claim succeeds == was.accepts(lines)
+  claim if fails BadLine { number, problem } {
+    1 <= number <= lines.size
+      and was.accepts(lines[..number - 1])
+      and was.problem_after(lines[..number - 1], lines[number - 1]) == problem
+  }
+
+  // Every line is obeyed, and no later one undoes it.
+  claim if succeeds {
+    every i in 0..lines.size {
+      if lines[i] is :entry(entry) {
+        @meanings.get(entry.spelling) == was.meaning_given(lines[..i], entry)
+      }
+    }
+  }
+
+  // A spelling that the file doesn't name is neither added nor changed.
+  claim every spelling: Text {
+    names(lines, spelling) or @meanings.get(spelling) == was.meanings.get(spelling)
+  }
+
   // No spelling is lost, or moved to another group.
-  claim every spelling, meaning in old @meanings { @meanings.get(spelling)?.group == meaning.group }
+  claim every spelling, meaning in was.meanings { @meanings.get(spelling)?.group == meaning.group }
+
+  // A file can't pair a group with another group's setting.
+  claim every _, meaning in @meanings {
+    any _, known in was.meanings {
+      known.group == meaning.group and known.setting == meaning.setting
+    }
+  }
 
   var added = Set<Text>()
   for index, line in spellings_file.parse(file) {
+    invariant every spelling: Text {
+      @meanings.get(spelling) == was.meaning_after(lines[..index], spelling)
+    }
+
+    invariant every spelling: Text { added.has(spelling) == names(lines[..index], spelling) }
+    invariant every spelling: Text {
+      added.has(spelling) or @meanings.get(spelling) == was.meanings.get(spelling)
+    }
+
+    invariant was.accepts(lines[..index])
+    invariant every i in 0..index {
+      if lines[i] is :entry(entry) {
+        @meanings.get(entry.spelling) is not none
+          and @meanings.get(entry.spelling) == was.meaning_given(lines[..i], entry)
+      }
+    }
+
     @add_line(line, edit added) catch problem { fail BadLine { number: index + 1, problem } }
   }
 }

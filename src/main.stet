@@ -30,6 +30,21 @@ claim never uses files except [files.read, tag]
 claim before tag(_, _) { tag never called }
 
 fn load_catalog(file: cli.File?) -> Catalog {
+  claim before io.reader(path) { file is some(named) and path == named.path() }
+  claim before Catalog.add_file(known, bytes) {
+    identical(known, catalog.built_in())
+      and last io.Reader.read_all returned bytes_read
+      and bytes == bytes_read
+  }
+
+  claim if succeeds {
+    if file is none {
+      identical(result, catalog.built_in())
+    } else {
+      any Catalog.add_file(known, _) returned _ { identical(result, known) }
+    }
+  }
+
   var known = catalog.built_in()
   if file is some(named) { known.add_file(io.reader(named.path()).read_all()) }
   known
