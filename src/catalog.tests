@@ -50,6 +50,14 @@ test "every setting has a spelling that stands for it alone" {
   }
 }
 
+// A wrap is proved to change only whitespace, so no wrapping can give a symbol other numbers.
+test "built-in spellings that differ only in their spaces mean the same" {
+  var by_letters = Map<Text, Meaning>()
+  for spelling, meaning in built_in().meanings {
+    expect by_letters.get_or_insert(spelling.words().list().join(""), meaning) == meaning
+  }
+}
+
 test "ordinary words aren't symbols" {
   catalog = built_in()
   catalog.expect_all("-", ["An", "Pa", "Pb", "A 2", "PMMA", "PM", "CC", "p21", ""])

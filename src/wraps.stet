@@ -74,6 +74,53 @@ pub proof fn exact_bytes_are_written(spelling: [u8], text: [u8], start: Int) {
   }
 }
 
+// On one line, a spelling is written only by its exact bytes. So no other spelling fits there.
+pub proof fn one_line_is_exact(spelling: [u8], text: [u8], start: Int, end: Int) {
+  require is_written(spelling, text, start, end)
+  require every i in start..end { text[i] is not '\r' | '\n' }
+  claim text[start..end] == spelling
+
+  if spelling.size > 0 {
+    one_line_is_exact(spelling[..spelling.size - 1], text, start, end - 1)
+  }
+}
+
+spec fn without_whitespace(bytes: [u8]) -> [u8] {
+  bytes.filter(byte => byte is not ' ' | '\t' | '\r' | '\n')
+}
+
+// However a spelling is wrapped, only its whitespace differs.
+pub proof fn only_whitespace_differs(spelling: [u8], text: [u8], start: Int, end: Int) {
+  decreases spelling.size
+  claim if is_written(spelling, text, start, end) {
+    without_whitespace(text[start..end]) == without_whitespace(spelling)
+  }
+
+  if spelling.size == 0 or not is_written(spelling, text, start, end) { return }
+  last = spelling.size - 1
+  only_whitespace_differs(spelling[..last], text, start, end - 1)
+  prove every gap in 1..last + 1 {
+    every wrap in start..end {
+      if is_gap(spelling, gap, last)
+          and is_wrap(text, wrap, end - 1)
+          and is_written(spelling[..gap], text, start, wrap) {
+        without_whitespace(text[start..end]) == without_whitespace(spelling)
+      }
+    }
+  } by {
+    only_whitespace_differs(spelling[..gap], text, start, wrap)
+    whitespace_vanishes(spelling, 0, gap, last)
+    whitespace_vanishes(text, start, wrap, end - 1)
+  }
+}
+
+proof fn whitespace_vanishes(bytes: [u8], start: Int, from: Int, to: Int) {
+  require 0 <= start <= from <= to < bytes.size
+  require every i in from..to { bytes[i] is ' ' | '\t' | '\r' | '\n' }
+  claim without_whitespace(bytes[start..to + 1])
+    == without_whitespace(bytes[start..from]) + without_whitespace([bytes[to]])
+}
+
 pub proof fn first_byte_is_written(spelling: [u8], text: [u8], start: Int, end: Int) {
   decreases spelling.size
   claim if start < end and is_written(spelling, text, start, end) {
