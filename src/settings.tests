@@ -62,3 +62,95 @@ test "a primitive orthorhombic symbol's axes follow from its planes" {
     }
   }
 }
+
+// In the order "cab", the old c axis becomes a, the old a becomes b, and the old b becomes c.
+fn Symbol.with_axes(self, order: Str) -> Symbol {
+  var renamed = ""
+  for byte in @spaced().bytes {
+    renamed.push_char(match order.bytes.find(byte.lower_ascii()) {
+      some(axis) => Char(if byte is 'A'..='Z' { "ABC"[axis] } else { "abc"[axis] })
+      none => Char(byte)
+    })
+  }
+
+  symbol = parse_symbol(renamed)
+  Symbol { ..symbol, parts: order.bytes.map(axis => symbol.parts[axis - 'a']) }
+}
+
+// A monoclinic group's three cell choices take C to A to I, and a c glide to n to a.
+fn Symbol.in_cell(self, cell: Int) -> Symbol {
+  parse_symbol(@spaced().replace("C", ["C", "A", "I"][cell]).replace("c", ["c", "n", "a"][cell]))
+}
+
+fn settings_of(group: Group) -> List<Setting> { all.filter(setting => setting.group == group) }
+
+test "a monoclinic group's settings follow from its standard one" {
+  for group in 3..=15 {
+    standard = settings_of(group)[0].full_symbols[0]
+    var expected = List<List<Symbol>>()
+    for unique_axis in ["abc", "cab", "bca"] {
+      for direction in ["abc", "cba"] {
+        for cell in 0..3 {
+          expected.push_unique([standard.in_cell(cell).with_axes(direction).with_axes(unique_axis)])
+        }
+      }
+    }
+
+    expect settings_of(group).map(setting => setting.full_symbols) == expected
+  }
+}
+
+test "an orthorhombic group's settings follow from its standard one" {
+  for group in 16..=74 {
+    listed = settings_of(group).filter(setting => setting.choice != "2")
+    var expected = List<List<Symbol>>()
+    for order in ["abc", "bac", "cab", "cba", "bca", "acb"] {
+      expected.push_unique(listed[0].full_symbols.map(symbol => symbol.with_axes(order)))
+    }
+
+    expect listed.map(setting => setting.full_symbols) == expected
+  }
+}
+
+const groups_with_two_origins = [
+  48, 50, 59, 68, 70, 85, 86, 88, 125, 126, 129, 130, 133, 134, 137, 138, 141, 142, 201, 203, 222,
+  224, 227, 228,
+]
+
+test "a symbol with two origins or two sets of axes is listed for each, in order" {
+  for listed in all.chunks_by(setting => setting.full_symbols[0].spaced()) {
+    expected: List<Str> = if groups_with_two_origins.has(listed[0].group) {
+      ["1", "2"]
+    } else if listed[0].full_symbols[0].lattice == "R" {
+      ["H", "R"]
+    } else {
+      ["-"]
+    }
+
+    expect listed.map(setting => setting.choice else "-") == expected
+    expect listed.all(setting => setting.full_symbols == listed[0].full_symbols)
+  }
+}
+
+// The axes that a full symbol has and its short symbol leaves out.
+table implied_axes(group: Int) -> Str {
+  63 or 64               => "2 2 21"
+  65..=72                => "2 2 2"
+  73 or 74               => "21 21 21"
+  127..=130 or 135..=138 => "21 2"
+  123..=142 or 191..=194 => "2 2"
+  162..=167 or 200..=204 => "2"
+  205 or 206             => "21"
+  223 or 224             => "42 2"
+  227 or 228 or 230      => "41 2"
+  221..=229              => "4 2"
+  else                   => ""
+}
+
+test "each full symbol from group 63 on has the axes that its planes imply" {
+  for group in 63..=230 {
+    full = settings_of(group)[0].full_symbols[0]
+    dropped = full.parts.filter(part => not full.shortened(group).parts.has(part))
+    expect dropped.map(part => "{part.cut('/').0}").join(" ") == implied_axes(group)
+  }
+}
