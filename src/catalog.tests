@@ -50,6 +50,85 @@ test "every setting has a spelling that stands for it alone" {
   }
 }
 
+// How README.md's styles write the screw axis 21 and the bar in -1, with a # for the 1.
+const screw_styles: List<Text> = ["#", "_#", "(#)", `_{#}`, "~#~"]
+const subscripts: List<Text> = ["₁", "₂", "₃", "₄", "₅"]
+const bar_styles: List<Text> = ["-#", "−#", "–#", "#\u{304}", "#\u{305}", "#bar", `\bar{#}`]
+
+// Returns a symbol that has spaces between its parts, in each style of screw axis and bar.
+fn in_each_style(symbol: Str) -> List<Text> {
+  var styled = List<Text>()
+  for screw_style in 0..=screw_styles.size {
+    for bar_style in bar_styles {
+      var text = copy symbol
+      for screw in ["21", "31", "32", "41", "42", "43", "61", "62", "63", "64", "65"] {
+        typed =
+          screw_styles.get(screw_style)?.replace("#", screw[1..]) else subscripts[screw[1] - '1']
+        text = text.replace(" {screw}", " {screw[..1]}{typed}")
+      }
+
+      for digit in ["1", "3", "4", "6"] {
+        text = text.replace(" -{digit}", " {bar_style.replace("#", digit)}")
+      }
+
+      styled.push_unique(text)
+    }
+  }
+
+  styled
+}
+
+// Returns the setting's symbols in each form, style and spacing that README.md lists.
+fn documented_spellings(setting: Setting) -> List<Text> {
+  var forms = List<Text>()
+  for full in setting.full_symbols {
+    forms += [full.spaced(), full.shortened(setting.group).spaced()]
+  }
+
+  if setting.group >= 195 { forms += forms.map(form => form.replace("-3", "3")) }
+  forms += forms.filter(form => form.size > 3).map(form => form.upper_ascii())
+
+  var spellings = List<Text>()
+  for form in forms.flat_map(plain => in_each_style(plain)) {
+    (lattice, apart) = (form[..1], form[2..])
+    var spacings: List<Text> = [apart, apart.replace(" ", "")]
+    if setting.group >= 75 and apart.words().list() is [first, second, third] {
+      spacings.push("{first} {second}{third}")
+    }
+
+    for parts in spacings + spacings.map(spaced => spaced.replace("/", " / ")) {
+      spellings += ["{lattice} {parts}", "{lattice}{parts}"]
+    }
+  }
+
+  choice = setting.choice else return spellings
+  spellings.flat_map(bare => [bare, "{bare}:{choice}", "{bare} :{choice}"])
+}
+
+test "just the documented spellings are built in, each for the first setting that it fits" {
+  var fitting = Map<Text, List<Int>>()
+  for setting in settings.all {
+    for spelling in documented_spellings(setting) {
+      fitting.get_or_insert(spelling, []).push_unique(setting.number)
+    }
+  }
+
+  meanings = built_in().meanings
+
+  // README.md also names PCBM, which no setting spells.
+  left_out: List<Text> = ["A 2", "A 2mm", "Am", "An", "PCNA", "PM3", "PMMA", "Pa", "Pb"]
+  expect fitting.keys().filter(spelling => not meanings.has(spelling)).sorted() == left_out
+  for spelling, meaning in meanings {
+    fits = (fitting.get(spelling) else []).map(number => settings.numbered(number))
+    expect fits.first()?.number == meaning.setting
+    expect fits.all(setting => setting.group == meaning.group)
+
+    // Unique axis b is no assumption, if that leaves just one setting.
+    is_settled = fits.size == 1 or fits.count(setting => setting.has_unique_axis_b()) == 1
+    expect meaning.is_assumed == not is_settled
+  }
+}
+
 // A wrap is proved to change only whitespace, so no wrapping can give a symbol other numbers.
 test "built-in spellings that differ only in their spaces mean the same" {
   var by_letters = Map<Text, Meaning>()
