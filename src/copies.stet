@@ -24,6 +24,7 @@ fn look_up(path: Path) -> Target {
   if found is some(file) { :file((file.device, file.inode)) } else { :nothing }
 }
 
+// `protects_all` is set once an input or a saved copy is unknown.
 pub type Copies { folder: Path, protected: Map<FileId, WouldReplace>, protects_all: Bool }
 
 spec fn Copies.protects(self, target: Target) -> Bool {
@@ -34,6 +35,7 @@ spec fn Copies.protects(self, target: Target) -> Bool {
   }
 }
 
+// Each input and each saved copy is looked up once, and stays protected from then on.
 pub spec fn Copies.protects_each_target(self) -> Bool {
   every look_up(_) returned target { @protects(target) }
 }

@@ -94,6 +94,7 @@ pub fn lines(report: Str, mentions: [Mention]) -> Text {
   rows = table_of(report, mentions)
   var writer = csv.Writer.for_people(',', line_ending: :lf)
   for done, cells in rows {
+    // What's been written reads back as the rows so far.
     invariant csv.is_written_table(writer.pending_text(), rows[..done], ',', true)
 
     spec before = writer
