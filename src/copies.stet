@@ -51,8 +51,8 @@ pub spec fn is_safe_to_save(path: Path) -> Bool {
     }
 }
 
-fn Copies.protect(edit self, path: Path, reason: WouldReplace) {
-  match look_up(path) {
+fn Copies.protect(edit self, target: Target, reason: WouldReplace) {
+  match target {
     :file(id) => @protected[id] = reason
     :unknown => @protects_all = true
     :nothing => {}  // An input that can't be reached is reported when it's read.
@@ -67,7 +67,7 @@ pub fn Copies.open(folder: Path, inputs: [Path]) -> Copies {
 
   io.make_folders(folder)
   var copies = Copies { folder, protected: Map(), protects_all: false }
-  for input in inputs { copies.protect(input, :an_input) }
+  for input in inputs { copies.protect(look_up(input), :an_input) }
   copies
 }
 
@@ -75,6 +75,7 @@ pub fn Copies.open(folder: Path, inputs: [Path]) -> Copies {
 pub fn Copies.save(edit self, report_path: Str, contents: [u8]) {
   claim before io.save(_, saved, _) { saved == contents }
   claim succeeds == io.save returned _
+  claim if succeeds { @protects_all or last look_up returned :file(_) }
 
   // A copy is refused only if it would replace a protected file.
   claim if fails WouldReplace(_) {
@@ -89,5 +90,8 @@ pub fn Copies.save(edit self, report_path: Str, contents: [u8]) {
   }
 
   io.save(path, contents)
-  @protect(path, :another_copy)
+
+  // The copy is somewhere, even if the disk now denies it.
+  saved = look_up(path)
+  @protect(if saved is :nothing { :unknown } else { saved }, :another_copy)
 }

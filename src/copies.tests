@@ -43,7 +43,7 @@ test "after an input's look-up fails, new copies are saved but no file is replac
   Fs.files["out/old.txt"] = copy "an old copy".bytes
   var copies = Copies.open("out", [])
   Fs.failing_calls = [0]
-  copies.protect("a.txt", :an_input)
+  copies.protect(look_up("a.txt"), :an_input)
 
   expect copies.save("old.txt", "a new copy") fails WouldReplace.an_unknown_file
   expect copies.save("new.txt", "a new copy") succeeds
