@@ -85,18 +85,37 @@ Proved, for every report and every list of spellings:
 - Removing the tags from a copy gives back the report, byte for byte.
 - Tagged spans never overlap.
 - Each span is a listed spelling, on one line or wrapped, that lies at word boundaries and keeps the
-  rule on one digit. It's the longest such one that starts there. No ASCII letter or digit touches
-  it. Which other characters count as boundaries is only tested.
+  rule on one digit. It's the longest such one that starts there.
 - Such a spelling is passed over only if it starts inside a tagged span.
-- A spellings file never removes a built-in spelling or moves it to another group.
+- A word boundary is just where no letter, digit or combining mark touches the span, in UTF-8 or
+  else in Latin-1. Outside ASCII, this takes each character's category from Stet's Unicode table.
+- A tag shows the group and the setting that the list gives the span's spelling, with a `?` just if
+  that's assumed. On one line, the span is exactly that spelling. Wrapped, it differs only in its
+  whitespace. A copy has no other tags but empty ones, whatever the report has in it.
+- The table has the lines of just the reports whose copies were saved. A report's lines have each
+  group that's tagged in its copy, once and in order, with its settings and its count, and no other
+  group. They read back as CSV, whatever the report's name is.
+- Each line of a spellings file takes effect, and no later line undoes it. A spelling that the file
+  doesn't name stays as it was, and none is removed or moved to another group. A file that could be
+  read is refused only for a mistake in a line, and the first is the one reported.
+- A run changes the disk only by making folders and saving copies. It saves one only where the disk
+  has just said that there's no file, or one that's neither an input nor a copy that this run has
+  saved. This goes by device and inode numbers. It doesn't cover an input that was missing or out of
+  reach when the run began, a save that failed, or another program that moves files meanwhile.
+
+These cover the calls that finish, and don't rule out a panic or running out of memory. They take
+Stet's own libraries as correct.
 
 Only tested:
-- Which spellings are listed, and the numbers in their tags. The list of settings was written
-  without a copy of International Tables to hand. It's tested against separately written lists of
-  the 230 names and their Hall numbers, but hasn't been compared with a published table.
-- That no wrapped built-in spelling can be read as another with other numbers, and which spelling
-  wins if one of yours makes that possible.
-- The table, reading and saving files, and that a copy never replaces an input or another copy from
-  the same run.
+- Which spellings are built in, and their numbers. Each is compared with a second list, made from
+  the styles above. The list of settings was written without a copy of International Tables to hand.
+  It's tested against separately written lists of the 230 names and their Hall numbers, and each
+  group's other settings against its first, but it hasn't been compared with a published table.
+- That built-in spellings which differ only in their spaces have the same numbers, so that no wrap
+  changes them. Which spelling wins, if one of yours lets a wrap fit two.
+- The table's header, the name of each group, and the order of the settings in a cell.
+- The command line, the messages, where each copy goes, and that a report is left out only if it
+  can't be read or its copy can't be saved.
+- That after a crash or a failing disk, a copy is the old one or the new one.
 
 A report is held in memory. One of 1 GB, with 23 million symbols, took 7 seconds and 3.6 GB.
