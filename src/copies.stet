@@ -40,6 +40,11 @@ pub spec fn Copies.protects_each_target(self) -> Bool {
   every look_up(_) returned target { @protects(target) }
 }
 
+pub spec fn Copies.protects_as_much_as(self, earlier: Copies) -> Bool {
+  (@protects_all or not earlier.protects_all)
+    and every id, _ in earlier.protected { @protected.has(id) }
+}
+
 // The disk has just said that the path is free, or leads to none of the files that were looked up.
 pub spec fn is_safe_to_save(path: Path) -> Bool {
   last io.stat(checked) returned found
@@ -75,6 +80,7 @@ pub fn Copies.open(folder: Path, inputs: [Path]) -> Copies {
 pub fn Copies.save(edit self, report_path: Str, contents: [u8]) {
   claim before io.save(_, saved, _) { saved == contents }
   claim succeeds == io.save returned _
+  claim @protects_each_target() and @protects_as_much_as(old self)
   claim if succeeds { @protects_all or last look_up returned :file(_) }
 
   // A copy is refused only if it would replace a protected file.

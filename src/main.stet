@@ -67,6 +67,7 @@ fn tag_report(report: cli.File, finder: Finder, edit output: Copies) -> Text {
   }
 
   claim succeeds == Copies.save returned _
+  claim output.protects_each_target() and output.protects_as_much_as(old output)
 
   text = io.reader(report.path()).read_all()
   if text.be16(0) is some(0xfffe | 0xfeff) {
