@@ -157,6 +157,16 @@ test "bytes that aren't UTF-8 are kept" with scenarios {
   })
 }
 
+test "a user's spellings are found in a Latin-1 report" with scenarios {
+  with_tool(() => {
+    (macron, raised_one): ([u8; 1], [u8; 1]) = ([0xaf], [0xb9])
+    write_file("ours.txt", "P1¯ = P-1\nP2¹/c = P21/c\n")
+    write_file("old.txt", concat(["P1", macron, " or P2", raised_one, "/c"]))
+    expect run_command("tag old.txt -o out -s ours.txt")
+      == CommandResult { stdout: summary.header + "old.txt,2,P-1,2,1\nold.txt,14,P21/c,81,1\n" }
+  })
+}
+
 test "a UTF-16 report is copied, with a warning" with scenarios {
   with_tool(() => {
     utf_16: [u8; 6] = [0xff, 0xfe, 'P', 0, '1', 0]
