@@ -1,6 +1,7 @@
 // Finds the symbols that a report mentions.
 import ./boundary { can_end_word, can_start_word, is_joined_after, is_joined_before }
 import ./catalog { Meaning }
+import ./encodings { encodes }
 import ./readings { Reading }
 import ./trie { Trie }
 import ./wraps { is_wrap, is_written, wrap_end }
@@ -28,6 +29,17 @@ pub type Finder {
 
 pub fn Finder.of(meanings: Map<Text, Meaning>) -> Finder {
   claim result.spellings == meanings.keys() and result.meanings == meanings.values()
+
+  // Each spelling is looked for, whichever way a report encodes it.
+  claim every spelling, meaning in meanings {
+    every bytes: List<u8> {
+      if encodes(bytes, spelling) {
+        any i, listed in result.spellings {
+          listed.bytes == bytes and result.meanings[i] == meaning
+        }
+      }
+    }
+  }
 
   spellings = meanings.keys()
   var is_first_byte = [false; 256]

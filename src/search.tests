@@ -190,15 +190,40 @@ fn expect_same_as_model(words: [List<Piece>], texts: [List<Piece>]) {
 }
 
 // Each spelling is a stretch of the text, put on one line, so that there's something to find.
-test "agrees with a model, for any spellings" (pieces: List<Piece>, stretches: [(u8, u8); 12]) {
-  words = stretches.map(((from, size)) => {
+fn stretches_of(pieces: [Piece], stretches: [(u8, u8)]) -> List<List<Piece>> {
+  stretches.map(((from, size)) => {
     stretch = pieces[Int(from) % (pieces.size + 1)..].first_items(1 + Int(size) % 5)
     stretch
       .filter(piece => piece != :carriage_return)
       .map(piece => if piece == :line_feed { Piece.space } else { piece })
   })
+}
 
-  expect_same_as_model(words, [copy pieces])
+test "agrees with a model, for any spellings" (pieces: List<Piece>, stretches: [(u8, u8); 12]) {
+  expect_same_as_model(stretches_of(pieces, stretches), [copy pieces])
+}
+
+// In Latin-1, the first pair's bytes could start a UTF-8 character, and the second's continue one.
+test "a text has the same mentions in Latin-1 as in UTF-8" (
+  pieces: List<Piece>,
+  stretches: [(u8, u8); 12],
+) {
+  (letter, sign) = each(("é", "×"), ("¹", "¯"))
+  var spellings = Map<Text, Meaning>()
+  for index, word in stretches_of(pieces, stretches) {
+    spelling = text_of(word).replace("é", letter).replace("–", sign)
+    spellings[spelling] = Meaning { group: 1, setting: index + 1 }
+  }
+
+  finder = Finder.of(spellings)
+  text = text_of(pieces).replace("é", letter).replace("–", sign)
+  expected = finder.mentions(text).map(mention => Mention {
+    ..mention,
+    start: text[..mention.start].char_count(),
+    end: text[..mention.end].char_count(),
+  })
+
+  expect finder.mentions(text.char_list().map(c => u8(Int(c)))) == expected
 }
 
 const words_to_wrap: List<List<Piece>> = [[:letter], [:digit], [:digit, :digit], [:letter, :slash]]
