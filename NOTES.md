@@ -27,7 +27,8 @@
   of spaces, but not for a gap that has a tab.
 - Letters and digits of every script join a word, and so do subscripts, superscripts and combining
   marks. An underscore doesn't. A byte that isn't UTF-8 counts as its Latin-1 character.
-- Spellings are matched exactly, so `p21/c` isn't a symbol. A user's spelling gets no other styles.
+- Spellings are matched exactly, so `p21/c` isn't a symbol. A user's spelling gets no other styles,
+  but it's found in Latin-1 reports too.
 - A report is left out, with a message, if it can't be read or its copy can't be saved. That includes
   a copy that would replace an input, or the copy of an earlier report with the same file name. The
   other reports are still done, and the table lists only those.

@@ -86,9 +86,11 @@ Proved, for every report and every list of spellings:
 - Tagged spans never overlap.
 - Each span is a listed spelling, on one line or wrapped, that lies at word boundaries and keeps the
   rule on one digit. It's the longest such one that starts there.
-- Such a spelling is passed over only if it starts inside a tagged span.
+- Such a spelling is passed over only if it starts inside a tagged span. That goes for Latin-1 too,
+  unless the spelling's bytes there could also be read as UTF-8.
 - A word boundary is just where no letter, digit or combining mark touches the span, in UTF-8 or
-  else in Latin-1. Outside ASCII, this takes each character's category from Stet's Unicode table.
+  else in Latin-1, and never inside a UTF-8 character. Outside ASCII, this takes each character's
+  category from Stet's Unicode table.
 - A tag shows the group and the setting that the list gives the span's spelling, with a `?` just if
   that's assumed. On one line, the span is exactly that spelling. Wrapped, it differs only in its
   whitespace. A copy has no other tags but empty ones, whatever the report has in it.

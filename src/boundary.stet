@@ -40,6 +40,35 @@ pub spec fn is_joined_after(text: [u8], at: Int) -> Bool {
     }
 }
 
+// `at` is between two bytes of one UTF-8 character, where a Latin-1 spelling could seem to end.
+pub spec fn is_inside_char(text: [u8], at: Int) -> Bool {
+  opaque
+
+  any start in at - 3..at {
+    any c: Char {
+      utf8_starts_at(text, c, start) and at < start + utf8_of(Int(c)).size
+    }
+  }
+}
+
+fn splits_char(text: [u8], at: Int) -> Bool {
+  require 0 <= at <= text.size
+  claim result == is_inside_char(text, at)
+  claim if result {
+    0 < at < text.size and text[at - 1] >= 128 and text[at] >= 128
+  }
+
+  if text.get(at) is not some(0x80..=0xbf) { return false }
+  for start in at - 3..at {
+    if text.decode_char(start) is some((c, size)) and at < start + size {
+      prove utf8_starts_at(text, c, start) and size == utf8_of(Int(c)).size
+      return true
+    }
+  }
+
+  false
+}
+
 fn is_word_char(c: Char) -> Bool {
   claim result == joins_word(c)
 
@@ -81,24 +110,24 @@ fn char_ending_at(text: [u8], end: Int) -> Char {
   Char(text[end - 1])
 }
 
-// Returns true if no letter or digit comes just before `start`.
+// Returns true if `start` is between characters, and no letter or digit comes just before it.
 pub fn can_start_word(text: [u8], start: Int) -> Bool {
   require 0 <= start <= text.size
-  claim result == not is_joined_before(text, start)
+  claim result == not (is_joined_before(text, start) or is_inside_char(text, start))
   claim if start > 0 and text[start - 1] < 128 {
     result == not is_ascii_letter_or_digit(text[start - 1])
   }
 
-  start == 0 or not is_word_char(char_ending_at(text, start))
+  start == 0 or not (is_word_char(char_ending_at(text, start)) or splits_char(text, start))
 }
 
-// Returns true if no letter or digit comes at `end`.
+// Returns true if `end` is between characters, and no letter or digit comes at it.
 pub fn can_end_word(text: [u8], end: Int) -> Bool {
   require 0 <= end <= text.size
-  claim result == not is_joined_after(text, end)
+  claim result == not (is_joined_after(text, end) or is_inside_char(text, end))
   claim if end < text.size and text[end] < 128 { result == not is_ascii_letter_or_digit(text[end]) }
 
-  end == text.size or not is_word_char(char_starting_at(text, end))
+  end == text.size or not (is_word_char(char_starting_at(text, end)) or splits_char(text, end))
 }
 
 spec fn is_ascii_letter_or_digit(byte: u8) -> Bool { byte is 'a'..='z' | 'A'..='Z' | '0'..='9' }
@@ -113,6 +142,13 @@ test "a mark joins the word before it" { expect not can_end_word("1\u{304}", 1) 
 test "spaces, punctuation and symbols don't join a word" {
   text = each("", " ", "\n", "_", "/", "-", "(", "\u{a0}", "°", "—", "“", "\u{feff}", "🧪")
   expect can_start_word(text, text.size) and can_end_word(text, 0)
+}
+
+test "no word starts or ends inside a character" {
+  text = each("°", "—", "↯", "🧪")
+  for at in 1..text.size {
+    expect not can_start_word(text, at) and not can_end_word(text, at)
+  }
 }
 
 test "a byte that isn't UTF-8 is Latin-1" {

@@ -4,3 +4,28 @@
 pub spec fn encodes(bytes: [u8], text: Str) -> Bool {
   bytes == text.bytes or (not is_utf8(bytes) and bytes.map(byte => Char(byte)) == text.char_list())
 }
+
+// Returns each way in which a report may have this text.
+pub fn of(text: Str) -> List<List<u8>> {
+  claim every bytes: List<u8> { result.has(bytes) == encodes(bytes, text) }
+
+  var forms: List<List<u8>> = [text.bytes]
+  if to_latin_1(text) is some(bytes) and bytes.utf8() is none { forms.push(bytes) }
+  forms
+}
+
+fn to_latin_1(text: Str) -> List<u8>? {
+  claim every bytes: List<u8> {
+    (result == bytes) == (bytes.map(byte => Char(byte)) == text.char_list())
+  }
+
+  chars = text.char_list()
+  if chars.all(c => Int(c) < 256) { chars.map(c => u8(Int(c))) } else { none }
+}
+
+test "only a text with Latin-1's characters has a second form, and only if that isn't UTF-8" {
+  expect of("P1¯") == [copy "P1¯".bytes, ['P', '1', 0xaf]]
+
+  text = each("", "P1", "P2₁¯", "Ã©")
+  expect of(text) == [copy text.bytes]
+}

@@ -21,15 +21,14 @@ pub spec fn are_true(readings: [Reading], trie: Trie, text: [u8], start: Int) ->
 pub fn find(trie: Trie, text: [u8], start: Int, edit readings: List<Reading>) {
   require 0 <= start <= text.size
   claim are_true(readings, trie, text, start)
-  claim every spelling: Text {
+  claim every spelling: List<u8> {
     every end in start + 1..text.size + 1 {
-      if is_written(spelling.bytes, text, start, end)
-          and trie.node_of(spelling.bytes) is some(node) {
+      if is_written(spelling, text, start, end) and trie.node_of(spelling) is some(node) {
         readings.has(Reading { node, end })
       }
     }
   } by {
-    none_is_missed(readings, trie, text, start, spelling.bytes, end)
+    none_is_missed(readings, trie, text, start, spelling, end)
   }
 
   readings.clear()

@@ -1,6 +1,6 @@
 // Returns each spelling that the text starts with, and how much of the text it takes.
 fn spellings_at_start(spellings: [Text], text: Str) -> List<Text> {
-  trie = Trie.of(spellings)
+  trie = Trie.of(spellings.map(spelling => copy spelling.bytes))
   var found = List<Reading>()
   find(trie, text, 0, edit found)
   found.filter_map(reading => "{spellings[try trie.spelling_at(reading.node)]}={reading.end}")

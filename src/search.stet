@@ -1,5 +1,7 @@
 // Finds the symbols that a report mentions.
-import ./boundary { can_end_word, can_start_word, is_joined_after, is_joined_before }
+import ./boundary {
+  can_end_word, can_start_word, is_inside_char, is_joined_after, is_joined_before,
+}
 import ./catalog { Meaning }
 import ./encodings { encodes }
 import ./readings { Reading }
@@ -17,7 +19,7 @@ pub spec fn are_apart(mentions: [Mention], size: Int) -> Bool {
 
 // Each of `spellings` stands for the same item of `meanings`.
 pub type Finder {
-  spellings: List<Text>,
+  spellings: List<List<u8>>,
   meanings: List<Meaning>,
   trie: Trie,
   is_first_byte: [Bool; 256],  // With this, most of a report is passed over without the trie.
@@ -27,32 +29,36 @@ pub type Finder {
     if spelling.size > 0 { @is_first_byte[spelling[0]] }
   }
 
-pub fn Finder.of(meanings: Map<Text, Meaning>) -> Finder {
-  claim result.spellings == meanings.keys() and result.meanings == meanings.values()
-
-  // Each spelling is looked for, whichever way a report encodes it.
-  claim every spelling, meaning in meanings {
+pub fn Finder.of(known: Map<Text, Meaning>) -> Finder {
+  // Each spelling is looked for, whichever way a report encodes it, and nothing else is.
+  claim every spelling, meaning in known {
     every bytes: List<u8> {
       if encodes(bytes, spelling) {
-        any i, listed in result.spellings {
-          listed.bytes == bytes and result.meanings[i] == meaning
-        }
+        any i, listed in result.spellings { listed == bytes and result.meanings[i] == meaning }
       }
     }
   }
 
-  spellings = meanings.keys()
-  var is_first_byte = [false; 256]
-  for spelling in spellings {
-    if spelling.get(0) is some(byte) { is_first_byte[byte] = true }
+  claim every i, bytes in result.spellings {
+    any spelling, meaning in known { encodes(bytes, spelling) and result.meanings[i] == meaning }
   }
 
-  Finder { spellings, meanings: meanings.values(), trie: Trie.of(spellings), is_first_byte }
+  var spellings = List<List<u8>>(), meanings = List<Meaning>()
+  var is_first_byte = [false; 256]
+  for spelling, meaning in known {
+    for bytes in encodings.of(spelling) {
+      if bytes.get(0) is some(byte) { is_first_byte[byte] = true }
+      spellings.push(bytes)
+      meanings.push(meaning)
+    }
+  }
+
+  Finder { spellings, meanings, trie: Trie.of(spellings), is_first_byte }
 }
 
 spec fn Finder.is_spelling(self, text: [u8], start: Int, end: Int) -> Bool {
   0 <= start < end <= text.size
-    and any spelling in @spellings { is_written(spelling.bytes, text, start, end) }
+    and any spelling in @spellings { is_written(spelling, text, start, end) }
 }
 
 // text[start..end] is a whole spelling, a wrap and one digit.
@@ -67,13 +73,15 @@ spec fn Finder.is_word(self, text: [u8], start: Int, end: Int) -> Bool {
   @is_spelling(text, start, end)
     and not is_joined_before(text, start)
     and not is_joined_after(text, end)
+    and not is_inside_char(text, start)
+    and not is_inside_char(text, end)
     and not @wraps_one_digit(text, start, end)
 }
 
 // The mention may be tagged, and has the meaning of a spelling that's written there.
 spec fn Finder.is_known_word(self, text: [u8], mention: Mention) -> Bool {
   @is_word(text, mention.start, mention.end) and any i in 0..@spellings.size {
-    is_written(@spellings[i].bytes, text, mention.start, mention.end)
+    is_written(@spellings[i], text, mention.start, mention.end)
       and @meanings.get(i) == mention.meaning
   }
 }
@@ -155,10 +163,10 @@ fn Finder.next_mention(self, text: [u8], from: Int, edit found: List<Reading>) -
     // A wrap never comes first, so any spelling that starts here has this first byte.
     prove every spelling in @spellings {
       every end in at + 1..text.size + 1 {
-        if is_written(spelling.bytes, text, at, end) { @is_first_byte[text[at]] }
+        if is_written(spelling, text, at, end) { @is_first_byte[text[at]] }
       }
     } by {
-      wraps.first_byte_is_written(spelling.bytes, text, at, end)
+      wraps.first_byte_is_written(spelling, text, at, end)
     }
 
     if @is_first_byte[text[at]] and @mention_at(text, at, edit found) is some(mention) {

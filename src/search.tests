@@ -32,6 +32,13 @@ test "a user's spelling wraps whatever its spaces, and one space is the first ch
   expect finder.found_in("H\t6, H\n6") == ["H\t6=168"]
 }
 
+// In Latin-1, â is the first byte of UTF-8's —, and ¯ is the last of its ↯.
+test "a Latin-1 spelling isn't found in part of a UTF-8 character" {
+  var known = catalog.built_in()
+  known.add_file("xâ = P1\n¯1 = P-1")
+  expect Finder.of(known.meanings).found_in("x— ↯1 xâ ¯1") == ["xâ=1", "¯1=2"]
+}
+
 test "every built-in spelling is found whole, with its meaning" {
   finder = built_in_finder()
   for spelling, meaning in catalog.built_in().meanings {

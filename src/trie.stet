@@ -28,13 +28,13 @@ pub spec fn Trie.node_of(self, bytes: [u8]) -> Int? {
 }
 
 // Each of these spellings ends at a node, and no other does.
-pub spec fn Trie.holds(self, spellings: [Text]) -> Bool {
+pub spec fn Trie.holds(self, spellings: [List<u8>]) -> Bool {
   (every spelling in spellings {
-    @node_of(spelling.bytes) is some(node) and @spelling_at(node) is not none
+    @node_of(spelling) is some(node) and @spelling_at(node) is not none
   })
     and every node in 0..@nodes.size {
       if @spelling_at(node) is some(index) {
-        0 <= index < spellings.size and spellings[index].bytes == @prefix(node)
+        0 <= index < spellings.size and spellings[index] == @prefix(node)
       }
     }
 }
@@ -55,17 +55,17 @@ pub fn Trie.spelling_at(self, node: Int) -> Int? {
   @nodes[node].spelling
 }
 
-pub fn Trie.of(spellings: [Text]) -> Trie {
+pub fn Trie.of(spellings: [List<u8>]) -> Trie {
   claim result.holds(spellings)
 
   var trie = Trie { nodes: [Node {}], prefixes: proof_only([[]]) }
   for index, spelling in spellings {
     invariant trie.holds(spellings[..index])
 
-    node = trie.add_path(spelling.bytes)
+    node = trie.add_path(spelling)
     spec between = trie
     trie.nodes[node].spelling = index
-    proof paths_are_kept(between, trie, spelling.bytes)
+    proof paths_are_kept(between, trie, spelling)
   }
 
   trie
