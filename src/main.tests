@@ -180,6 +180,17 @@ test "a UTF-16 report is copied, with a warning" with scenarios {
   })
 }
 
+test "a UTF-16 report with no byte-order mark gets the warning too" with scenarios {
+  with_tool(() => {
+    utf_16: [u8; 4] = each(['P', 0, '1', 0], [0, 'P', 0, '1'])
+    write_file("a.txt", utf_16)
+    expect run_command("tag a.txt -o out") == CommandResult {
+      stdout: summary.header + "a.txt,,,,0\n",
+      stderr: "sgtag: a.txt looks like UTF-16, so save it as UTF-8 to have its symbols found\n",
+    }
+  })
+}
+
 test "a report that can't be read doesn't stop the others" with scenarios {
   with_tool(() => {
     run = run_command("tag gone.txt quartz.txt -o out")
