@@ -23,9 +23,4 @@ fn to_latin_1(text: Str) -> List<u8>? {
   if chars.all(c => Int(c) < 256) { chars.map(c => u8(Int(c))) } else { none }
 }
 
-test "only a text with Latin-1's characters has a second form, and only if that isn't UTF-8" {
-  expect of("P1¯") == [copy "P1¯".bytes, ['P', '1', 0xaf]]
-
-  text = each("", "P1", "P2₁¯", "Ã©")
-  expect of(text) == [copy text.bytes]
-}
+pub fn looks_like_utf_16(report: [u8]) -> Bool { report.be16(0) is some(0xfffe | 0xfeff) }

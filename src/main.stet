@@ -4,6 +4,7 @@ import cli
 import io
 import ./catalog { BadLine, Catalog }
 import ./copies { Copies, WouldReplace }
+import ./encodings
 import ./search { Finder }
 import ./settings
 import ./summary
@@ -70,7 +71,7 @@ fn tag_report(report: cli.File, finder: Finder, edit output: Copies) -> Text {
   claim output.protects_each_target() and output.protects_as_much_as(old output)
 
   text = io.reader(report.path()).read_all()
-  if text.be16(0) is some(0xfffe | 0xfeff) {
+  if encodings.looks_like_utf_16(text) {
     Log.line("sgtag: {report} looks like UTF-16, so save it as UTF-8 to have its symbols found")
   }
 
