@@ -35,7 +35,8 @@
 - Any other file with a copy's name in the output folder is replaced. The folder is made if need be.
   But once the disk has failed to say which file an input or a new copy is, that run replaces no
   file, and leaves out the reports that would. An input that's missing or denied doesn't count.
-- A UTF-16 report is copied with a warning, and its symbols aren't found.
+- A UTF-16 report is copied with a warning, and its symbols aren't found. It's known by its
+  byte-order mark, or by one other byte between two NULs anywhere in it.
 - The table has the reports in the order given, and each one's groups by number. A report with no
   symbols gets one row, with 0 mentions. A name that a spreadsheet would run gets a `'` before it.
 - A line of the spellings file ends at LF, CR LF or CR. Its symbol means what it does after the

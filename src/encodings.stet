@@ -23,4 +23,14 @@ fn to_latin_1(text: Str) -> List<u8>? {
   if chars.all(c => Int(c) < 256) { chars.map(c => u8(Int(c))) } else { none }
 }
 
-pub fn looks_like_utf_16(report: [u8]) -> Bool { report.be16(0) is some(0xfffe | 0xfeff) }
+// UTF-16 may have no byte-order mark. But in either order, its ASCII has a NUL in every other byte.
+pub fn looks_like_utf_16(report: [u8]) -> Bool {
+  if report.be16(0) is some(0xfffe | 0xfeff) { return true }
+
+  first_nul = report.find(0) else return false
+  for at in first_nul..report.size - 2 {
+    if report[at] == 0 and report[at + 1] != 0 and report[at + 2] == 0 { return true }
+  }
+
+  false
+}
