@@ -159,6 +159,12 @@ test "a file's lines may end as a report's do" {
   expect catalog.add_file("{end}{end}H3") fails BadLine { number: 3, problem: :bad_line }
 }
 
+test "two files that were joined both take effect, though each had a byte-order mark" {
+  var catalog = built_in()
+  catalog.add_file("\u{feff}H3 = R3:H\r\n" + "\u{feff}H32 = R32:H\r\n")
+  expect catalog.look_up(["H3", "H32"]) == ["146 433", "155 444"]
+}
+
 test "a file may settle a built-in spelling's setting, and repeat itself" {
   var catalog = built_in()
   catalog.add_file("Fd-3m = Fd-3m:2\nFd-3m = F d -3 m :2\n")
