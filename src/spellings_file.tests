@@ -11,3 +11,17 @@ test "one file may mix its line ends" {
   expect parse("\u{feff}#\ra\r\n\r=\n # b = c")
     == [Line.skipped, :malformed, :skipped, :malformed, :skipped]
 }
+
+table Fragment | text: Str {
+  mark         | "\u{feff}"
+  entry        | "H3 = R3:H\n"
+  comment      | "# Ours\r\n"
+  blank        | "\n"
+  indent       | " "
+}
+
+test "byte-order marks change nothing, however files are joined" (fragments: List<Fragment>) {
+  unmarked = fragments.filter(fragment => fragment != :mark)
+  expect parse(fragments.map(fragment => fragment.text).join(""))
+    == parse(unmarked.map(fragment => fragment.text).join(""))
+}
