@@ -41,6 +41,7 @@
   symbols gets one row, with 0 mentions. A name that a spreadsheet would run gets a `'` before it.
 - A line of the spellings file ends at LF, CR LF or CR. Its symbol means what it does after the
   lines above it, so a later line that changes that symbol's setting doesn't change this one's.
+  A byte-order mark is ignored wherever it is, so that files can be joined.
 - A mistake in the spellings file, such as two lines that disagree, stops the run before anything is
   written.
 - `untag -` reads standard input. `untag` keeps a `<sg` that no `>` follows.

@@ -10,7 +10,7 @@ pub fn parse(file: [u8]) -> List<Line> {
   claim result.size == lines_in(file).size
   claim every i, bytes in lines_in(file) { result[i].is_read_from(bytes) }
 
-  text = (file.strip_prefix("\u{feff}") else file).replace("\r\n", "\n").replace("\r", "\n")
+  text = file.replace("\u{feff}", "").replace("\r\n", "\n").replace("\r", "\n")
   text.split('\n').list().map(bytes => parse_line(bytes))
 }
 
@@ -30,10 +30,9 @@ fn parse_line(bytes: [u8]) -> Line {
   :entry(Entry { spelling, symbol: unicode.trim(doubted), is_assumed: true })
 }
 
-// A line ends at LF, CR LF or CR. A byte-order mark isn't part of the first.
+// A line ends at LF, CR LF or CR. No byte-order mark is part of one, since files may be joined.
 spec fn lines_in(file: [u8]) -> List<List<u8>> {
-  body = if file.starts_with("\u{feff}") { file[3..] } else { file }
-  body.replace("\r\n", "\n").replace("\r", "\n").parts('\n')
+  file.replace("\u{feff}", "").replace("\r\n", "\n").replace("\r", "\n").parts('\n')
 }
 
 spec fn Line.is_read_from(self, bytes: [u8]) -> Bool {
