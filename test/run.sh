@@ -42,5 +42,15 @@ ln -s report.txt twins/other.txt
 expect_exit 1 tag report.txt other.txt --out twins
 cmp twins/report.txt tagged/report.txt
 
+# The table is UTF-8, and shows a Latin-1 file name as it was meant. The copy keeps the name's bytes.
+latin_1_name=$(printf 'M\374ller.txt')
+echo Pnma > "$latin_1_name"
+expect_exit 0 tag "$latin_1_name" --out tagged
+diff - stdout <<TABLE
+report,group,symbol,settings,mentions
+Müller.txt,62,Pnma,292,1
+TABLE
+test -f "tagged/$latin_1_name"
+
 expect_exit 0 --help
 grep -q usage stdout
