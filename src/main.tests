@@ -1,5 +1,6 @@
 // These tests run the real main on a simulated machine.
 import csv
+import system
 import server/scenarios { CommandResult, read_file, read_file_bytes, run_command, write_file }
 
 const quartz = "Quartz is P 32 2 1.\r\n"
@@ -164,6 +165,22 @@ test "a user's spellings are found in a Latin-1 report" with scenarios {
     write_file("old.txt", concat(["P1", macron, " or P2", raised_one, "/c"]))
     expect run_command("tag old.txt -o out -s ours.txt")
       == CommandResult { stdout: summary.header + "old.txt,2,P-1,2,1\nold.txt,14,P21/c,81,1\n" }
+  })
+}
+
+test "the table shows every character of a name, in UTF-8, Latin-1 or both" with scenarios {
+  with_tool(() => {
+    var names = List<Text>(), expected = List<Text>()
+    for number in 0xa1..=0xff {
+      byte = u8(number)
+      names += ["Prüfung/a{Char(byte)}", system.decode_file_name(concat(["Prüfung/b", [byte]]))]
+      expected += ["Prüfung/a{Char(byte)}", "Prüfung/b{Char(byte)}"]
+    }
+
+    for name in names { write_file(name, "") }
+    run = run_command("tag {names.join(" ")} -o out")
+    expect run.exit_code == 0
+    expect csv.rows(run.stdout, ',')[1..].map(row => row[0]) == expected
   })
 }
 
