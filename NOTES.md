@@ -39,6 +39,8 @@
   byte-order mark, or by one other byte between two NULs anywhere in it.
 - The table has the reports in the order given, and each one's groups by number. A report with no
   symbols gets one row, with 0 mentions. A name that a spreadsheet would run gets a `'` before it.
+- The table is UTF-8. A byte of a name that isn't UTF-8 is shown as its Latin-1 character, though
+  the copy's name keeps the byte.
 - A line of the spellings file ends at LF, CR LF or CR. Its symbol means what it does after the
   lines above it, so a later line that changes that symbol's setting doesn't change this one's.
   A byte-order mark is ignored wherever it is, so that files can be joined.

@@ -115,7 +115,8 @@ Only tested:
   group's other settings against its first, but it hasn't been compared with a published table.
 - That built-in spellings which differ only in their spaces have the same numbers, so that no wrap
   changes them. Which spelling wins, if one of yours lets a wrap fit two.
-- The table's header, the name of each group, and the order of the settings in a cell.
+- The table's header, how it shows a report's name, the name of each group, and the order of the
+  settings in a cell.
 - The command line, the messages, where each copy goes, and that a report is left out only if it
   can't be read or its copy can't be saved.
 - That after a crash or a failing disk, a copy is the old one or the new one.

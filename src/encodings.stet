@@ -1,4 +1,15 @@
-// A report is read as UTF-8, and any byte that isn't UTF-8 is read as Latin-1.
+// A report and its name are read as UTF-8, and any byte that isn't UTF-8 is read as Latin-1.
+
+pub fn decode(bytes: [u8]) -> Text {
+  var text = "", at = 0
+  while at < bytes.size {
+    (c, size) = bytes.decode_char(at) else (Char(bytes[at]), 1)
+    text.push_char(c)
+    at += size
+  }
+
+  text
+}
 
 // The bytes are the text in UTF-8, or else they aren't UTF-8, and are the text in Latin-1.
 pub spec fn encodes(bytes: [u8], text: Str) -> Bool {

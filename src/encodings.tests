@@ -5,6 +5,8 @@ test "only a text with Latin-1's characters has a second form, and only if that 
   expect of(text) == [copy text.bytes]
 }
 
+test "UTF-8 decodes to itself" (text: Text) { expect decode(text) == text }
+
 // A log may be begun in one encoding, and added to in another.
 test "UTF-16 is noticed wherever it has a symbol" (plain: Text, before: Text, after: Text) {
   var units = List<u16>()

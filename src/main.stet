@@ -2,6 +2,7 @@
 // written, and with 2 if the command line or a line of the spellings file is wrong.
 import cli
 import io
+import system
 import ./catalog { BadLine, Catalog }
 import ./copies { Copies, WouldReplace }
 import ./encodings
@@ -51,6 +52,9 @@ fn load_catalog(file: cli.File?) -> Catalog {
   known
 }
 
+// In an argument, a byte that isn't UTF-8 comes as a private-use character, which nobody can read.
+fn shown_name(report: cli.File) -> Text { encodings.decode(system.raw_name_bytes(report.text())) }
+
 // Saves the report's copy, and returns its lines of the table.
 fn tag_report(report: cli.File, finder: Finder, edit output: Copies) -> Text {
   claim before io.reader(path) { path == report.path() }
@@ -64,7 +68,7 @@ fn tag_report(report: cli.File, finder: Finder, edit output: Copies) -> Text {
 
   claim if succeeds {
     last io.Reader.read_all returned text
-      and result == summary.lines(report.text(), finder.mentions(text))
+      and result == summary.lines(shown_name(report), finder.mentions(text))
   }
 
   claim succeeds == Copies.save returned _
@@ -77,7 +81,7 @@ fn tag_report(report: cli.File, finder: Finder, edit output: Copies) -> Text {
 
   mentions = finder.mentions(text)
   output.save(report.text(), tags.add(text, mentions))
-  summary.lines(report.text(), mentions)
+  summary.lines(shown_name(report), mentions)
 }
 
 spec fn table_so_far() -> [u8] {
