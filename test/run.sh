@@ -35,6 +35,14 @@ ln report.txt hard/report.txt
 expect_exit 1 tag report.txt --out hard
 cmp report.txt original
 
+# Nor is a report that's out of reach by the name given, here through too many links.
+mkdir chain elsewhere
+ln -s ../report.txt chain/0
+for link in $(seq 100); do ln -s $((link - 1)) "chain/$link"; done
+echo P1 > elsewhere/report.txt
+expect_exit 1 tag chain/100 elsewhere/report.txt --out .
+cmp report.txt original
+
 # Nor is a copy, if a link gives it the name of the next one.
 echo Pnma > other.txt
 mkdir twins
