@@ -15,7 +15,7 @@ fn look_up(path: Path) -> Target {
     result == if found is some(file) { :file((file.device, file.inode)) } else { :nothing }
   }
 
-  claim every io.stat(_) failed e { result == :unknown or e.reason is :denied | :invalid }
+  claim every io.stat(_) failed _ { result == :unknown }
 
   found = io.stat(path) catch e {
     return if e.reason is :denied | :invalid { :nothing } else { :unknown }
