@@ -33,8 +33,8 @@
   a copy that would replace an input, or the copy of an earlier report with the same file name. The
   other reports are still done, and the table lists only those.
 - Any other file with a copy's name in the output folder is replaced. The folder is made if need be.
-  But once the disk has failed to say which file an input or a new copy is, that run replaces no
-  file, and leaves out the reports that would. An input that's missing or denied doesn't count.
+  But once an input or a new copy can't be looked up, as in a folder that can't be entered, that run
+  replaces no file, and leaves out the reports that would. An input that's missing doesn't count.
 - A UTF-16 report is copied with a warning, and its symbols aren't found. It's known by its
   byte-order mark, or by one other byte between two NULs anywhere in it.
 - The table has the reports in the order given, and each one's groups by number. A report with no

@@ -102,8 +102,8 @@ Proved, for every report and every list of spellings:
   read is refused only for a mistake in a line, and the first is the one reported.
 - A run changes the disk only by making folders and saving copies. It saves one only where the disk
   has just said that there's no file, or one that's neither an input nor a copy that this run has
-  saved. This goes by device and inode numbers. It doesn't cover an input that was missing or out of
-  reach when the run began, a save that failed, or another program that moves files meanwhile.
+  saved. This goes by device and inode numbers. It doesn't cover an input that was missing when the
+  run began, a save that failed, or another program that moves files meanwhile.
 
 These cover the calls that finish, and don't rule out a panic or running out of memory. They take
 Stet's own libraries as correct.

@@ -6,7 +6,7 @@ pub type WouldReplace = an_input | another_copy | an_unknown_file
 // Files are known by device and inode, since links and letter case give one file many names.
 type FileId = (Int, Int)
 
-// Where a path leads. It's unknown if the disk failed, and then it might lead to any file.
+// Where a path leads. It's unknown if the disk wouldn't say, and then it might lead to any file.
 type Target = file(FileId) | nothing | unknown
 
 fn look_up(path: Path) -> Target {
@@ -17,10 +17,7 @@ fn look_up(path: Path) -> Target {
 
   claim every io.stat(_) failed _ { result == :unknown }
 
-  found = io.stat(path) catch e {
-    return if e.reason is :denied | :invalid { :nothing } else { :unknown }
-  }
-
+  found = io.stat(path) catch _ { return :unknown }
   if found is some(file) { :file((file.device, file.inode)) } else { :nothing }
 }
 
@@ -60,7 +57,7 @@ fn Copies.protect(edit self, target: Target, reason: WouldReplace) {
   match target {
     :file(id) => @protected[id] = reason
     :unknown => @protects_all = true
-    :nothing => {}  // An input that can't be reached is reported when it's read.
+    :nothing => {}  // An input that's missing is reported when it's read.
   }
 }
 
@@ -97,7 +94,7 @@ pub fn Copies.save(edit self, report_path: Str, contents: [u8]) {
 
   io.save(path, contents)
 
-  // The copy is somewhere, even if the disk now denies it.
+  // The copy is somewhere, even if the disk now says that it's missing.
   saved = look_up(path)
   @protect(if saved is :nothing { :unknown } else { saved }, :another_copy)
 }

@@ -49,12 +49,20 @@ test "after an input's look-up fails, new copies are saved but no file is replac
   expect copies.save("new.txt", "a new copy") succeeds
 }
 
-test "an input that's missing or out of reach doesn't stop an old copy from being replaced"
+test "an input that's missing doesn't stop an old copy from being replaced"
+    with Fs, Disk, FileInfo, FileControl = FakeDisk.new() {
+  Fs.files["out/a.txt"] = []
+  var copies = Copies.open("out", ["gone.txt"])
+  expect copies.save("a.txt", "a new copy") succeeds
+}
+
+test "an input that's out of reach could be any file, so none is replaced"
     with Fs, Disk, FileInfo, FileControl = FakeDisk.new() {
   for name in ["secret.txt", "out/a.txt"] { Fs.files[name] = [] }
   Fs.denied = ["secret.txt"]
-  var copies = Copies.open("out", ["gone.txt", "secret.txt"])
-  expect copies.save("a.txt", "a new copy") succeeds
+  var copies = Copies.open("out", ["secret.txt"])
+  expect copies.save("a.txt", "a new copy") fails WouldReplace.an_unknown_file
+  expect copies.save("new.txt", "a new copy") succeeds
 }
 
 test "on a disk that ignores case, a name in capitals is the same file"

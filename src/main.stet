@@ -138,7 +138,7 @@ fn tag(reports: [cli.File], options: TagOptions) -> u8 {
         WouldReplace(:an_input) => "its copy would replace an input"
         WouldReplace(:another_copy) => "its copy would replace that of a report with the same name"
         WouldReplace(:an_unknown_file) =>
-          "after a disk error, the file that its copy would replace may be an input or another copy"
+          "a look-up failed, so the file that its copy would replace may be an input or a new copy"
       }
 
       exit_code = io.report(1, "sgtag: left out {report}: {reason}")
