@@ -4,6 +4,23 @@
 - **Which spelling is meant, if a wrap fits two?** That takes a user's spelling, such as `P21/ c`
   beside `P21/c`, with another meaning. The wrap is read as one space if it can be, then as several,
   and last as nothing after a slash.
+- **Should more spellings be built in?** One that isn't listed is tagged by its longest listed
+  start, so it gets another group with no warning. `P21/ c`, `P21 /c` and `P 21 212` get group 4,
+  `P2$_1$/c` and `P2<sub>1</sub>/c` get 3, `P1¯` and `P 1 bar` get 1, and `Fm3¯m` gets 202. A
+  no-break space or a Windows-1252 dash cuts a symbol short too. They could be built in, or a tag
+  that's followed by such text could get a warning.
+- **Should more ordinary text be left out?** `Cc:`, `I2`, `R3`, `Bn`, `Cm`, `Pm`, `Im(z)` and
+  `5 Pa 3 times` are all tagged, and `P31 12.45` gets group 151. A spellings file can't remove any.
+- **Should a run replace a file that isn't a copy?** `sgtag tag 1988/a.txt --out 1987` replaces the
+  original 1987/a.txt with no warning, since it isn't an input. A table that's redirected to a
+  copy's name is lost in the same way. Replacing could need an option.
+- **Should `--spellings` be repeatable?** Only the last one counts, as with any option, and the
+  others are ignored with no warning. They could all be read, or the command refused.
+- **Should a report have one encoding throughout?** Each character is tried as UTF-8 first, so that
+  a mixed report works. But in Latin-1, `ß` and a no-break space happen to be one UTF-8 letter, so a
+  symbol directly after them is missed.
+- **Should a copy have its report's permissions?** A new copy has the default ones, so others may be
+  able to read the copy of a private report.
 
 ## Rules that must always hold
 1. Removing the tags from a copy gives back the report, byte for byte, whatever was in it, with

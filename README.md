@@ -17,9 +17,10 @@ Build it with `stet build -o tmp/sgtag`, and put tmp/sgtag on your PATH.
     $ sgtag settings | grep '^82,'
     82,14,P 1 21/n 1
 
-`tag` takes any number of reports, in UTF-8 or Latin-1. Each copy has its report's file name. The
-exit code is 1 if a report was left out or a file couldn't be read or written, and 2 for a mistake
-in the command line or the spellings file.
+`tag` takes any number of reports, in UTF-8 or Latin-1. Each copy has its report's file name, and
+replaces any other file of that name in the folder, unless that's an input or a copy from this run.
+The exit code is 1 if a report was left out or a file couldn't be read or written, and 2 for a
+mistake in the command line or the spellings file.
 
 ## Tags
 The group is its number from 1 to 230. The setting is its Hall number from 1 to 530, which
@@ -47,9 +48,12 @@ These are left out, since they usually mean something else: `A 2`, `A 2mm`, `Am`
 read the context, so an atom that's labelled `C2` is tagged as group 5, and `P3 21 reflections` as
 P321. Groups below 75 don't have that spacing, so `P1 21 reflections` is P1.
 
+A spelling that isn't listed may start with one that is, and then gets that one's group. So `P21/ c`
+is tagged as P21, and `Fm3¯m` as Fm3, until you add them.
+
 To add spellings, write each on a line of a UTF-8 file, with a known spelling that means the same.
 End the line with `?` to mark the setting as assumed. A line may change a built-in spelling's
-setting, but not its group.
+setting, but not its group. If you give `--spellings` twice, only the last file is read.
 
     $ cat > ours.txt <<'END'
     # Our lab's habits
