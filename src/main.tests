@@ -85,6 +85,46 @@ test "a symbol with its first part set off is tagged whole" with scenarios {
   })
 }
 
+test "a slash may have a space on one side, and a screw axis be in TeX or HTML" with scenarios {
+  with_tool(() => {
+    slashes = "Form one is P21/ c, form two is P 21 /n, and form three is P21\n/c. "
+      + "The metal is P63/ mmc. The typo P21/ x stays.\n"
+    write_file("slash.txt", slashes)
+    screws = `Refined in P2$_1$/c and P2$_{1}$2$_{1}$2$_{1}$, then in P6<sub>3</sub>/ m.`
+    write_file("screw.txt", screws)
+    expected = """
+      report,group,symbol,settings,mentions
+      slash.txt,4,P21,6,1
+      slash.txt,14,P21/c,81 82,3
+      slash.txt,194,P63/mmc,488,1
+      screw.txt,14,P21/c,81,1
+      screw.txt,19,P212121,115,1
+      screw.txt,176,P63/m,470,1
+
+      """
+    expect run_command("tag slash.txt screw.txt --out out") == CommandResult { stdout: expected }
+  })
+}
+
+test "a bar may be a macron on either side of its digit, or any hyphen" with scenarios {
+  with_tool(() => {
+    report = "P1¯, P ¯1, P4¯21c, R3¯c:H, Pm\u{2011}3m, Fm3¯m and Ia\u{2010}3d, all held at P 1 bar."
+    write_file("bar.txt", report)
+    expected = """
+      report,group,symbol,settings,mentions
+      bar.txt,1,P1,1,1
+      bar.txt,2,P-1,2,2
+      bar.txt,114,P-421c,391,1
+      bar.txt,167,R-3c,460,1
+      bar.txt,221,Pm-3m,517,1
+      bar.txt,225,Fm-3m,523,1
+      bar.txt,230,Ia-3d,530,1
+
+      """
+    expect run_command("tag bar.txt --out out") == CommandResult { stdout: expected }
+  })
+}
+
 test "a symbol that runs on to the next line is one mention" with scenarios {
   with_tool(() => {
     write_file("a.txt", "The crystals are orthorhombic, space group P 21\n21 21, with Z = 4.\n")

@@ -16,6 +16,15 @@ test "the longest spelling that lies between word boundaries wins" {
   expect finder.found_in("").is_empty()
 }
 
+test "a common typing is tagged whole, and an unlisted one by its start" {
+  finder = built_in_finder()
+  expect finder.found_in("P21/ c, P21 /c, P1¯, Fm3¯m, Pn¯3m, P2$_1$/c, P2<sub>1</sub>/c") == [
+    "P21/ c=14", "P21 /c=14", "P1¯=2", "Fm3¯m=225", "Pn¯3m=224", "P2$_1$/c=14",
+    "P2<sub>1</sub>/c=14",
+  ]
+  expect finder.found_in("P 1 bar, P 21 212, P21/x") == ["P 1=1", "P 21=4", "P21=4"]
+}
+
 test "a wrap adds one digit only to what isn't yet a whole spelling" {
   finder = built_in_finder()
   expect finder.found_in("P 21\n3, P\n21\n3, R 3\n2") == ["P 21=4", "P\n21=4", "R 3=146"]
