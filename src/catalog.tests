@@ -51,9 +51,24 @@ test "every setting has a spelling that stands for it alone" {
 }
 
 // How README.md's styles write the screw axis 21 and the bar in -1, with a # for the 1.
-const screw_styles: List<Text> = ["#", "_#", "(#)", `_{#}`, "~#~"]
+const screw_styles: List<Text> = ["#", "_#", "(#)", `_{#}`, "~#~", "$_#$", `$_{#}$`, "<sub>#</sub>"]
 const subscripts: List<Text> = ["₁", "₂", "₃", "₄", "₅"]
-const bar_styles: List<Text> = ["-#", "−#", "–#", "#\u{304}", "#\u{305}", "#bar", `\bar{#}`]
+
+const bar_styles: List<Text> = [
+  "-#",
+  "−#",
+  "–#",
+  "#\u{304}",
+  "#\u{305}",
+  "#bar",
+  `\bar{#}`,
+  "#¯",
+  "¯#",
+  "\u{2010}#",
+  "\u{2011}#",
+]
+
+const slash_styles: List<Text> = ["/", " / ", "/ ", " /"]
 
 // Returns a symbol that has spaces between its parts, in each style of screw axis and bar.
 fn in_each_style(symbol: Str) -> List<Text> {
@@ -88,15 +103,18 @@ fn documented_spellings(setting: Setting) -> List<Text> {
   if setting.group >= 195 { forms += forms.map(form => form.replace("-3", "3")) }
   forms += forms.filter(form => form.size > 3).map(form => form.upper_ascii())
 
+  // A | stands in for the symbol's own slash, since </sub> has one too.
   var spellings = List<Text>()
-  for form in forms.flat_map(plain => in_each_style(plain)) {
+  for form in forms.flat_map(plain => in_each_style(plain.replace("/", "|"))) {
     (lattice, apart) = (form[..1], form[2..])
     var spacings: List<Text> = [apart, apart.replace(" ", "")]
     if setting.group >= 75 and apart.words().list() is [first, second, third] {
       spacings.push("{first} {second}{third}")
     }
 
-    for parts in spacings + spacings.map(spaced => spaced.replace("/", " / ")) {
+    for parts in spacings.flat_map(
+      spaced => slash_styles.map(slash => spaced.replace("|", slash))
+    ) {
       spellings += ["{lattice} {parts}", "{lattice}{parts}"]
     }
   }

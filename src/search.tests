@@ -60,7 +60,8 @@ test "every built-in spelling is found whole, with its meaning" {
 // all.
 fn words_of(spelling: Str) -> (List<Text>, Text) {
   symbol_size = spelling.cut(':').0.trim_end().size
-  words = spelling[..symbol_size].replace(" / ", "|").words().map(word => word.replace("|", " / "))
+  glued = spelling[..symbol_size].replace(" /", "|/").replace("/ ", "/|")
+  words = glued.words().map(word => word.replace("|", " "))
   (words, spelling[symbol_size..])
 }
 
