@@ -1,14 +1,6 @@
 # Notes
 
 ## Open questions
-- **Which spelling is meant, if a wrap fits two?** That takes a user's spelling, such as `P21/ c`
-  beside `P21/c`, with another meaning. The wrap is read as one space if it can be, then as several,
-  and last as nothing after a slash.
-- **Should more spellings be built in?** One that isn't listed is tagged by its longest listed
-  start, so it gets another group with no warning. `P21/ c`, `P21 /c` and `P 21 212` get group 4,
-  `P2$_1$/c` and `P2<sub>1</sub>/c` get 3, `P1¯` and `P 1 bar` get 1, and `Fm3¯m` gets 202. A
-  no-break space or a Windows-1252 dash cuts a symbol short too. They could be built in, or a tag
-  that's followed by such text could get a warning.
 - **Should more ordinary text be left out?** `Cc:`, `I2`, `R3`, `Bn`, `Cm`, `Pm`, `Im(z)` and
   `5 Pa 3 times` are all tagged, and `P31 12.45` gets group 151. A spellings file can't remove any.
 - **Should a run replace a file that isn't a copy?** `sgtag tag 1988/a.txt --out 1987` replaces the
@@ -32,6 +24,8 @@
 6. The table lists just the groups that are tagged in each copy.
 7. A run never overwrites one of its inputs, or one report's copy with another's.
 8. A symbol gets the same group and setting wrapped as on one line, but for the rule on one digit.
+   A wrap that fits two spellings is read as one space, then as several, and last as nothing after
+   a slash.
 
 ## Other rules
 - A setting's number is its Hall number: its position in the list in International Tables Vol. B.

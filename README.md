@@ -36,10 +36,11 @@ The full and short symbols of all 530 settings are built in, in these styles:
 
 | | |
 |-|-|
-| Spaces | `P 1 21/c 1`, `P121/c1`, `P 212121`, `P21 21 21`, `P 21 / c` |
+| Spaces | `P 1 21/c 1`, `P121/c1`, `P 212121`, `P21 21 21` |
+| Slashes | `P21/c`, `P21 / c`, `P21/ c`, `P21 /c` |
 | Spaces, for three parts in groups 75 to 230 | `P 32 21`, `P63/m mc`, `Fd 3m` |
-| Screw axes | `P21`, `P2_1`, `P2(1)`, `P2₁`, `P2_{1}`, `P2~1~` |
-| Bars | `P-1`, `P−1`, `P–1`, `P1̄`, `P1̅`, `P1bar`, `P\bar{1}` |
+| Screw axes | `P21`, `P2_1`, `P2(1)`, `P2₁`, `P2_{1}`, `P2$_1$`, `P2$_{1}$`, `P2<sub>1</sub>`, `P2~1~` |
+| Bars | `P-1`, `P−1`, `P–1`, `P1̄`, `P1̅`, `P1¯`, `P¯1`, `P1bar`, `P\bar{1}`, and the hyphens U+2010 and U+2011 |
 | Older forms | `Fm3m` for `Fm-3m`, `Cmca` for `Cmce`, and capitals, as in `P21/C` and `PNMA` |
 | Origin or axes | `Fd-3m:2`, `R -3 m :H` |
 
@@ -48,8 +49,8 @@ These are left out, since they usually mean something else: `A 2`, `A 2mm`, `Am`
 read the context, so an atom that's labelled `C2` is tagged as group 5, and `P3 21 reflections` as
 P321. Groups below 75 don't have that spacing, so `P1 21 reflections` is P1.
 
-A spelling that isn't listed may start with one that is, and then gets that one's group. So `P21/ c`
-is tagged as P21, and `Fm3¯m` as Fm3, until you add them.
+A spelling that isn't listed may start with one that is, and then gets that one's group. So `P 1 bar`
+is tagged as P1, and `P 21 212` and the typo `P21/x` as P21, with no warning.
 
 To add spellings, write each on a line of a UTF-8 file, with a known spelling that means the same.
 End the line with `?` to mark the setting as assumed. A line may change a built-in spelling's
@@ -69,9 +70,13 @@ setting, but not its group. If you give `--spellings` twice, only the last file 
 ## Wrapped symbols
 A *wrap* is one line break (LF, CR LF or CR), with any spaces or tabs around it. It may stand for a
 space inside any spelling, including yours, or come directly after a slash inside one. So `P 21`
-above `21 21` is group 19, and `P 21/` above `c` is group 14. A wrapped symbol is one mention, and
-its tags go around the wrap, which is unchanged. A blank line ends a symbol, and so does a tab or a
-run of spaces within a line.
+above `21 21` is group 19, and `P 21/` above `c` is group 14, as is `P21` above `/c`. A wrapped
+symbol is one mention, and its tags go around the wrap, which is unchanged. A blank line ends a
+symbol, and so does a tab or a run of spaces within a line.
+
+A wrap that fits two spellings is read as one space, then as several, and last as nothing after a
+slash. So if your file changes the setting of `P21/a`, change that of `P21/ a` too, since that's how
+`P21/` above `a` is read.
 
 A wrap never adds just one digit to what's already a whole spelling. So `P21` above `3. Cell` is
 P21, while `P 21 21` above `2` is group 18.
@@ -81,7 +86,7 @@ The text can't always tell which was meant, so check symbols at the ends of line
   though P 21 3 is group 198.
 - A line that only happens to continue a symbol is joined to it. `P 32` above `21 reflections` gets
   group 154, and `vitamin C` above `2. Results` gets group 5.
-- A break anywhere else isn't a wrap. `P21` above `/c` gets group 4, and so does a symbol like
+- A break anywhere else isn't a wrap. `P21` above `2121` gets group 4, and so does a symbol like
   `P 21 21 21` with a blank line or a page break after its first `21`.
 
 ## How sure it is

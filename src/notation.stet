@@ -2,7 +2,16 @@
 import ./settings { Group, Symbol }
 
 // How the 1 of the screw axis 2₁ is written.
-type ScrewStyle = plain | underscore | parentheses | subscript | tex | cif
+type ScrewStyle =
+  | plain
+  | underscore
+  | parentheses
+  | subscript
+  | tex
+  | tex_math
+  | tex_math_braces
+  | html
+  | cif
 
 fn ScrewStyle.write(self, digit: u8) -> Text {
   typed = Char(digit)
@@ -12,19 +21,26 @@ fn ScrewStyle.write(self, digit: u8) -> Text {
     :parentheses => "({typed})"
     :subscript => "{"₀₁₂₃₄₅₆₇₈₉".char_list()[digit - '0']}"
     :tex => "_\{{typed}}"
+    :tex_math => "$_{typed}$"
+    :tex_math_braces => "$_\{{typed}}$"
+    :html => "<sub>{typed}</sub>"
     :cif => "~{typed}~"
   }
 }
 
 // What goes around the digit that has a bar over it.
-table BarStyle | before: Str | after: Str {
-  hyphen       | "-"         | ""
-  minus        | "\u{2212}"  | ""
-  en_dash      | "\u{2013}"  | ""
-  macron       | ""          | "\u{304}"
-  overline     | ""          | "\u{305}"
-  word         | ""          | "bar"
-  tex          | "\\bar\{"   | "}"
+table BarStyle    | before: Str | after: Str {
+  hyphen          | "-"         | ""
+  unicode_hyphen  | "\u{2010}"  | ""
+  no_break_hyphen | "\u{2011}"  | ""
+  minus           | "\u{2212}"  | ""
+  en_dash         | "\u{2013}"  | ""
+  macron          | ""          | "\u{304}"
+  macron_before   | "\u{af}"    | ""
+  macron_after    | ""          | "\u{af}"
+  overline        | ""          | "\u{305}"
+  word            | ""          | "bar"
+  tex             | "\\bar\{"   | "}"
 }
 
 type Spacing = apart | together | first_apart
@@ -93,9 +109,11 @@ fn with_old_forms(symbol: Symbol, group: Group) -> List<Symbol> {
 // Returns every spelling of a symbol of this group. Some may be listed twice.
 pub fn spellings(symbol: Symbol, group: Group) -> List<Text> {
   var forms = with_old_forms(symbol, group)
+
+  // Slashes are spaced first, so that the one in </sub> is left alone.
+  forms = restyled(forms, ["/", " / ", "/ ", " /"], (part, slash) => part.replace("/", slash))
   forms = restyled(forms, ScrewStyle.all, (part, style) => with_screw(part, style))
   forms = restyled(forms, BarStyle.all, (part, style) => with_bar(part, style))
-  forms = restyled(forms, ["/", " / "], (part, slash) => part.replace("/", slash))
   forms.flat_map(form => spacings(form, group).flat_map(spacing => {
     parts = spacing.join(form.parts)
     ["{form.lattice} {parts}", "{form.lattice}{parts}"]

@@ -34,11 +34,18 @@ test "a wrap adds one digit only to what isn't yet a whole spelling" {
 
 test "a user's spelling wraps whatever its spaces, and one space is the first choice" {
   var known = catalog.built_in()
-  known.add_file("P21/ c = P1\nH  3 = R3\nH 4 = P4\nH  4 = P2\nH\t6 = P6\nx/y/ z = P3")
+  known.add_file("P21/ x = P1\nP21/x = P2\nH  3 = R3\nH 4 = P4\nH  4 = P2\nH\t6 = P6\nx/y/ z = P3")
   finder = Finder.of(known.meanings)
   expect finder.found_in("H  3, H \n3, H\n3, H 3, H\n\n3") == ["H  3=146", "H \n3=146", "H\n3=146"]
-  expect finder.found_in("P21/\nc, H\n4, x/\ny/\nz") == ["P21/\nc=1", "H\n4=75", "x/\ny/\nz=143"]
+  expect finder.found_in("P21/\nx, H\n4, x/\ny/\nz") == ["P21/\nx=1", "H\n4=75", "x/\ny/\nz=143"]
   expect finder.found_in("H\t6, H\n6") == ["H\t6=168"]
+}
+
+test "a wrap after a slash is read as the built-in spelling with a space, before a user's" {
+  var known = catalog.built_in()
+  known.add_file("P21/a = P1121/a\nP21/n = P1121/n\nP21/ n = P1121/n")
+  mentions = Finder.of(known.meanings).mentions("P21/a, P21/\na, P21/n, P21/\nn")
+  expect mentions.map(mention => Int(mention.meaning.setting)) == [84, 83, 85, 85]
 }
 
 // In Latin-1, â is the first byte of UTF-8's —, and ¯ is the last of its ↯.
