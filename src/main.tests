@@ -208,6 +208,34 @@ test "a user's spellings are found in a Latin-1 report" with scenarios {
   })
 }
 
+test "a no-break space is a space, in a symbol, around a wrap and in the spellings" with scenarios {
+  with_tool(() => {
+    space = each(concat(["\u{a0}"]), concat([[u8(0xa0)]]))
+    report =
+      "P~21~21~21, P 21~21 21 and P 21~\n~~21 21; H~3~2 and hex 32; P 21~~21 21.\n".bytes.replace(
+        "~",
+        space,
+      )
+    write_file("gaps.txt", report)
+    write_file("ours.txt", "H 3 2 = R32:H\nhex~32~=~H~3 2?\n".bytes.replace("~", space))
+    rows = "gaps.txt,4,P21,6,1\ngaps.txt,19,P212121,115,3\ngaps.txt,155,R32,444 444?,2\n"
+    expect run_command("tag gaps.txt -o out -s ours.txt")
+      == CommandResult { stdout: summary.header + rows }
+    expect tags.remove(read_file_bytes("out/gaps.txt") else panic("the copy is missing")) == report
+  })
+}
+
+test "the dash that Windows writes is a bar, and the copy keeps its byte" with scenarios {
+  with_tool(() => {
+    symbol = concat(["Pm", [u8(0x96)], "3m"])
+    write_file("a.txt", symbol)
+    expect run_command("tag a.txt -o out")
+      == CommandResult { stdout: summary.header + "a.txt,221,Pm-3m,517,1\n" }
+    expect read_file_bytes("out/a.txt")
+      == concat([`<sg group="221" setting="517">`, symbol, "</sg>"])
+  })
+}
+
 test "the table shows every character of a name, in UTF-8, Latin-1 or both" with scenarios {
   with_tool(() => {
     var names = List<Text>(), expected = List<Text>()
