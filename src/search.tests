@@ -250,6 +250,56 @@ test "a text has the same mentions in Latin-1 as in UTF-8" (
   expect finder.mentions(text.char_list().map(c => u8(Int(c)))) == expected
 }
 
+// Each way in which a report may store the character. Latin-1's ü never starts a UTF-8 character.
+fn stored_forms(c: Char) -> List<List<u8>> {
+  utf8 = concat(["{c}"])
+  match c {
+    ' ' => [utf8, concat(["\u{a0}"]), [0xa0]]
+    '–' => [utf8, [0x96]]
+    '¯' | 'ü' => [utf8, [u8(Int(c))]]
+    else => [utf8]
+  }
+}
+
+// The choices say how to store each character, and are used again if they run out.
+fn Finder.expect_same_when_stored(self, text: Str, choices: [u8]) {
+  stored = List.filled_by(text.char_count(), index => {
+    forms = stored_forms(text.char_list()[index])
+    copy forms[Int(choices[index % choices.size]) % forms.size]
+  })
+
+  expected = @mentions(text).map(mention => Mention {
+    ..mention,
+    start: stored[..text[..mention.start].char_count()].sum(bytes => bytes.size),
+    end: stored[..text[..mention.end].char_count()].sum(bytes => bytes.size),
+  })
+
+  expect @mentions(stored.flat_map(bytes => copy bytes)) == expected
+}
+
+// In UTF-8, à ends with the byte of Latin-1's no-break space, and Ö with that of the Windows dash.
+test "a text has the same mentions however each space, dash and letter is stored" (
+  pieces: List<Piece>,
+  stretches: [(u8, u8); 12],
+  choices: [u8; 16],
+) {
+  letter = each("à", "Ö", "ü")
+  var spellings = Map<Text, Meaning>()
+  for index, word in stretches_of(pieces, stretches) {
+    spellings[text_of(word).replace("é", letter)] = Meaning { group: 1, setting: index + 1 }
+  }
+
+  Finder.of(spellings).expect_same_when_stored(text_of(pieces).replace("é", letter), choices)
+}
+
+test "every built-in spelling is found however each of its characters is stored" {
+  finder = built_in_finder()
+  choices: [u8; 3] = each([1, 1, 1], [2, 1, 0])
+  for spelling, _ in catalog.built_in().meanings {
+    finder.expect_same_when_stored(spelling, choices)
+  }
+}
+
 const words_to_wrap: List<List<Piece>> = [[:letter], [:digit], [:digit, :digit], [:letter, :slash]]
 
 const gaps: List<List<Piece>> = [

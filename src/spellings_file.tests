@@ -25,3 +25,24 @@ test "byte-order marks change nothing, however files are joined" (fragments: Lis
   expect parse(fragments.map(fragment => fragment.text).join(""))
     == parse(unmarked.map(fragment => fragment.text).join(""))
 }
+
+table Token | text: Str {
+  letter    | "à"
+  equals    | "="
+  doubt     | "?"
+  comment   | "#"
+  line_end  | "\n"
+  dash      | "–"
+  space     | " "
+}
+
+test "a file reads the same however each space and dash is stored" (tokens: List<(Token, u8)>) {
+  stored = tokens.flat_map(((token, choice)) => match (token, choice % 3) {
+    (:space, 1) => concat(["\u{a0}"])
+    (:space, 2) => concat([[u8(0xa0)]])
+    (:dash, 1) => concat([[u8(0x96)]])
+    else => concat([token.text])
+  })
+
+  expect parse(stored) == parse(tokens.map(((token, _)) => token.text).join(""))
+}
