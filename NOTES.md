@@ -8,9 +8,6 @@
   copy's name is lost in the same way. Replacing could need an option.
 - **Should `--spellings` be repeatable?** Only the last one counts, as with any option, and the
   others are ignored with no warning. They could all be read, or the command refused.
-- **Should a report have one encoding throughout?** Each character is tried as UTF-8 first, so that
-  a mixed report works. But in Latin-1, `ß` and a no-break space happen to be one UTF-8 letter, so a
-  symbol directly after them is missed.
 - **Should a copy have its report's permissions?** A new copy has the default ones, so others may be
   able to read the copy of a private report.
 
@@ -26,6 +23,7 @@
 8. A symbol gets the same group and setting wrapped as on one line, but for the rule on one digit.
    A wrap that fits two spellings is read as one space, then as several, and last as nothing after
    a slash.
+9. A symbol gets the same group and setting with no-break spaces as with plain ones.
 
 ## Other rules
 - A setting's number is its Hall number: its position in the list in International Tables Vol. B.
@@ -37,9 +35,9 @@
 - A run of spaces or a tab in a user's spelling matches itself. A wrap may stand for the whole run
   of spaces, but not for a gap that has a tab.
 - Letters and digits of every script join a word, and so do subscripts, superscripts and combining
-  marks. An underscore doesn't. A byte that isn't UTF-8 counts as its Latin-1 character.
+  marks. An underscore doesn't.
 - Spellings are matched exactly, so `p21/c` isn't a symbol. A user's spelling gets no other styles,
-  but it's found in Latin-1 reports too.
+  but it's found however a report encodes each of its characters.
 - A report is left out, with a message, if it can't be read or its copy can't be saved. That includes
   a copy that would replace an input, or the copy of an earlier report with the same file name. The
   other reports are still done, and the table lists only those.
@@ -54,7 +52,8 @@
   the copy's name keeps the byte.
 - A line of the spellings file ends at LF, CR LF or CR. Its symbol means what it does after the
   lines above it, so a later line that changes that symbol's setting doesn't change this one's.
-  A byte-order mark is ignored wherever it is, so that files can be joined.
+  A byte-order mark is ignored wherever it is, so that files can be joined. A lone 0xA0 or 0x96 is
+  a space or a dash there too, but any other byte that isn't UTF-8 is a mistake.
 - A mistake in the spellings file, such as two lines that disagree, stops the run before anything is
   written.
 - `untag -` reads standard input. `untag` keeps a `<sg` that no `>` follows.

@@ -44,6 +44,12 @@ The full and short symbols of all 530 settings are built in, in these styles:
 | Older forms | `Fm3m` for `Fm-3m`, `Cmca` for `Cmce`, and capitals, as in `P21/C` and `PNMA` |
 | Origin or axes | `Fd-3m:2`, `R -3 m :H` |
 
+A no-break space counts as a space: in any spelling, around a wrap and in a spellings file. The byte
+0x96 counts as `–`, as Windows writes it, unless it's part of a UTF-8 character. A report may mix
+encodings, since each character is tried as UTF-8 first, and else as Latin-1. But in Latin-1, a
+letter such as `ß` and a no-break space happen to be one UTF-8 letter, so a symbol directly after
+them is missed.
+
 These are left out, since they usually mean something else: `A 2`, `A 2mm`, `Am`, `An`, `Pa`, `Pb`,
 `PCBM`, `PCNA`, `PM3`, `PMMA`, and two letters that are both capitals, such as `PM`. The tool doesn't
 read the context, so an atom that's labelled `C2` is tagged as group 5, and `P3 21 reflections` as
@@ -90,13 +96,15 @@ The text can't always tell which was meant, so check symbols at the ends of line
   `P 21 21 21` with a blank line or a page break after its first `21`.
 
 ## How sure it is
-Proved, for every report and every list of spellings:
+Proved, for every report and every list of spellings. A report is compared with the spellings by its
+characters, with a space for each no-break space and `–` for each lone 0x96.
 - Removing the tags from a copy gives back the report, byte for byte.
 - Tagged spans never overlap.
 - Each span is a listed spelling, on one line or wrapped, that lies at word boundaries and keeps the
   rule on one digit. It's the longest such one that starts there.
-- Such a spelling is passed over only if it starts inside a tagged span. That goes for Latin-1 too,
-  unless the spelling's bytes there could also be read as UTF-8.
+- Such a spelling is passed over only if it starts inside a tagged span.
+- Making any space in a report a no-break one changes no symbol's group or setting. In Latin-1, that
+  leaves out one that forms a UTF-8 character with the bytes before it.
 - A word boundary is just where no letter, digit or combining mark touches the span, in UTF-8 or
   else in Latin-1, and never inside a UTF-8 character. Outside ASCII, this takes each character's
   category from Stet's Unicode table.

@@ -1,8 +1,10 @@
 // Word boundaries. A report is read as UTF-8, and any byte that isn't UTF-8 is read as Latin-1.
+part proofs/boundary
+
 import unicode
 
 // Letters and digits of any script count, and so do subscripts and the marks that sit on a letter.
-spec fn joins_word(c: Char) -> Bool {
+pub spec fn joins_word(c: Char) -> Bool {
   unicode.category(c) is :uppercase_letter | :lowercase_letter | :titlecase_letter
     | :modifier_letter | :other_letter | :decimal_number | :letter_number | :other_number
     | :nonspacing_mark | :spacing_mark | :enclosing_mark

@@ -1,10 +1,3 @@
-test "only a text with Latin-1's characters has a second form, and only if that isn't UTF-8" {
-  expect of("P1¯") == [copy "P1¯".bytes, ['P', '1', 0xaf]]
-
-  text = each("", "P1", "P2₁¯", "Ã©")
-  expect of(text) == [copy text.bytes]
-}
-
 test "UTF-8 decodes to itself" (text: Text) { expect decode(text) == text }
 
 // A log may be begun in one encoding, and added to in another.

@@ -3,7 +3,7 @@ import ./boundary {
   can_end_word, can_start_word, is_inside_char, is_joined_after, is_joined_before,
 }
 import ./catalog { Meaning }
-import ./encodings { encodes }
+import ./encodings { Place, is_same_place, normalized }
 import ./readings { Reading }
 import ./trie { Trie }
 import ./wraps { is_wrap, is_written, wrap_end }
@@ -30,27 +30,21 @@ pub type Finder {
   }
 
 pub fn Finder.of(known: Map<Text, Meaning>) -> Finder {
-  // Each spelling is looked for, whichever way a report encodes it, and nothing else is.
+  // Each spelling is looked for, and nothing else is.
   claim every spelling, meaning in known {
-    every bytes: List<u8> {
-      if encodes(bytes, spelling) {
-        any i, listed in result.spellings { listed == bytes and result.meanings[i] == meaning }
-      }
-    }
+    any i, listed in result.spellings { listed == spelling.bytes and result.meanings[i] == meaning }
   }
 
   claim every i, bytes in result.spellings {
-    any spelling, meaning in known { encodes(bytes, spelling) and result.meanings[i] == meaning }
+    any spelling, meaning in known { bytes == spelling.bytes and result.meanings[i] == meaning }
   }
 
   var spellings = List<List<u8>>(), meanings = List<Meaning>()
   var is_first_byte = [false; 256]
   for spelling, meaning in known {
-    for bytes in encodings.of(spelling) {
-      if bytes.get(0) is some(byte) { is_first_byte[byte] = true }
-      spellings.push(bytes)
-      meanings.push(meaning)
-    }
+    if spelling.get(0) is some(byte) { is_first_byte[byte] = true }
+    spellings.push(spelling.bytes)
+    meanings.push(meaning)
   }
 
   Finder { spellings, meanings, trie: Trie.of(spellings), is_first_byte }
@@ -177,7 +171,8 @@ fn Finder.next_mention(self, text: [u8], from: Int, edit found: List<Reading>) -
   none
 }
 
-pub fn Finder.mentions(self, text: [u8]) -> List<Mention> {
+// The text is a report that has been normalized.
+fn Finder.mentions_in_text(self, text: [u8]) -> List<Mention> {
   claim are_apart(result, text.size)
   claim every mention in result {
     not is_joined_before(text, mention.start) and not is_joined_after(text, mention.end)
@@ -206,4 +201,70 @@ pub fn Finder.mentions(self, text: [u8]) -> List<Mention> {
   }
 
   mentions
+}
+
+// The mentions are those that were found in the normalized text, at the same places in the report.
+spec fn are_located(mentions: [Mention], found: [Mention], report: [u8]) -> Bool {
+  mentions.size == found.size and every i in 0..found.size {
+    mentions[i].meaning == found[i].meaning
+      and is_same_place(report, mentions[i].start, found[i].start)
+      and is_same_place(report, mentions[i].end, found[i].end)
+  }
+}
+
+pub fn Finder.mentions(self, report: [u8]) -> List<Mention> {
+  claim are_apart(result, report.size)
+  claim every mention in result {
+    not is_joined_before(report, mention.start) and not is_joined_after(report, mention.end)
+  }
+
+  claim any text: List<u8> {
+    text == normalized(report) and are_located(result, @mentions_in_text(text), report)
+  }
+
+  // Most reports are searched as they are, which saves time and memory.
+  if encodings.is_normalized(report) { return @mentions_in_text(report) }
+
+  text = encodings.normalize(report)
+  var mentions = @mentions_in_text(text), place = Place {}
+  spec found = mentions
+  for index in 0..mentions.size {
+    invariant mentions.size == found.size and mentions[index..] == found[index..]
+    invariant are_located(mentions[..index], found[..index], report)
+    invariant are_apart(mentions[..index], place.in_report)
+    invariant is_same_place(report, place.in_report, place.in_text)
+    invariant place.in_text == if index == 0 { 0 } else { found[index - 1].end }
+
+    edit mention = mentions[index]
+    mention.start = place.advance(report, mention.start)
+    mention.end = place.advance(report, mention.end)
+  }
+
+  prove every i, mention in mentions {
+    not is_joined_before(report, mention.start) and not is_joined_after(report, mention.end)
+  } by {
+    encodings.boundaries_are_kept(report, mention.start, found[i].start)
+    encodings.boundaries_are_kept(report, mention.end, found[i].end)
+  }
+
+  mentions
+}
+
+// A report's symbols get the same groups and settings if any of its spaces is a no-break one.
+pub proof fn no_break_spaces_change_no_meaning(
+  finder: Finder,
+  report: [u8],
+  plain: [u8],
+  at: Int,
+  space: [u8],
+) {
+  require space == "\u{a0}".bytes or (space == [0xa0] and not is_inside_char(report, at))
+  require 0 <= at < plain.size and plain[at] == ' '
+  require report == plain[..at] + space + plain[at + 1..]
+  claim finder.mentions(report).map(mention => mention.meaning)
+    == finder.mentions(plain).map(mention => mention.meaning)
+
+  boundary.inside_by_bytes(report, at)
+  encodings.no_break_space_is_a_space(plain[..at], space, plain[at + 1..])
+  prove plain == plain[..at] + " ".bytes + plain[at + 1..]
 }

@@ -1,5 +1,6 @@
 // Reads a user's file of spellings, whose lines are blank, # comments or SPELLING = SYMBOL.
 import unicode
+import ./encodings
 
 // A ? after the symbol marks its setting as assumed.
 pub data Entry { spelling: Text, symbol: Text, is_assumed: Bool }
@@ -17,7 +18,8 @@ pub fn parse(file: [u8]) -> List<Line> {
 fn parse_line(bytes: [u8]) -> Line {
   claim result.is_read_from(bytes)
 
-  line = unicode.trim(bytes.utf8() else return :not_utf8)
+  text = encodings.normalize_utf8(bytes) else return :not_utf8
+  line = unicode.trim(text)
   if line.is_empty() or line.starts_with("#") { return :skipped }
 
   (left, some(right)) = line.cut_last('=') else return :malformed
@@ -36,7 +38,13 @@ spec fn lines_in(file: [u8]) -> List<List<u8>> {
 }
 
 spec fn Line.is_read_from(self, bytes: [u8]) -> Bool {
-  text = bytes.utf8() else return self is :not_utf8
+  if not encodings.is_nearly_utf8(bytes) { return self is :not_utf8 }
+  any text: Text {
+    text.bytes == encodings.normalized(bytes) and @is_parsed_from(text)
+  }
+}
+
+spec fn Line.is_parsed_from(self, text: Str) -> Bool {
   line = unicode.trim(text)
   if line.size == 0 or line[0] == '#' { return self is :skipped }
 
