@@ -295,6 +295,29 @@ test "a copy never replaces a report" with scenarios {
   })
 }
 
+test "a copy doesn't replace an original report that has its name" with scenarios {
+  with_tool(() => {
+    write_file("1987/a.txt", "The 1987 sample is Pnma.\n")
+    write_file("1988/a.txt", "The 1988 sample is P21/c.\n")
+    write_file("1988/b.txt", "Its salt is C2/c.\n")
+    run = run_command("tag 1988/a.txt 1988/b.txt --out 1987")
+    expect read_file("1987/a.txt") == "The 1987 sample is Pnma.\n"
+    expect run.exit_code == 1
+    expect run.stdout == summary.header + "1988/b.txt,15,C2/c,90,1\n"
+    expect run.stderr.contains("left out 1988/a.txt") and run.stderr.contains("--replace")
+  })
+}
+
+test "a rerun replaces a copy that differs only in its tags" with scenarios {
+  with_tool(() => {
+    write_file("a.txt", "Solved in P21/ c.\n")
+    write_file("out/a.txt", "Solved in <sg group=\"4\" setting=\"6\">P21</sg>/ c.\n")
+    expect run_command("tag a.txt --out out")
+      == CommandResult { stdout: summary.header + "a.txt,14,P21/c,81,1\n" }
+    expect read_file("out/a.txt") == "Solved in <sg group=\"14\" setting=\"81\">P21/ c</sg>.\n"
+  })
+}
+
 test "a copy replaces one from an earlier run, but not from this one" with scenarios {
   with_tool(() => {
     expect run_command("tag 1987/quartz.txt -o out").exit_code == 0
