@@ -1,5 +1,6 @@
 // Saves the tagged copies in one folder, without replacing a file that the run still needs.
 import io
+import ./tags
 
 pub type WouldReplace = an_input | another_copy | an_unknown_file
 
@@ -51,6 +52,13 @@ pub spec fn is_safe_to_save(path: Path) -> Bool {
         target != :unknown and target != :file((file.device, file.inode))
       }
     }
+}
+
+// The file that has just been read from this path differs from the new contents only in its tags.
+pub spec fn changes_only_tags(path: Path, contents: [u8]) -> Bool {
+  last io.read(read_path, _) returned existing
+    and read_path == path
+    and tags.untagged(existing) == tags.untagged(contents)
 }
 
 fn Copies.protect(edit self, target: Target, reason: WouldReplace) {

@@ -107,6 +107,9 @@ fn tag(reports: [cli.File], options: TagOptions) -> u8 {
     after io.save(saved, _, _) returned _ { copies.look_up(saved) called }
   }
 
+  // A file that's already there changes only in its tags.
+  claim before io.save(path, contents, _) { copies.changes_only_tags(path, contents) }
+
   // Reports are searched for the spellings that were loaded.
   claim before tag_report(_, finder, _) {
     last load_catalog(options.spellings) returned known

@@ -133,7 +133,7 @@ spec fn tagged(report: [u8], mentions: [Mention], from: Int) -> [u8] {
   )
 }
 
-spec fn untagged(text: [u8]) -> [u8] {
+pub spec fn untagged(text: [u8]) -> [u8] {
   if text.size == 0 { return [] }
   if not begins_like_tag(text) { return [text[0]] + untagged(text[1..]) }
   close = text.find('>') else return text
