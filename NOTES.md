@@ -3,13 +3,8 @@
 ## Open questions
 - **Should more ordinary text be left out?** `Cc:`, `I2`, `R3`, `Bn`, `Cm`, `Pm`, `Im(z)` and
   `5 Pa 3 times` are all tagged, and `P31 12.45` gets group 151. A spellings file can't remove any.
-- **Should a run replace a file that isn't a copy?** `sgtag tag 1988/a.txt --out 1987` replaces the
-  original 1987/a.txt with no warning, since it isn't an input. A table that's redirected to a
-  copy's name is lost in the same way. Replacing could need an option.
 - **Should `--spellings` be repeatable?** Only the last one counts, as with any option, and the
   others are ignored with no warning. They could all be read, or the command refused.
-- **Should a copy have its report's permissions?** A new copy has the default ones, so others may be
-  able to read the copy of a private report.
 
 ## Rules that must always hold
 1. Removing the tags from a copy gives back the report, byte for byte, whatever was in it, with
@@ -24,6 +19,7 @@
    A wrap that fits two spellings is read as one space, then as several, and last as nothing after
    a slash.
 9. A symbol gets the same group and setting with no-break spaces as with plain ones.
+10. Without `--replace`, a run never changes a file that was already there, except in its tags.
 
 ## Other rules
 - A setting's number is its Hall number: its position in the list in International Tables Vol. B.
@@ -41,9 +37,11 @@
 - A report is left out, with a message, if it can't be read or its copy can't be saved. That includes
   a copy that would replace an input, or the copy of an earlier report with the same file name. The
   other reports are still done, and the table lists only those.
-- Any other file with a copy's name in the output folder is replaced. The folder is made if need be.
-  But once an input or a new copy can't be looked up, as in a folder that can't be entered, that run
-  replaces no file, and leaves out the reports that would. An input that's missing doesn't count.
+- The output folder is made if need be. A link, a pipe or a folder that has a copy's name is never
+  replaced, even with `--replace`.
+- Once an input or a new copy can't be looked up, as in a folder that can't be entered, that run
+  replaces no file, even with `--replace`, and leaves out the reports that would. An input that's
+  missing doesn't count.
 - A UTF-16 report is copied with a warning, and its symbols aren't found. It's known by its
   byte-order mark, or by one other byte between two NULs anywhere in it.
 - The table has the reports in the order given, and each one's groups by number. A report with no

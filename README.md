@@ -17,8 +17,13 @@ Build it with `stet build -o tmp/sgtag`, and put tmp/sgtag on your PATH.
     $ sgtag settings | grep '^82,'
     82,14,P 1 21/n 1
 
-`tag` takes any number of reports, in UTF-8 or Latin-1. Each copy has its report's file name, and
-replaces any other file of that name in the folder, unless that's an input or a copy from this run.
+`tag` takes any number of reports, in UTF-8 or Latin-1. Each copy has its report's file name. If the
+folder already has a file of that name, it's replaced only if removing its tags gives exactly the
+report, as on a rerun with new spellings. Otherwise, or if that file can't be read, it stays as it
+is, and the report is left out. After correcting a report, give `--replace` to replace the file
+anyway. Even that never replaces an input, or a copy from this run. A new copy has the default
+permissions, so others may be able to read the copy of a private report.
+
 The exit code is 1 if a report was left out or a file couldn't be read or written, and 2 for a
 mistake in the command line or the spellings file.
 
@@ -121,6 +126,8 @@ characters, with a space for each no-break space and `–` for each lone 0x96.
   has just said that there's no file, or one that's neither an input nor a copy that this run has
   saved. This goes by device and inode numbers. It doesn't cover an input that was missing when the
   run began, a save that failed, or another program that moves files meanwhile.
+- Without `--replace`, a file is replaced only if it has just been read, and differs from the new
+  copy in nothing but tags. That doesn't cover another program that writes it between the two.
 
 These cover the calls that finish, and don't rule out a panic or running out of memory. They take
 Stet's own libraries as correct.
@@ -135,7 +142,7 @@ Only tested:
 - The table's header, how it shows a report's name, the name of each group, and the order of the
   settings in a cell.
 - The command line, the messages, where each copy goes, and that a report is left out only if it
-  can't be read or its copy can't be saved.
+  can't be read, or its copy can't be saved or would replace a file that has to stay.
 - That after a crash or a failing disk, a copy is the old one or the new one.
 
 A report is held in memory. One of 1 GB, with 23 million symbols, took 7 seconds and 3.6 GB.

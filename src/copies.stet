@@ -1,8 +1,13 @@
-// Saves the tagged copies in one folder, without replacing a file that the run still needs.
+// Saves the tagged copies in one folder, without replacing a file that the run or its user needs.
 import io
 import ./tags
 
-pub type WouldReplace = an_input | another_copy | an_unknown_file
+pub type WouldReplace =
+  | an_input
+  | another_copy
+  | an_unknown_file
+  | another_text
+  | an_unreadable_file(io.Error)
 
 // Files are known by device and inode, since links and letter case give one file many names.
 type FileId = (Int, Int)
@@ -23,7 +28,13 @@ fn look_up(path: Path) -> Target {
 }
 
 // `protects_all` is set once an input or a saved copy is unknown.
-pub type Copies { folder: Path, protected: Map<FileId, WouldReplace>, protects_all: Bool }
+pub type Copies {
+  folder: Path,
+  // A file needn't be a copy of the same report to be replaced.
+  pub readonly replaces_others: Bool,
+  protected: Map<FileId, WouldReplace>,
+  protects_all: Bool,
+}
 
 spec fn Copies.protects(self, target: Target) -> Bool {
   match target {
@@ -39,7 +50,8 @@ pub spec fn Copies.protects_each_target(self) -> Bool {
 }
 
 pub spec fn Copies.protects_as_much_as(self, earlier: Copies) -> Bool {
-  (@protects_all or not earlier.protects_all)
+  @replaces_others == earlier.replaces_others
+    and (@protects_all or not earlier.protects_all)
     and every id, _ in earlier.protected { @protected.has(id) }
 }
 
@@ -61,6 +73,14 @@ pub spec fn changes_only_tags(path: Path, contents: [u8]) -> Bool {
     and tags.untagged(existing) == tags.untagged(contents)
 }
 
+// What has the copy's name couldn't be read, isn't a plain file, or has another text.
+spec fn found_no_copy_of(report: [u8]) -> Bool {
+  io.stat failed _
+    or io.read failed _
+    or (last io.stat returned found and found?.kind != :file)
+    or (last io.read returned existing and tags.untagged(existing) != report)
+}
+
 fn Copies.protect(edit self, target: Target, reason: WouldReplace) {
   match target {
     :file(id) => @protected[id] = reason
@@ -69,38 +89,71 @@ fn Copies.protect(edit self, target: Target, reason: WouldReplace) {
   }
 }
 
-pub fn Copies.open(folder: Path, inputs: [Path]) -> Copies {
-  claim if succeeds { result.protects_each_target() }
+pub fn Copies.open(folder: Path, inputs: [Path], replaces_others: Bool = false) -> Copies {
+  claim if succeeds {
+    result.protects_each_target() and result.replaces_others == replaces_others
+  }
+
   claim if succeeds {
     every input in inputs { look_up(input) called }
   }
 
   io.make_folders(folder)
-  var copies = Copies { folder, protected: Map(), protects_all: false }
+  var copies = Copies { folder, replaces_others, protected: Map(), protects_all: false }
   for input in inputs { copies.protect(look_up(input), :an_input) }
   copies
 }
 
+// Returns false if the name is taken, even by a link or by a file that another run has just made.
+fn save_if_free(path: Path, contents: [u8]) -> Bool {
+  found = io.stat(path) catch failure { fail WouldReplace.an_unreadable_file(failure) }
+  if found is not none { return false }
+
+  io.save_new(path, contents) catch io.Error { reason: :exists, .. } { return false }
+  true
+}
+
+// Returns what's at the path, unless that's a protected file.
+fn Copies.stat_unprotected(self, path: Path) -> io.Stat? {
+  file = try io.stat(path)
+  if @protected.get((file.device, file.inode)) is some(reason) { fail reason }
+  if @protects_all { fail WouldReplace.an_unknown_file }
+  file
+}
+
+// Reading a pipe could wait forever, so only a plain file is read.
+fn Copies.has_copy_of(self, path: Path, report: [u8]) -> Bool {
+  @stat_unprotected(path)?.kind == :file and tags.remove(io.read(path)) == report
+}
+
 // Saves the copy of the report at `report_path`, under the last name in that path.
-pub fn Copies.save(edit self, report_path: Str, contents: [u8]) {
+pub fn Copies.save(edit self, report_path: Str, report: [u8], contents: [u8]) {
+  proved require tags.untagged(contents) == report
   claim before io.save(_, saved, _) { saved == contents }
-  claim succeeds == io.save returned _
+  claim before io.save_new(_, saved, _) { saved == contents }
+  claim succeeds == (io.save returned _ or io.save_new returned _)
   claim @protects_each_target() and @protects_as_much_as(old self)
   claim if succeeds { @protects_all or last look_up returned :file(_) }
 
-  // A copy is refused only if it would replace a protected file.
+  // A copy is refused only if it would replace a protected file, or one that may not be its own.
   claim if fails WouldReplace(_) {
-    any io.stat(_) returned some(file) { (old self).protects(:file((file.device, file.inode))) }
+    (any io.stat(_) returned some(file) { (old self).protects(:file((file.device, file.inode))) })
+      or (not @replaces_others and found_no_copy_of(report))
   }
 
   (before_slash, after_slash) = report_path.cut_last('/')
   path: Path = "{@folder}/{after_slash else before_slash}"
-  if io.stat(path) is some(file) {
-    if @protected.get((file.device, file.inode)) is some(reason) { fail reason }
-    if @protects_all { fail WouldReplace.an_unknown_file }
-  }
+  if @replaces_others {
+    _ = @stat_unprotected(path)
+    io.save(path, contents)
+  } else if not save_if_free(path, contents) {
+    is_copy = @has_copy_of(path, report) catch io.Error(failure) {
+      fail WouldReplace.an_unreadable_file(failure)
+    }
 
-  io.save(path, contents)
+    if not is_copy { fail WouldReplace.another_text }
+    io.save(path, contents)
+  }
 
   // The copy is somewhere, even if the disk now says that it's missing.
   saved = look_up(path)

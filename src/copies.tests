@@ -1,36 +1,87 @@
 import system { FakeDisk }
-import server/scenarios { check_all_or_nothing }
+import server/scenarios { check_all_or_nothing, check_concurrent }
+
+// Saves the copy of a report that has no symbols.
+fn Copies.save_text(edit self, report_path: Str, text: Str) { @save(report_path, text, text) }
 
 // This stands in for main, which would build its searcher again for every fault that's tried.
 fn save_one_copy() -> u8 {
-  var copies = Copies.open("out", ["a.txt"]) catch _ { return 1 }
-  copies.save("a.txt", "the new copy") catch _ { return 1 }
+  [flag, report] = Env.args() else return 2
+  var copies = Copies.open("out", ["a.txt"], flag == "--replace") catch _ { return 1 }
+  copies.save("a.txt", report, "<sg new>{report}") catch _ { return 1 }
   0
 }
 
 test "whatever fails, a copy is the old one or the new one" with scenarios {
-  files: List<(Str, [u8])> = [("a.txt", "the report"), ("out/a.txt", "the old copy")]
-  scenarios.run(save_one_copy, autostart: false, files: files, () => check_all_or_nothing(""))
+  (command, name) =
+    each(("--replace Pnma", "out/a.txt"), ("--keep P1", "out/a.txt"), ("--keep P1", "out/b.txt"))
+  files: List<(Str, [u8])> = [("a.txt", "the report"), (name, "<sg old>P1")]
+  scenarios.run(save_one_copy, autostart: false, files: files, () => check_all_or_nothing(command))
+}
+
+test "of two runs at once, neither replaces the other's copy of another report" with scenarios {
+  files: List<(Str, [u8])> = [("a.txt", "the report")]
+  scenarios.run(save_one_copy, autostart: false, files: files, () => {
+    check_concurrent("--keep P1", each("--keep Pnma", "--keep P1"))
+  })
+}
+
+table Piece    | text: Str {
+  word         | "P1"
+  space        | " "
+  opening_tag  | "<sg a>"
+  closing_tag  | "</sg>"
+  unclosed_tag | "<sg"
+}
+
+fn text_of(pieces: [Piece]) -> Text { pieces.map(piece => piece.text).join("") }
+
+test "a file is replaced just if it's the report with tags" (had: List<Piece>, other: List<Piece>)
+    with Fs, Disk, FileInfo, FileControl = FakeDisk.new() {
+  existing = concat([text_of(had)])
+  untagged = tags.remove(existing)
+  report = each(copy untagged, copy existing, concat([text_of(other)]), untagged + ['\n'])
+  contents = tags.add(report, [])
+  Fs.files["out/a.txt"] = existing
+  var copies = Copies.open("out", [])
+  if report == untagged {
+    copies.save("a.txt", report, contents)
+    expect Fs.files.get("out/a.txt") == contents
+  } else {
+    expect copies.save("a.txt", report, contents) fails WouldReplace.another_text
+    expect Fs.files.get("out/a.txt") == existing
+  }
 }
 
 // The second a.txt would replace the copy of the first, and the copy of out/b.txt would replace it.
-test "whichever call fails, no input or saved copy is replaced"
+test "whichever call fails, no input, saved copy or other text is replaced"
     with Fs, Disk, FileInfo, FileControl = FakeDisk.new() {
-  for name in ["a.txt", "1987/a.txt", "out/b.txt"] { Fs.files[name] = copy "a report".bytes }
+  for name in ["a.txt", "1987/a.txt", "out/b.txt", "out/c.txt"] {
+    Fs.files[name] = copy "a report".bytes
+  }
+
   good_calls = each(0..=100)
   Fs.failing_calls = [good_calls]
 
-  var copies = Copies.open("out", ["a.txt", "1987/a.txt", "out/b.txt"]) catch _ { return }
+  replaces_others = each(false, true)
+  var copies = Copies.open("out", ["a.txt", "1987/a.txt", "out/b.txt"], replaces_others) catch _ {
+    return
+  }
+
   is_saved = {
-    copies.save("a.txt", "the first copy")
+    copies.save_text("a.txt", "the first copy")
     true
   } catch _ {
     false
   }
 
-  _ = copies.save("1987/a.txt", "the second copy") catch _ {}
-  _ = copies.save("out/b.txt", "the third copy") catch _ {}
+  _ = copies.save_text("1987/a.txt", "the second copy") catch _ {}
+  _ = copies.save_text("out/b.txt", "the third copy") catch _ {}
+  if not replaces_others {
+    _ = copies.save_text("c.txt", "the fourth copy") catch _ {}
+  }
 
+  expect Fs.files.get("out/c.txt")?.utf8() == "a report"
   expect Fs.files.get("out/b.txt")?.utf8() == "a report"
   if is_saved { expect Fs.files.get("out/a.txt")?.utf8() == "the first copy" }
 
@@ -41,36 +92,45 @@ test "whichever call fails, no input or saved copy is replaced"
 test "after an input's look-up fails, new copies are saved but no file is replaced"
     with Fs, Disk, FileInfo, FileControl = FakeDisk.new() {
   Fs.files["out/old.txt"] = copy "an old copy".bytes
-  var copies = Copies.open("out", [])
+  var copies = Copies.open("out", [], each(false, true))
   Fs.failing_calls = [0]
   copies.protect(look_up("a.txt"), :an_input)
 
-  expect copies.save("old.txt", "a new copy") fails WouldReplace.an_unknown_file
-  expect copies.save("new.txt", "a new copy") succeeds
+  expect copies.save_text("old.txt", "a new copy") fails WouldReplace.an_unknown_file
+  expect copies.save_text("new.txt", "a new copy") succeeds
 }
 
 test "an input that's missing doesn't stop an old copy from being replaced"
     with Fs, Disk, FileInfo, FileControl = FakeDisk.new() {
-  Fs.files["out/a.txt"] = []
-  var copies = Copies.open("out", ["gone.txt"])
-  expect copies.save("a.txt", "a new copy") succeeds
+  Fs.files["out/a.txt"] = copy "<sg old>a new copy".bytes
+  var copies = Copies.open("out", ["gone.txt"], each(false, true))
+  expect copies.save_text("a.txt", "a new copy") succeeds
 }
 
 test "an input that's out of reach could be any file, so none is replaced"
     with Fs, Disk, FileInfo, FileControl = FakeDisk.new() {
   for name in ["secret.txt", "out/a.txt"] { Fs.files[name] = [] }
   Fs.denied = ["secret.txt"]
-  var copies = Copies.open("out", ["secret.txt"])
-  expect copies.save("a.txt", "a new copy") fails WouldReplace.an_unknown_file
-  expect copies.save("new.txt", "a new copy") succeeds
+  var copies = Copies.open("out", ["secret.txt"], each(false, true))
+  expect copies.save_text("a.txt", "a new copy") fails WouldReplace.an_unknown_file
+  expect copies.save_text("new.txt", "a new copy") succeeds
+}
+
+test "a file that can't be read stays, even if it's a copy of the report"
+    with Fs, Disk, FileInfo, FileControl = FakeDisk.new() {
+  Fs.files["out/a.txt"] = copy "<sg old>P1".bytes
+  var copies = Copies.open("out", [])
+  Fs.denied = ["out/a.txt"]
+  expect copies.save_text("a.txt", "P1") fails WouldReplace.an_unreadable_file(_)
+  expect Fs.files.get("out/a.txt")?.utf8() == "<sg old>P1"
 }
 
 test "on a disk that ignores case, a name in capitals is the same file"
     with Fs, Disk, FileInfo, FileControl = FakeDisk.new() {
   Fs.ignores_case = true
   Fs.files["out/b.txt"] = []
-  var copies = Copies.open("out", ["out/b.txt"])
-  copies.save("a.txt", "a copy")
-  expect copies.save("A.TXT", "a copy") fails WouldReplace.another_copy
-  expect copies.save("B.TXT", "a copy") fails WouldReplace.an_input
+  var copies = Copies.open("out", ["out/b.txt"], each(false, true))
+  copies.save_text("a.txt", "a copy")
+  expect copies.save_text("A.TXT", "a copy") fails WouldReplace.another_copy
+  expect copies.save_text("B.TXT", "a copy") fails WouldReplace.an_input
 }

@@ -22,6 +22,7 @@ type Reports = List<cli.File> where it.size > 0
 data TagOptions {
   out: cli.File,         // the folder for the copies
   spellings: cli.File?,  // more spellings, each on a line such as H3 = R3:H
+  replace: Bool,         // replace files in the folder that aren't copies of the same report
 }
 
 Command is cli.Cli
@@ -60,7 +61,7 @@ fn tag_report(report: cli.File, finder: Finder, edit output: Copies) -> Text {
   claim before io.reader(path) { path == report.path() }
 
   // The copy and the lines are made from the same mentions, in the bytes that were read.
-  claim before Copies.save(_, name, contents) {
+  claim before Copies.save(_, name, _, contents) {
     name == report.text()
       and last io.Reader.read_all returned text
       and contents == tags.add(text, finder.mentions(text))
@@ -80,8 +81,25 @@ fn tag_report(report: cli.File, finder: Finder, edit output: Copies) -> Text {
   }
 
   mentions = finder.mentions(text)
-  output.save(report.text(), tags.add(text, mentions))
+  proof tags.removing_undoes_adding(text, mentions)
+  output.save(report.text(), text, tags.add(text, mentions))
   summary.lines(shown_name(report), mentions)
+}
+
+fn explain(refusal: WouldReplace) -> LogLine {
+  file: LogLine = match refusal {
+    :an_input => "an input"
+    :another_copy => "that of a report with the same name"
+    :an_unknown_file => "a file that may be an input or a new copy, since a look-up failed"
+    :another_text => "a file that differs in more than its tags"
+    :an_unreadable_file(failure) => "a file that can't be read ({failure})"
+  }
+
+  if refusal is :another_text | :an_unreadable_file(_) {
+    "its copy would replace {file}, which needs --replace"
+  } else {
+    "its copy would replace {file}, which even --replace doesn't allow"
+  }
 }
 
 spec fn table_so_far() -> [u8] {
@@ -90,7 +108,7 @@ spec fn table_so_far() -> [u8] {
 
 // A report that fails doesn't stop the others.
 fn tag(reports: [cli.File], options: TagOptions) -> u8 {
-  claim never uses files except [files.read, io.make_folders, io.save]
+  claim never uses files except [files.read, io.make_folders, io.save, io.save_new]
 
   // No input is replaced, and nor is a copy that this run has saved.
   // - It believes the disk's answers, so another program could still move a file in between.
@@ -107,8 +125,14 @@ fn tag(reports: [cli.File], options: TagOptions) -> u8 {
     after io.save(saved, _, _) returned _ { copies.look_up(saved) called }
   }
 
-  // A file that's already there changes only in its tags.
-  claim before io.save(path, contents, _) { copies.changes_only_tags(path, contents) }
+  claim before io.save(_, _, _) {
+    after io.save_new(saved, _, _) returned _ { copies.look_up(saved) called }
+  }
+
+  // Without --replace, a file that's already there changes only in its tags.
+  claim before io.save(path, contents, _) {
+    options.replace or copies.changes_only_tags(path, contents)
+  }
 
   // Reports are searched for the spellings that were loaded.
   claim before tag_report(_, finder, _) {
@@ -128,20 +152,17 @@ fn tag(reports: [cli.File], options: TagOptions) -> u8 {
   var inputs = reports.map(report => report.path())
   if options.spellings is some(file) { inputs.push(file.path()) }
 
-  var output = Copies.open(options.out.path(), inputs)
+  var output = Copies.open(options.out.path(), inputs, options.replace)
   var exit_code: u8 = 0
   var csv_table: Text = summary.header
   for report in reports {
-    invariant output.protects_each_target()
+    invariant output.protects_each_target() and output.replaces_others == options.replace
     invariant csv_table.bytes == table_so_far()
 
     lines = tag_report(report, finder, edit output) catch e {
       reason: LogLine = match e {
         io.Error(failure) => "{failure}"
-        WouldReplace(:an_input) => "its copy would replace an input"
-        WouldReplace(:another_copy) => "its copy would replace that of a report with the same name"
-        WouldReplace(:an_unknown_file) =>
-          "a look-up failed, so the file that its copy would replace may be an input or a new copy"
+        WouldReplace(file) => explain(file)
       }
 
       exit_code = io.report(1, "sgtag: left out {report}: {reason}")

@@ -288,14 +288,14 @@ test "a report that can't be read doesn't stop the others" with scenarios {
 
 test "a copy never replaces a report" with scenarios {
   with_tool(() => {
-    run = run_command("tag quartz.txt 1987/quartz.txt -o 1987")
+    run = run_command("tag quartz.txt 1987/quartz.txt -o 1987" + each("", " --replace"))
     expect run.exit_code == 1
     expect run.stderr.count("its copy would replace an input") == 2
     expect read_file("1987/quartz.txt") == "Or P3121?"
   })
 }
 
-test "a copy doesn't replace an original report that has its name" with scenarios {
+test "a copy replaces an original report of its name only with --replace" with scenarios {
   with_tool(() => {
     write_file("1987/a.txt", "The 1987 sample is Pnma.\n")
     write_file("1988/a.txt", "The 1988 sample is P21/c.\n")
@@ -305,6 +305,11 @@ test "a copy doesn't replace an original report that has its name" with scenario
     expect run.exit_code == 1
     expect run.stdout == summary.header + "1988/b.txt,15,C2/c,90,1\n"
     expect run.stderr.contains("left out 1988/a.txt") and run.stderr.contains("--replace")
+
+    forced = run_command("tag 1988/a.txt 1987/b.txt --out 1987 --replace")
+    expect forced.exit_code == 1 and forced.stderr.contains("input")
+    expect forced.stdout == summary.header + "1988/a.txt,14,P21/c,81,1\n"
+    expect run_command("untag 1987/a.txt").stdout == "The 1988 sample is P21/c.\n"
   })
 }
 
@@ -318,15 +323,26 @@ test "a rerun replaces a copy that differs only in its tags" with scenarios {
   })
 }
 
-test "a copy replaces one from an earlier run, but not from this one" with scenarios {
+test "with --replace, a copy replaces one from an earlier run, but not from this one"
+    with scenarios {
   with_tool(() => {
     expect run_command("tag 1987/quartz.txt -o out").exit_code == 0
 
-    run = run_command("tag quartz.txt 1987/quartz.txt -o out")
+    run = run_command("tag quartz.txt 1987/quartz.txt -o out --replace")
     expect run.exit_code == 1
     expect run.stderr.contains("its copy would replace that of a report with the same name")
     expect not run.stdout.contains("1987")
     expect read_file("out/quartz.txt") == tagged_quartz
+  })
+}
+
+test "a copy doesn't replace one from this run, even of the same text" with scenarios {
+  with_tool(() => {
+    write_file("1987/quartz.txt", quartz)
+    run = run_command("tag quartz.txt 1987/quartz.txt -o out")
+    expect run.exit_code == 1
+    expect run.stderr.contains("its copy would replace that of a report with the same name")
+    expect run.stdout == summary.header + "quartz.txt,154,P3221,443,1\n"
   })
 }
 
@@ -354,7 +370,8 @@ test "nothing is written if the spellings can't be used" with scenarios {
 test "a copy never replaces the spellings" with scenarios {
   with_tool(() => {
     write_file("1987/quartz.txt", "H3 = R3:H")
-    expect run_command("tag quartz.txt -o 1987 -s 1987/quartz.txt").exit_code == 1
+    flag = each("", " --replace")
+    expect run_command("tag quartz.txt -o 1987 -s 1987/quartz.txt{flag}").exit_code == 1
     expect read_file("1987/quartz.txt") == "H3 = R3:H"
   })
 }

@@ -28,7 +28,7 @@ cmp untagged unclosed.txt
 line='Sample 12 is in P 21 21 21, or P 32 21, or P 21 / c, with F d -3 m :2 beside it.'
 for width in 8 17 72; do
   yes "$line" | head -n 100000 | tr '\n' ' ' | fold -s -w "$width" > filled.txt
-  "$PROGRAM" tag filled.txt --out tagged > table.csv
+  "$PROGRAM" tag filled.txt --out tagged --replace > table.csv
   diff - table.csv <<TABLE
 report,group,symbol,settings,mentions
 filled.txt,14,P21/c,81,100000

@@ -25,30 +25,42 @@ LC_ALL=C sed -E 's#</?sg[^>]*>##g' tagged/report.txt | cmp - original
 
 # A report isn't replaced, whichever name leads to it.
 ln -s . here
-expect_exit 1 tag report.txt --out here
-mkdir links
+mkdir links hard
 ln -s ../report.txt links/report.txt
-expect_exit 1 tag report.txt --out links
-expect_exit 1 tag links/report.txt --out .
-mkdir hard
 ln report.txt hard/report.txt
-expect_exit 1 tag report.txt --out hard
-cmp report.txt original
 
 # Nor is a report that's out of reach by the name given, here through too many links.
 mkdir chain elsewhere
 ln -s ../report.txt chain/0
 for link in $(seq 100); do ln -s $((link - 1)) "chain/$link"; done
 echo P1 > elsewhere/report.txt
-expect_exit 1 tag chain/100 elsewhere/report.txt --out .
-cmp report.txt original
 
 # Nor is a copy, if a link gives it the name of the next one.
 echo Pnma > other.txt
 mkdir twins
 ln -s report.txt twins/other.txt
-expect_exit 1 tag report.txt other.txt --out twins
-cmp twins/report.txt tagged/report.txt
+
+for flag in '' --replace; do
+  expect_exit 1 tag report.txt --out here $flag
+  expect_exit 1 tag report.txt --out links $flag
+  expect_exit 1 tag links/report.txt --out . $flag
+  expect_exit 1 tag report.txt --out hard $flag
+  expect_exit 1 tag chain/100 elsewhere/report.txt --out . $flag
+  cmp report.txt original
+  expect_exit 1 tag report.txt other.txt --out twins $flag
+  cmp twins/report.txt tagged/report.txt
+done
+
+# Whatever else has a copy's name stays as it is, and a pipe isn't waited for.
+for make in mkfifo mkdir 'ln -s gone' 'ln -s other.txt' 'ln -s ../report.txt' 'cp report.txt'; do
+  mkdir taken
+  $make taken/other.txt
+  ls -li taken > before
+  expect_exit 1 tag other.txt --out taken
+  grep -q 'left out other.txt: .*needs --replace' stderr
+  ls -li taken | cmp - before
+  rm -r taken
+done
 
 # The table is UTF-8, and shows a Latin-1 file name as it was meant. The copy keeps the name's bytes.
 latin_1_name=$(printf 'M\374ller.txt')
