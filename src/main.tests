@@ -356,6 +356,26 @@ test "a user's spellings compete with the built-in ones by length" with scenario
   })
 }
 
+test "every spellings file is read, and may use an earlier one's spellings" with scenarios {
+  with_tool(() => {
+    write_file("one.txt", "H3 = R3:H\nH 3 2 = R32:H")
+    write_file("two.txt", "hex\u{a0}32 = H 3 2?\nH32 = R32:H\n")
+    write_file("a.txt", "H3, H32, H\u{a0}3\u{a0}2 and hex 32")
+    expect run_command("tag a.txt --out out --spellings one.txt --spellings two.txt")
+      == CommandResult { stdout: summary.header + "a.txt,146,R3,433,1\na.txt,155,R32,444 444?,3\n" }
+  })
+}
+
+test "a spellings file may not contradict an earlier one" with scenarios {
+  with_tool(() => {
+    write_file("one.txt", "# Ours\nH32 = R32:H\nH3 = R3:H\n")
+    write_file("two.txt", "H3 = R3:R\n")
+    stderr = "sgtag: two.txt, line 1: an earlier line gave that spelling another setting\n"
+    expect run_command("tag quartz.txt --out out --spellings one.txt --spellings two.txt")
+      == CommandResult { exit_code: 2, stderr }
+  })
+}
+
 test "nothing is written if the spellings can't be used" with scenarios {
   with_tool(() => {
     write_file("ours", "H3 = R3:H\nPnma = P1\n")
