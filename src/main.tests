@@ -376,6 +376,27 @@ test "a spellings file may not contradict an earlier one" with scenarios {
   })
 }
 
+test "lines mean the same however they're shared among three files" with scenarios {
+  with_tool(() => {
+    last_line = each("y = x?", "H3 = R3:R")
+    lines: List<Text> = ["H3 = R3:H", "x = H3", last_line]
+    first_cut = each(0..=lines.size)
+    second_cut = each(first_cut..=lines.size)
+    files = [lines[..first_cut], lines[first_cut..second_cut], lines[second_cut..]]
+    for index, file in files { write_file("{index}.txt", file.join("\n")) }
+    write_file("a.txt", "H3, x and y")
+
+    run = run_command("tag a.txt -o out -s 0.txt -s 1.txt -s 2.txt")
+    if last_line == "y = x?" {
+      expect run == CommandResult { stdout: summary.header + "a.txt,146,R3,433 433?,3\n" }
+    } else {
+      index = files.find_last_where(file => file.size > 0) else panic("the lines are in no file")
+      expect run.exit_code == 2
+      expect run.stderr.starts_with("sgtag: {index}.txt, line {files[index].size}: ")
+    }
+  })
+}
+
 test "nothing is written if the spellings can't be used" with scenarios {
   with_tool(() => {
     write_file("ours", "H3 = R3:H\nPnma = P1\n")
@@ -387,11 +408,13 @@ test "nothing is written if the spellings can't be used" with scenarios {
   })
 }
 
-test "a copy never replaces the spellings" with scenarios {
+test "a copy never replaces any of the spellings files" with scenarios {
   with_tool(() => {
     write_file("1987/quartz.txt", "H3 = R3:H")
+    write_file("ours", "H32 = R32:H")
+    options = each("-s 1987/quartz.txt", "-s ours -s 1987/quartz.txt", "-s 1987/quartz.txt -s ours")
     flag = each("", " --replace")
-    expect run_command("tag quartz.txt -o 1987 -s 1987/quartz.txt{flag}").exit_code == 1
+    expect run_command("tag quartz.txt -o 1987 {options}{flag}").exit_code == 1
     expect read_file("1987/quartz.txt") == "H3 = R3:H"
   })
 }
