@@ -3,8 +3,6 @@
 ## Open questions
 - **Should more ordinary text be left out?** `Cc:`, `I2`, `R3`, `Bn`, `Cm`, `Pm`, `Im(z)` and
   `5 Pa 3 times` are all tagged, and `P31 12.45` gets group 151. A spellings file can't remove any.
-- **Should `--spellings` be repeatable?** Only the last one counts, as with any option, and the
-  others are ignored with no warning. They could all be read, or the command refused.
 
 ## Rules that must always hold
 1. Removing the tags from a copy gives back the report, byte for byte, whatever was in it, with
@@ -48,10 +46,10 @@
   symbols gets one row, with 0 mentions. A name that a spreadsheet would run gets a `'` before it.
 - The table is UTF-8. A byte of a name that isn't UTF-8 is shown as its Latin-1 character, though
   the copy's name keeps the byte.
-- A line of the spellings file ends at LF, CR LF or CR. Its symbol means what it does after the
+- A line of a spellings file ends at LF, CR LF or CR. Its symbol means what it does after the
   lines above it, so a later line that changes that symbol's setting doesn't change this one's.
   A byte-order mark is ignored wherever it is, so that files can be joined. A lone 0xA0 or 0x96 is
   a space or a dash there too, but any other byte that isn't UTF-8 is a mistake.
-- A mistake in the spellings file, such as two lines that disagree, stops the run before anything is
-  written.
+- A mistake in a spellings file, such as two lines that disagree, stops the run before anything is
+  written. All the files are read first, so one that can't be read is reported before any mistake.
 - `untag -` reads standard input. `untag` keeps a `<sg` that no `>` follows.

@@ -25,7 +25,7 @@ anyway. Even that never replaces an input, or a copy from this run. A new copy h
 permissions, so others may be able to read the copy of a private report.
 
 The exit code is 1 if a report was left out or a file couldn't be read or written, and 2 for a
-mistake in the command line or the spellings file.
+mistake in the command line or a spellings file.
 
 ## Tags
 The group is its number from 1 to 230. The setting is its Hall number from 1 to 530, which
@@ -65,7 +65,9 @@ is tagged as P1, and `P 21 212` and the typo `P21/x` as P21, with no warning.
 
 To add spellings, write each on a line of a UTF-8 file, with a known spelling that means the same.
 End the line with `?` to mark the setting as assumed. A line may change a built-in spelling's
-setting, but not its group. If you give `--spellings` twice, only the last file is read.
+setting, but not its group. `--spellings` may be repeated. The files are read in the order given, as
+if their lines were in one file, so a later one may use an earlier one's spellings, but may not
+contradict its lines.
 
     $ cat > ours.txt <<'END'
     # Our lab's habits
@@ -119,9 +121,10 @@ characters, with a space for each no-break space and `–` for each lone 0x96.
 - The table has the lines of just the reports whose copies were saved. A report's lines have each
   group that's tagged in its copy, once and in order, with its settings and its count, and no other
   group. They read back as CSV, whatever the report's name is.
-- Each line of a spellings file takes effect, and no later line undoes it. A spelling that the file
-  doesn't name stays as it was, and none is removed or moved to another group. A file that could be
-  read is refused only for a mistake in a line, and the first is the one reported.
+- Each line of each spellings file takes effect, in the order given, and no later line undoes it. A
+  spelling that the files don't name stays as it was, and none is removed or moved to another group.
+  Files that could be read are refused only for a mistake in a line, and the first is the one found.
+  Naming its file and line in the message is only tested.
 - A run changes the disk only by making folders and saving copies. It saves one only where the disk
   has just said that there's no file, or one that's neither an input nor a copy that this run has
   saved. This goes by device and inode numbers. It doesn't cover an input that was missing when the

@@ -109,9 +109,9 @@ spec fn Catalog.accepts(self, lines: [Line]) -> Bool {
   every i in 0..lines.size { @problem_after(lines[..i], lines[i]) is none }
 }
 
-pub fn Catalog.add_file(edit self, file: [u8]) {
+// Adds the lines of all the user's files, as if they were one file.
+pub fn Catalog.add_lines(edit self, lines: [Line]) {
   spec was = old self
-  spec lines = spellings_file.parse(file)
 
   // A file is refused only for a mistake, and the first is reported.
   claim succeeds == was.accepts(lines)
@@ -146,7 +146,7 @@ pub fn Catalog.add_file(edit self, file: [u8]) {
   }
 
   var added = Set<Text>()
-  for index, line in spellings_file.parse(file) {
+  for index, line in lines {
     invariant every spelling: Text {
       @meanings.get(spelling) == was.meaning_after(lines[..index], spelling)
     }

@@ -6,6 +6,8 @@ fn Catalog.look_up(self, spellings: [Str]) -> List<Text> {
   })
 }
 
+fn Catalog.add_file(edit self, file: [u8]) { @add_lines(spellings_file.parse(file)) }
+
 fn Catalog.expect_all(self, expected: Str, spellings: [Str]) {
   expect @look_up(spellings) == spellings.map(_ => "{expected}")
 }

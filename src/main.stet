@@ -1,13 +1,14 @@
 // The sgtag command. It exits with 1 if a report was left out or a file couldn't be read or
-// written, and with 2 if the command line or a line of the spellings file is wrong.
+// written, and with 2 if the command line or a line of a spellings file is wrong.
 import cli
 import io
 import system
-import ./catalog { BadLine, Catalog }
+import ./catalog { BadLine, Catalog, Problem }
 import ./copies { Copies, WouldReplace }
 import ./encodings
 import ./search { Finder }
 import ./settings
+import ./spellings_file { Line }
 import ./summary
 import ./tags
 
@@ -20,9 +21,9 @@ type Command =
 type Reports = List<cli.File> where it.size > 0
 
 data TagOptions {
-  out: cli.File,         // the folder for the copies
-  spellings: cli.File?,  // more spellings, each on a line such as H3 = R3:H
-  replace: Bool,         // replace files in the folder that aren't copies of the same report
+  out: cli.File,              // the folder for the copies
+  spellings: List<cli.File>,  // more spellings, on lines such as H3 = R3:H; may be repeated
+  replace: Bool,              // replace files in the folder that aren't copies of the same report
 }
 
 Command is cli.Cli
@@ -32,24 +33,44 @@ TagOptions is cli.Cli { out as "-o --out FOLDER", spellings as "-s --spellings F
 claim never uses files except [files.read, tag]
 claim before tag(_, _) { tag never called }
 
-fn load_catalog(file: cli.File?) -> Catalog {
-  claim before io.reader(path) { file is some(named) and path == named.path() }
-  claim before Catalog.add_file(known, bytes) {
+data BadSpellings { file: cli.File, line_number: Int, problem: Problem }
+
+fn read_spellings(file: cli.File) -> List<Line> {
+  claim before io.reader(path) { path == file.path() }
+  claim if succeeds {
+    last io.Reader.read_all returned bytes and result == spellings_file.parse(bytes)
+  }
+
+  spellings_file.parse(io.reader(file.path()).read_all())
+}
+
+fn load_catalog(files: [cli.File]) -> Catalog {
+  // The lines of every file are added to the built-in spellings, in the order given.
+  claim before read_spellings(file) { files.get(read_spellings.calls.size) == file }
+  claim before Catalog.add_lines(known, lines) {
     identical(known, catalog.built_in())
-      and last io.Reader.read_all returned bytes_read
-      and bytes == bytes_read
+      and read_spellings.calls.size == files.size
+      and lines == read_spellings.calls.flat_map(call => call.result else [])
   }
 
   claim if succeeds {
-    if file is none {
-      identical(result, catalog.built_in())
-    } else {
-      any Catalog.add_file(known, _) returned _ { identical(result, known) }
-    }
+    any Catalog.add_lines(known, _) returned _ { identical(result, known) }
+  }
+
+  var parsed = List<List<Line>>()
+  for file in files {
+    invariant parsed.flat_map(lines => lines)
+      == read_spellings.calls.flat_map(call => call.result else [])
+
+    parsed.push(read_spellings(file))
   }
 
   var known = catalog.built_in()
-  if file is some(named) { known.add_file(io.reader(named.path()).read_all()) }
+  known.add_lines(parsed.flat_map(lines => lines)) catch BadLine { number, problem } {
+    (index, line_number) = spellings_file.locate(parsed, number)
+    fail BadSpellings { file: files[index], line_number, problem }
+  }
+
   known
 }
 
@@ -118,7 +139,7 @@ fn tag(reports: [cli.File], options: TagOptions) -> u8 {
   }
 
   claim before io.save(_, _, _) {
-    if options.spellings is some(file) { copies.look_up(file.path()) called }
+    every file in options.spellings { copies.look_up(file.path()) called }
   }
 
   claim before io.save(_, _, _) {
@@ -150,7 +171,7 @@ fn tag(reports: [cli.File], options: TagOptions) -> u8 {
 
   finder = Finder.of(load_catalog(options.spellings).meanings)
   var inputs = reports.map(report => report.path())
-  if options.spellings is some(file) { inputs.push(file.path()) }
+  for file in options.spellings { inputs.push(file.path()) }
 
   var output = Copies.open(options.out.path(), inputs, options.replace)
   var exit_code: u8 = 0
@@ -201,8 +222,8 @@ fn main() -> u8 {
   run(command) catch e {
     match e {
       io.Error(failure) => io.report(1, "sgtag: {failure}")
-      BadLine(line) =>
-        io.report(2, "sgtag: --spellings, line {line.number}: {line.problem.message}")
+      BadSpellings(bad) =>
+        io.report(2, "sgtag: {bad.file}, line {bad.line_number}: {bad.problem.message}")
     }
   }
 }

@@ -400,7 +400,7 @@ test "lines mean the same however they're shared among three files" with scenari
 test "nothing is written if the spellings can't be used" with scenarios {
   with_tool(() => {
     write_file("ours", "H3 = R3:H\nPnma = P1\n")
-    stderr = "sgtag: --spellings, line 2: that spelling already stands for another group\n"
+    stderr = "sgtag: ours, line 2: that spelling already stands for another group\n"
     expect run_command("tag quartz.txt -o out -s ours") == CommandResult { exit_code: 2, stderr }
     expect run_command("tag quartz.txt -o out -s gone")
       == CommandResult { exit_code: 1, stderr: "sgtag: \"gone\": no such file or folder\n" }

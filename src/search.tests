@@ -1,4 +1,12 @@
+import ./spellings_file
+
 fn built_in_finder() -> Finder { Finder.of(catalog.built_in().meanings) }
+
+fn finder_with(file: Str) -> Finder {
+  var known = catalog.built_in()
+  known.add_lines(spellings_file.parse(file))
+  Finder.of(known.meanings)
+}
 
 fn Finder.found_in(self, text: Str) -> List<Text> {
   @mentions(text).map(mention => "{text[mention.start..mention.end]}={mention.meaning.group}")
@@ -33,26 +41,23 @@ test "a wrap adds one digit only to what isn't yet a whole spelling" {
 }
 
 test "a user's spelling wraps whatever its spaces, and one space is the first choice" {
-  var known = catalog.built_in()
-  known.add_file("P21/ x = P1\nP21/x = P2\nH  3 = R3\nH 4 = P4\nH  4 = P2\nH\t6 = P6\nx/y/ z = P3")
-  finder = Finder.of(known.meanings)
+  finder =
+    finder_with("P21/ x = P1\nP21/x = P2\nH  3 = R3\nH 4 = P4\nH  4 = P2\nH\t6 = P6\nx/y/ z = P3")
   expect finder.found_in("H  3, H \n3, H\n3, H 3, H\n\n3") == ["H  3=146", "H \n3=146", "H\n3=146"]
   expect finder.found_in("P21/\nx, H\n4, x/\ny/\nz") == ["P21/\nx=1", "H\n4=75", "x/\ny/\nz=143"]
   expect finder.found_in("H\t6, H\n6") == ["H\t6=168"]
 }
 
 test "a wrap after a slash is read as the built-in spelling with a space, before a user's" {
-  var known = catalog.built_in()
-  known.add_file("P21/a = P1121/a\nP21/n = P1121/n\nP21/ n = P1121/n")
-  mentions = Finder.of(known.meanings).mentions("P21/a, P21/\na, P21/n, P21/\nn")
+  finder = finder_with("P21/a = P1121/a\nP21/n = P1121/n\nP21/ n = P1121/n")
+  mentions = finder.mentions("P21/a, P21/\na, P21/n, P21/\nn")
   expect mentions.map(mention => Int(mention.meaning.setting)) == [84, 83, 85, 85]
 }
 
 // In Latin-1, â is the first byte of UTF-8's —, and ¯ is the last of its ↯.
 test "a Latin-1 spelling isn't found in part of a UTF-8 character" {
-  var known = catalog.built_in()
-  known.add_file("xâ = P1\n¯1 = P-1")
-  expect Finder.of(known.meanings).found_in("x— ↯1 xâ ¯1") == ["xâ=1", "¯1=2"]
+  finder = finder_with("xâ = P1\n¯1 = P-1")
+  expect finder.found_in("x— ↯1 xâ ¯1") == ["xâ=1", "¯1=2"]
 }
 
 test "every built-in spelling is found whole, with its meaning" {

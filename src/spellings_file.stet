@@ -32,6 +32,23 @@ fn parse_line(bytes: [u8]) -> Line {
   :entry(Entry { spelling, symbol: unicode.trim(doubted), is_assumed: true })
 }
 
+// Given a line's number in all the files together, returns its file's index and its number there.
+pub fn locate(files: [List<Line>], number: Int) -> (Int, Int) {
+  require 1 <= number <= files.sum(lines => lines.size)
+  claim 0 <= result.0 < files.size and 1 <= result.1 <= files[result.0].size
+  claim files[..result.0].sum(lines => lines.size) + result.1 == number
+
+  var index = 0, left = number
+  while left > files[index].size {
+    invariant left >= 1 and files[..index].sum(lines => lines.size) + left == number
+
+    left -= files[index].size
+    index += 1
+  }
+
+  (index, left)
+}
+
 // A line ends at LF, CR LF or CR. No byte-order mark is part of one, since files may be joined.
 spec fn lines_in(file: [u8]) -> List<List<u8>> {
   file.replace("\u{feff}", "").replace("\r\n", "\n").replace("\r", "\n").parts('\n')
