@@ -1,8 +1,7 @@
 # Notes
 
 ## Open questions
-- **Should more ordinary text be left out?** `Cc:`, `I2`, `R3`, `Bn`, `Cm`, `Pm`, `Im(z)` and
-  `5 Pa 3 times` are all tagged, and `P31 12.45` gets group 151. A spellings file can't remove any.
+None.
 
 ## Rules that must always hold
 1. Removing the tags from a copy gives back the report, byte for byte, whatever was in it, with
@@ -21,7 +20,8 @@
 
 ## Other rules
 - A setting's number is its Hall number: its position in the list in International Tables Vol. B.
-- Ordinary words such as An, Pa and Pb aren't symbols, unless a user adds them.
+- Ordinary words such as An, Pa and Pb aren't symbols, unless a user adds them. Other ordinary text,
+  such as `Cc:`, is tagged, and a spellings file can't remove a spelling.
 - The longest spelling that ends at a word boundary wins. So `P 21 3rd run` is P 21, and the typo
   `P21/x` is tagged as P21.
 - The rule on one digit is about a symbol's last wrap, and the digits 0 to 9. So `R 3` above `2:H`

@@ -57,8 +57,9 @@ them is missed.
 
 These are left out, since they usually mean something else: `A 2`, `A 2mm`, `Am`, `An`, `Pa`, `Pb`,
 `PCBM`, `PCNA`, `PM3`, `PMMA`, and two letters that are both capitals, such as `PM`. The tool doesn't
-read the context, so an atom that's labelled `C2` is tagged as group 5, and `P3 21 reflections` as
-P321. Groups below 75 don't have that spacing, so `P1 21 reflections` is P1.
+read the context, so an atom that's labelled `C2` is tagged as group 5, the `Cc:` of a letter as group
+9, and `P3 21 reflections` as P321. Groups below 75 don't have that spacing, so `P1 21 reflections`
+is P1.
 
 A spelling that isn't listed may start with one that is, and then gets that one's group. So `P 1 bar`
 is tagged as P1, and `P 21 212` and the typo `P21/x` as P21, with no warning.
