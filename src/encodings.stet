@@ -64,8 +64,6 @@ pub fn normalize(bytes: [u8]) -> Text {
 
   var text = "", at = 0
   while at < bytes.size {
-    invariant text.bytes + normalized(bytes[at..]) == normalized(bytes)
-
     if bytes[at] < 128 {
       end = bytes.skip(at, ascii)  // Taking ASCII a run at a time is several times as fast.
       proof ascii_is_kept(bytes[at..], end - at)
@@ -107,7 +105,6 @@ pub fn normalize_utf8(bytes: [u8]) -> Text? {
 
   var at = 0
   while at < bytes.size {
-    invariant not is_inside_char(bytes, at)
     invariant every i in 0..at {
       utf8_whole(bytes, i) or is_inside_char(bytes, i) or bytes[i] is 0x96 | 0xa0
     }
@@ -139,7 +136,6 @@ pub fn Place.advance(edit self, report: [u8], to: Int) -> Int {
   while @in_text < to {
     invariant is_same_place(report, @in_report, @in_text) and @in_text <= to
 
-    proof splits_between_chars(report, @in_report)
     if report[@in_report] < 128 {
       run = report[@in_report..].first_items(to - @in_text).skip(0, ascii)
       proof ascii_is_passed(report, @in_report, run)
@@ -162,7 +158,6 @@ pub proof fn boundaries_are_kept(report: [u8], in_report: Int, in_text: Int) {
   claim is_joined_before(report, in_report) == is_joined_before(normalized(report), in_text)
   claim is_joined_after(report, in_report) == is_joined_after(normalized(report), in_text)
 
-  splits_between_chars(report, in_report)
   if in_report < report.size { char_is_passed(report, in_report) }
   if in_report > 0 {
     start = start_of_char(report, in_report - 1)

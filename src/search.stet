@@ -229,11 +229,9 @@ pub fn Finder.mentions(self, report: [u8]) -> List<Mention> {
   var mentions = @mentions_in_text(text), place = Place {}
   spec found = mentions
   for index in 0..mentions.size {
-    invariant mentions.size == found.size and mentions[index..] == found[index..]
+    // The earlier mentions have been moved to the report, and the rest are still in the text.
     invariant are_located(mentions[..index], found[..index], report)
     invariant are_apart(mentions[..index], place.in_report)
-    invariant is_same_place(report, place.in_report, place.in_text)
-    invariant place.in_text == if index == 0 { 0 } else { found[index - 1].end }
 
     edit mention = mentions[index]
     mention.start = place.advance(report, mention.start)
@@ -264,7 +262,5 @@ pub proof fn no_break_spaces_change_no_meaning(
   claim finder.mentions(report).map(mention => mention.meaning)
     == finder.mentions(plain).map(mention => mention.meaning)
 
-  boundary.inside_by_bytes(report, at)
   encodings.no_break_space_is_a_space(plain[..at], space, plain[at + 1..])
-  prove plain == plain[..at] + " ".bytes + plain[at + 1..]
 }

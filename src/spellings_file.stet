@@ -40,8 +40,6 @@ pub fn locate(files: [List<Line>], number: Int) -> (Int, Int) {
 
   var index = 0, left = number
   while left > files[index].size {
-    invariant left >= 1 and files[..index].sum(lines => lines.size) + left == number
-
     left -= files[index].size
     index += 1
   }

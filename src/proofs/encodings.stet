@@ -23,9 +23,6 @@ proof fn splits_between_chars(bytes: [u8], at: Int) {
   if at > 0 {
     size = stored_size(bytes, 0)
     boundary.inside_by_bytes(bytes, at)
-    prove size <= at and stored_size(bytes[..at], 0) == size
-    prove normalized_char(bytes[..at], 0) == normalized_char(bytes, 0)
-    boundary.inside_by_bytes(bytes[size..], at - size)
     splits_between_chars(bytes[size..], at - size)
   }
 }
@@ -35,9 +32,7 @@ proof fn ascii_is_passed(bytes: [u8], at: Int, count: Int) {
   require every i in at..at + count { bytes[i] < 128 }
   claim is_same_place(bytes, at + count, normalized(bytes[..at]).size + count)
 
-  boundary.inside_by_bytes(bytes, at + count)
   splits_between_chars(bytes, at)
-  splits_between_chars(bytes, at + count)
   ascii_is_kept(bytes[at..], count)
 }
 
