@@ -57,12 +57,12 @@ them is missed.
 
 These are left out, since they usually mean something else: `A 2`, `A 2mm`, `Am`, `An`, `Pa`, `Pb`,
 `PCBM`, `PCNA`, `PM3`, `PMMA`, and two letters that are both capitals, such as `PM`. The tool doesn't
-read the context, so an atom that's labelled `C2` is tagged as group 5, the `Cc:` of a letter as group
-9, and `P3 21 reflections` as P321. Groups below 75 don't have that spacing, so `P1 21 reflections`
-is P1.
+read the context, so an atom that's labelled `C2` is tagged as group 5, a letter's `Cc:` as
+group 9, and `P3 21 reflections` as P321. Groups below 75 don't have that spacing, so
+`P1 21 reflections` is P1.
 
-A spelling that isn't listed may start with one that is, and then gets that one's group. So `P 1 bar`
-is tagged as P1, and `P 21 212` and the typo `P21/x` as P21, with no warning.
+A spelling that isn't listed may start with one that is, and then gets that one's group. So
+`P 1 bar` is tagged as P1, and `P 21 212` and the typo `P21/x` as P21, with no warning.
 
 To add spellings, write each on a line of a UTF-8 file, with a known spelling that means the same.
 End the line with `?` to mark the setting as assumed. A line may change a built-in spelling's
@@ -150,3 +150,4 @@ Only tested:
 - That after a crash or a failing disk, a copy is the old one or the new one.
 
 A report is held in memory. One of 1 GB, with 23 million symbols, took 7 seconds and 3.6 GB.
+Without `--replace`, so is a file that has its copy's name, and a rerun took 11 seconds and 6.2 GB.

@@ -50,3 +50,22 @@ report,group,symbol,settings,mentions
 wide.txt,19,P212121,115,1
 letters.txt,,,,0
 TABLE
+
+# No-break spaces and Windows dashes, in both encodings. The second run replaces its own copy.
+line=$(printf 'P\24021\302\24021 21 at 5 \305, then Pm\2263m, voil\303\240 P1\257.')
+yes "$line" | head -n 500000 > mixed.txt
+head -c 10000000 /dev/zero | tr '\0' '\240' >> mixed.txt
+echo Pnma >> mixed.txt
+for _ in first second; do
+  "$PROGRAM" tag mixed.txt --out tagged > table.csv
+  diff - table.csv <<TABLE
+report,group,symbol,settings,mentions
+mixed.txt,2,P-1,2,500000
+mixed.txt,19,P212121,115,500000
+mixed.txt,62,Pnma,292,1
+mixed.txt,221,Pm-3m,517,500000
+TABLE
+done
+
+"$PROGRAM" untag tagged/mixed.txt > untagged
+cmp untagged mixed.txt
