@@ -42,7 +42,7 @@ pub spec fn is_joined_after(text: [u8], at: Int) -> Bool {
     }
 }
 
-// `at` is between two bytes of one UTF-8 character, where a Latin-1 spelling could seem to end.
+// `at` is between two bytes of one UTF-8 character.
 pub spec fn is_inside_char(text: [u8], at: Int) -> Bool {
   opaque
 

@@ -22,7 +22,7 @@ type Reports = List<cli.File> where it.size > 0
 
 data TagOptions {
   out: cli.File,              // the folder for the copies
-  spellings: List<cli.File>,  // more spellings, on lines such as H3 = R3:H; may be repeated
+  spellings: List<cli.File>,  // more spellings, each on a line such as H3 = R3:H
   replace: Bool,              // replace files in the folder that aren't copies of the same report
 }
 
