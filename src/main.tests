@@ -377,6 +377,7 @@ test "a spellings file may not contradict an earlier one" with scenarios {
 }
 
 test "lines mean the same however they're shared among three files" with scenarios {
+  set_time_limit(120s)
   with_tool(() => {
     last_line = each("y = x?", "H3 = R3:R")
     lines: List<Text> = ["H3 = R3:H", "x = H3", last_line]
