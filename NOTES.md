@@ -1,7 +1,10 @@
 # Notes
 
 ## Open questions
-None.
+- In `samples`, should a page break count as a blank line? A blank line is taken to have only spaces
+  and tabs, so a cue reaches past a line that has a form feed.
+- Should a symbol's number end at a heading? The ticket doesn't say so, and it doesn't. That shows
+  only with a label such as `#` or `No.`, where a heading directly below a symbol is its number too.
 
 ## Rules that must always hold
 1. Removing the tags from a copy gives back the report, byte for byte, whatever was in it, with
@@ -17,6 +20,10 @@ None.
    a slash.
 9. A symbol gets the same group and setting with no-break spaces as with plain ones.
 10. Without `--replace`, a run never changes a file that was already there, except in its tags.
+11. In the table of `samples`, every sample has a row, and each stated symbol counts in exactly one:
+    under the sample it starts in, with the group and setting that `tag` gives it.
+12. That table is the same whether lines end in LF, CR LF or CR.
+13. `samples` writes no files.
 
 ## Other rules
 - A setting's number is its Hall number: its position in the list in International Tables Vol. B.
@@ -53,3 +60,13 @@ None.
 - A mistake in a spellings file, such as two lines that disagree, stops the run before anything is
   written. All the files are read first, so one that can't be read is reported before any mistake.
 - `untag -` reads standard input. `untag` keeps a `<sg` that no `>` follows.
+- Samples' names are compared exactly, so `a1` and `A1` are two samples. A heading with no name is
+  the same sample as the text before the first heading. A lone 0x96 in a name is shown as `–`.
+- A label's spaces match only themselves, except that any indent at its start is dropped. A label
+  with a line break fits no line. In a cue, any run of spaces, tabs and line breaks is one gap, and
+  those around it are dropped. Both are found however a report encodes their characters.
+- Between two stated symbols, the comma and the `or` may come in either order. A gap alone isn't
+  enough, and nor is `and`.
+- A letter keeps its combining marks, so a full stop after `é` ends a sentence however it's composed.
+- A symbol's number is compared by its value, so `No. 014` is 14. A letter after it isn't looked at.
+- `samples` lists a report each time that it's given, even if two have the same file name.
