@@ -77,6 +77,15 @@ fn load_catalog(files: [cli.File]) -> Catalog {
 // In an argument, a byte that isn't UTF-8 comes as a private-use character, which nobody can read.
 fn shown_name(report: cli.File) -> Text { encodings.decode(system.raw_name_bytes(report.text())) }
 
+fn read_report(report: cli.File) -> List<u8> {
+  text = io.reader(report.path()).read_all()
+  if encodings.looks_like_utf_16(text) {
+    Log.line("sgtag: {report} looks like UTF-16, so save it as UTF-8 to have its symbols found")
+  }
+
+  text
+}
+
 // Saves the report's copy, and returns its lines of the table.
 fn tag_report(report: cli.File, finder: Finder, edit output: Copies) -> Text {
   claim before io.reader(path) { path == report.path() }
@@ -96,11 +105,7 @@ fn tag_report(report: cli.File, finder: Finder, edit output: Copies) -> Text {
   claim succeeds == Copies.save returned _
   claim output.protects_each_target() and output.protects_as_much_as(old output)
 
-  text = io.reader(report.path()).read_all()
-  if encodings.looks_like_utf_16(text) {
-    Log.line("sgtag: {report} looks like UTF-16, so save it as UTF-8 to have its symbols found")
-  }
-
+  text = read_report(report)
   mentions = finder.mentions(text)
   proof tags.removing_undoes_adding(text, mentions)
   output.save(report.text(), text, tags.add(text, mentions))

@@ -91,7 +91,14 @@ pub fn lines(report: Str, mentions: [Mention]) -> Text {
   // A CSV reader gets those rows back, whatever is in the report's name.
   claim csv.is_written_table(result.bytes, table_of(report, mentions), ',', true)
 
-  rows = table_of(report, mentions)
+  as_csv(table_of(report, mentions))
+}
+
+// No cell will run as a formula in a spreadsheet.
+pub fn as_csv(rows: [List<Text>]) -> Text {
+  require every cells in rows { cells.size > 0 }
+  claim csv.is_written_table(result.bytes, rows, ',', true)
+
   var writer = csv.Writer.for_people(',', line_ending: :lf)
   for done, cells in rows {
     // What's been written reads back as the rows so far.
