@@ -1,0 +1,54 @@
+// Finds the headings that share out a report among its samples.
+import ./prose { blanks, has_phrase_at }
+
+pub const built_in_label = "Sample:"
+
+// `start` is where its line starts.
+pub data Heading { start: Int, name: Text }
+
+fn without_indent(line: Str) -> Str {
+  var at = 0
+  while at < line.size {
+    if line[at] is ' ' | '\t' | 0x0c {
+      at += 1
+    } else if line[at..].starts_with("\u{feff}") {
+      at += 3
+    } else {
+      break
+    }
+  }
+
+  line[at..]
+}
+
+fn name_in(after_label: Str) -> Str {
+  var name = after_label[after_label.skip(0, blanks)..]
+  for ending in ["\t", "  ", ", "] { name = name.cut_text(ending).0 }
+  name.trim_chars(" ")
+}
+
+// Returns none if the line isn't a heading.
+fn name_on(line: Str, labels: [Str]) -> Str? {
+  from line
+
+  rest = without_indent(line)
+  var longest = 0
+  for label in labels {
+    if label.size > longest and has_phrase_at(rest, 0, label) { longest = label.size }
+  }
+
+  if longest == 0 { none } else { name_in(rest[longest..]) }
+}
+
+// The text is plain text, and the labels are normalized.
+pub fn find(text: Str, labels: [Text]) -> List<Heading> {
+  unindented = labels.map(label => without_indent(label))
+  var headings = List<Heading>(), start = 0
+  while start < text.size {
+    line = text[start..].cut('\n').0
+    if name_on(line, unindented) is some(name) { headings.push(Heading { start, name }) }
+    start += line.size + 1
+  }
+
+  headings
+}
