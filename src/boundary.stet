@@ -94,7 +94,7 @@ fn char_starting_at(text: [u8], start: Int) -> Char {
   if text.decode_char(start) is some((c, _)) { c } else { Char(text[start]) }
 }
 
-fn char_ending_at(text: [u8], end: Int) -> Char {
+pub fn char_ending_at(text: [u8], end: Int) -> Char {
   require 0 < end <= text.size
   claim every c: Char {
     if utf8_ends_at(text, c, end) { result == c }
