@@ -52,3 +52,8 @@ pub fn find(text: Str, labels: [Text]) -> List<Heading> {
 
   headings
 }
+
+// Returns the heading of the sample that has the byte at `at`, or none before the first heading.
+pub fn over(headings: [Heading], at: Int) -> read Heading? {
+  headings.get(headings.partition_point(heading => heading.start <= at) - 1)
+}

@@ -6,6 +6,7 @@ import system
 import ./catalog { BadLine, Catalog, Problem }
 import ./copies { Copies, WouldReplace }
 import ./encodings
+import ./samples { Wording }
 import ./search { Finder }
 import ./settings
 import ./spellings_file { Line }
@@ -15,8 +16,9 @@ import ./tags
 // Tags the Hermann–Mauguin space group symbols in plain-text reports.
 type Command =
   | tag(reports: Reports, TagOptions)  // write tagged copies, and print a table of their groups
-  | untag(file: cli.FileOrDash)        // print a copy without its tags
-  | settings                           // print the symbol that each setting number stands for
+  | samples(reports: Reports, SamplesOptions)  // print the groups that are stated for each sample
+  | untag(file: cli.FileOrDash)  // print a copy without its tags
+  | settings  // print the symbol that each setting number stands for
 
 type Reports = List<cli.File> where it.size > 0
 
@@ -26,8 +28,23 @@ data TagOptions {
   replace: Bool,              // replace files in the folder that aren't copies of the same report
 }
 
+// Returns a label or a cue as it would be in a normalized report.
+fn as_in_report(argument: Str) -> Text { encodings.normalize(system.raw_name_bytes(argument)) }
+
+type Phrase = Text where not as_in_report(it).is_blank(), "can't be blank"
+
+data SamplesOptions {
+  spellings: List<cli.File>,  // more spellings, each on a line such as H3 = R3:H
+  labels: List<Phrase>,       // what else starts a sample's heading, as Sample: does
+  cues: List<Phrase>,         // what else comes before a stated symbol, as space group does
+}
+
 Command is cli.Cli
 TagOptions is cli.Cli { out as "-o --out FOLDER", spellings as "-s --spellings FILE" }
+
+SamplesOptions is cli.Cli {
+  spellings as "-s --spellings FILE", labels as "--label TEXT", cues as "--cue TEXT"
+}
 
 // Only `tag` changes files, and it runs once.
 claim never uses files except [files.read, tag]
@@ -203,6 +220,29 @@ fn tag(reports: [cli.File], options: TagOptions) -> u8 {
   exit_code
 }
 
+fn report_samples(report: cli.File, finder: Finder, wording: Wording) -> Text {
+  samples.lines(shown_name(report), read_report(report), finder, wording)
+}
+
+// A report that can't be read doesn't stop the others.
+fn list_samples(reports: [cli.File], options: SamplesOptions) -> u8 {
+  finder = Finder.of(load_catalog(options.spellings).meanings)
+  wording = Wording.of(options.labels.map(as_in_report), options.cues.map(as_in_report))
+  var exit_code: u8 = 0
+  var csv_table: Text = samples.header
+  for report in reports {
+    lines = report_samples(report, finder, wording) catch failure {
+      exit_code = io.report(1, "sgtag: left out {report}: {failure}")
+      continue
+    }
+
+    csv_table.add(lines)
+  }
+
+  io.with_stdout(add => add(csv_table))
+  exit_code
+}
+
 fn untag(file: Path?) {
   claim if succeeds {
     last io.Reader.read_all returned text and io.printed() == tags.remove(text)
@@ -215,6 +255,7 @@ fn untag(file: Path?) {
 fn run(command: Command) -> u8 {
   match command {
     :tag(reports, options) => return tag(reports, options)
+    :samples(reports, options) => return list_samples(reports, options)
     :untag(file) => untag(file.path())
     :settings => io.with_stdout(add => add(settings.listing()))
   }

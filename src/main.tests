@@ -432,6 +432,103 @@ test "settings says what each number stands for" with scenarios {
 
 test "a wrong command line exits with 2" with scenarios {
   with_tool(() => {
-    expect run_command(each("", "tag -o out", "tag quartz.txt", "untag")).exit_code == 2
+    expect run_command(each("", "tag -o out", "tag quartz.txt", "untag", "samples")).exit_code == 2
+  })
+}
+
+test "samples counts only the first symbol within reach of a cue" with scenarios {
+  with_tool(() => {
+    report = "Sample: five\nThe space group was later found to be Pnma.\nSample: six\n"
+      + "The space group was much later found to be Pnma.\nSample: stop\n"
+      + "The space group is unknown. Atom C2 is split.\nSample: blank\nSpace group\n \n"
+      + "P1 0.12 0.34\nSample: last\nSpace group:\nSample: C2\n"
+      + "Subspace group P2 and space grouping P2\nSample: dots\nSPACEGROUP....... P 21/n\n"
+      + "Space group No. 14, P21/c\n_symmetry_space_group_name_H-M 'P 1 21/c 1'\n"
+    write_file("reach.txt", report)
+    expected = """
+      report,sample,group,symbol,settings,lines,check
+      reach.txt,five,62,Pnma,292,2,
+      reach.txt,six,,,,,none
+      reach.txt,stop,,,,,none
+      reach.txt,blank,,,,,none
+      reach.txt,last,,,,,none
+      reach.txt,C2,,,,,none
+      reach.txt,dots,14,P21/c,81 82,16 17 18,
+
+      """
+    expect run_command("samples reach.txt") == CommandResult { stdout: expected }
+  })
+}
+
+test "headings with the same name are one sample" with scenarios {
+  with_tool(() => {
+    report = "Standard: space group Fd3m\r  SAMPLE:\u{a0}1,2-diol \rSpace-group P-1\r"
+      + "\u{c}sample:B7, space group Pnma\rSee Sample: Z for space group Pnma or P n m a.\r"
+      + "Sample: 1,2-diol\tpage 2\rSpace\u{a0}group P-1 and C2\r"
+    write_file("names.txt", report)
+    expected = """
+      report,sample,group,symbol,settings,lines,check
+      names.txt,,227,Fd-3m,525?,1,
+      names.txt,"1,2-diol",2,P-1,2,3 7,
+      names.txt,B7,62,Pnma,292,4 5,
+
+      """
+    expect run_command("samples names.txt") == CommandResult { stdout: expected }
+  })
+}
+
+test "samples has a row for each report that can be read" with scenarios {
+  with_tool(() => {
+    write_file("1988/r.txt", "\u{feff}Sample: A\nSpace group P212121\n")
+    write_file("1987/r.txt", "Refined in P21/c.\n")
+    write_file("empty.txt", "")
+    rows = "1988/r.txt,A,19,P212121,115,2,\n1987/r.txt,,,,,,none\nempty.txt,,,,,,none\n"
+    expect run_command("samples 1988/r.txt missing.txt 1987/r.txt empty.txt") == CommandResult {
+      exit_code: 1,
+      stdout: samples.header + rows,
+      stderr: "sgtag: left out missing.txt: \"missing.txt\": no such file or folder\n",
+    }
+  })
+}
+
+test "samples treats bad spellings and UTF-16 as tag does" with scenarios {
+  with_tool(() => {
+    write_file("ours", "H3 = R3:H\nPnma = P1\n")
+    file = each("ours", "gone")
+    expect run_command("samples quartz.txt -s {file}")
+      == run_command("tag quartz.txt -o out -s {file}")
+
+    utf_16: [u8; 6] = [0xff, 0xfe, 'P', 0, '1', 0]
+    write_file("a.txt", utf_16)
+    expect run_command("samples a.txt") == CommandResult {
+      stdout: samples.header + "a.txt,,,,,,none\n",
+      stderr: run_command("tag a.txt -o out").stderr,
+    }
+  })
+}
+
+test "a label, a cue and a name may be in UTF-8 or Latin-1" with scenarios {
+  with_tool(() => {
+    stored = each(concat(["ü\u{a0}"]), concat([[u8(0xfc), 0xa0]]))
+    typed = system.decode_file_name(each(concat(["ü\u{a0}"]), concat([[u8(0xfc), 0xa0]])))
+    write_file("a.txt", "Men~Nr M~1\nPer~Gruppe Pnma".bytes.replace("~", stored))
+    expect run_command("samples a.txt --label 'Men{typed}Nr' --cue 'Per{typed}Gruppe'")
+      == CommandResult { stdout: samples.header + "a.txt,Mü 1,62,Pnma,292,2,\n" }
+  })
+}
+
+test "a blank label or cue is a mistake" with scenarios {
+  with_tool(() => {
+    blank = each("", " ", "\t\n", "\u{a0}", "\u{feff}", system.decode_file_name([0xa0]))
+    run = run_command("samples quartz.txt {each("--label", "--cue")} '{blank}'")
+    expect run.exit_code == 2 and run.stdout == "" and run.stderr.contains("can't be blank")
+  })
+}
+
+test "tag takes no notice of samples, cues or numbers" with scenarios {
+  with_tool(() => {
+    write_file("r.txt", "Sample: AW-112\nSpace group P21/c (No. 15). Atom C2 is split.\n")
+    expect run_command("tag r.txt --out out")
+      == CommandResult { stdout: summary.header + "r.txt,5,C2,9,1\nr.txt,14,P21/c,81,1\n" }
   })
 }

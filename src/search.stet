@@ -172,7 +172,7 @@ fn Finder.next_mention(self, text: [u8], from: Int, edit found: List<Reading>) -
 }
 
 // The text is a report that has been normalized.
-fn Finder.mentions_in_text(self, text: [u8]) -> List<Mention> {
+pub fn Finder.mentions_in_text(self, text: [u8]) -> List<Mention> {
   claim are_apart(result, text.size)
   claim every mention in result {
     not is_joined_before(text, mention.start) and not is_joined_after(text, mention.end)

@@ -6,7 +6,7 @@ import ./settings { Group }
 
 pub const header = "report,group,symbol,settings,mentions\n"
 
-data Row { group: Group, meanings: List<Meaning>, count: Int }
+pub data Row { group: Group, meanings: List<Meaning>, count: Int }
 
 // The row counts its group's mentions, and has each of their meanings once, and no other.
 spec fn Row.sums_up(self, mentions: [Mention]) -> Bool {
@@ -32,7 +32,7 @@ spec fn is_tally(rows: [Row], mentions: [Mention]) -> Bool {
     and every i in 1..rows.size { rows[i - 1].group < rows[i].group }
 }
 
-fn tally(mentions: [Mention]) -> List<Row> {
+pub fn tally(mentions: [Mention]) -> List<Row> {
   claim is_tally(result, mentions)
 
   var rows = Map<Group, Row>()
@@ -49,7 +49,7 @@ fn tally(mentions: [Mention]) -> List<Row> {
   rows.values().sorted_by(row => row.group)
 }
 
-fn Row.settings_cell(self) -> Text {
+pub fn Row.settings_cell(self) -> Text {
   claim any in_order: List<Meaning> {
     is_permutation(in_order, @meanings)
       and result.bytes == in_order.map(meaning => meaning.shown_setting()).join(" ")
