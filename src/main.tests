@@ -532,3 +532,46 @@ test "tag takes no notice of samples, cues or numbers" with scenarios {
       == CommandResult { stdout: summary.header + "r.txt,5,C2,9,1\nr.txt,14,P21/c,81,1\n" }
   })
 }
+
+test "samples lists the groups that are stated for each sample" with scenarios {
+  with_tool(() => {
+    report = "To: X-ray service\nCc: Stores\n\nSample: AW-112   C12 H14 O2 P2\n"
+      + "The absences give space group P21/c (No. 14), Z = 4.\n"
+      + "The molecule has C2 symmetry, and P1-C2 is 1.812(4).\n\n"
+      + "Sample: AW-113, second crop\n"
+      + "The absences allow space groups Cc (No. 9) or C2/c (No. 15).\n"
+      + "It was solved in the centrosymmetric space\ngroup C 2/c.\n\nSample: AW-114\n"
+      + "Twinned. Atom I4 is disordered.\n"
+    write_file("r.txt", report)
+    expected = """
+      report,sample,group,symbol,settings,lines,check
+      r.txt,AW-112,14,P21/c,81,5,
+      r.txt,AW-113,9,Cc,39,9,several
+      r.txt,AW-113,15,C2/c,90,9 11,several
+      r.txt,AW-114,,,,,none
+
+      """
+    expect run_command("samples r.txt") == CommandResult { stdout: expected }
+  })
+}
+
+test "labels, cues and spellings may be added" with scenarios {
+  with_tool(() => {
+    report = "Probe Nr. 7\nRaumgruppe H3\nProben: Raumgruppe R3:H\nprobe K2\nRefined\n"
+      + "  in P2, Pm, or P2/m.\nSample: K3\nSpace group Pbca\n"
+    write_file("own.txt", report)
+    write_file("ours.txt", "H3 = R3:H\n")
+    expected = """
+      report,sample,group,symbol,settings,lines,check
+      own.txt,7,146,R3,433,2 3,
+      own.txt,K2,3,P2,3,6,several
+      own.txt,K2,6,Pm,18,6,several
+      own.txt,K2,10,P2/m,57,6,several
+      own.txt,K3,61,Pbca,290,8,
+
+      """
+    expect run_command(
+      "samples own.txt --label Probe --label 'Probe Nr.' --cue Raumgruppe --cue 'refined in' --spellings ours.txt"
+    ) == CommandResult { stdout: expected }
+  })
+}

@@ -32,7 +32,15 @@ pub fn has_phrase_at(text: [u8], start: Int, phrase: [u8]) -> Bool {
 }
 
 // A *gap* is any spaces and tabs, or none, with at most one line break.
-// Returns the start of the longest one that ends here.
+// Returns the end of the longest one that starts here.
+pub fn gap_end(text: [u8], start: Int) -> Int {
+  require 0 <= start <= text.size
+
+  at = text.skip(start, blanks)
+  if text.get(at) == '\n' { text.skip(at + 1, blanks) } else { at }
+}
+
+// Returns the start of the longest gap that ends here.
 pub fn gap_start(text: [u8], end: Int) -> Int {
   require 0 <= end <= text.size
 

@@ -1,10 +1,48 @@
 // Picks out the symbols that a report states as a sample's group, from all that it mentions.
 import ./cues { Cue }
 import ./headings { Heading }
+import ./prose { gap_end, has_phrase_at }
 import ./search { Mention }
 
 // A stated symbol, and the line that it starts on.
 pub data Statement { mention: Mention, line: Int }
+
+// The value is none if it's too large for an Int.
+data Number { value: Int?, end: Int }
+
+const digits = ascii_set("0123456789")
+
+// Reads a number such as (No. 14) or #14, after a symbol that ends here.
+fn number_after(text: [u8], symbol_end: Int) -> Number? {
+  var at = gap_end(text, symbol_end)
+  if text.get(at) is some('(' | ',') { at = gap_end(text, at + 1) }
+
+  sign = try ["No.", "#"].first_where(sign => has_phrase_at(text, at, sign))
+  start = gap_end(text, at + sign.size)
+  end = text.skip(start, digits)
+  if end == start { return none }
+
+  bracket = gap_end(text, end)
+  Number {
+    value: text[start..end].parse_digits(10),
+    end: if text.get(bracket) == ')' { bracket + 1 } else { end },
+  }
+}
+
+const separators: List<List<Text>> = [[","], ["or"], [",", "or"], ["or", ","]]
+
+// text[from..to] is one of the separators, with a gap on either side of each of its parts.
+fn joins_list(text: [u8], from: Int, to: Int) -> Bool {
+  separators.any(parts => {
+    var at = gap_end(text, from)
+    for part in parts {
+      if not has_phrase_at(text, at, part) { return false }
+      at = gap_end(text, at + part.size)
+    }
+
+    at == to
+  })
+}
 
 // The mentions and the headings are those of this plain text.
 pub fn find(
@@ -15,9 +53,16 @@ pub fn find(
 ) -> List<Statement> {
   var statements = List<Statement>(), previous_start = 0
   var line = 1, counted_to = 0
+  var open_ends = List<Int>()  // No symbol has yet followed these stated symbols and numbers.
   for mention in mentions {
+    is_listed = open_ends.any(end => joins_list(text, end, mention.start))
+    open_ends.retain(end => end > mention.start)
+
     sample_start = headings.over(all_headings, mention.start)?.start else 0
-    if cues.reach(all_cues, text, max(previous_start, sample_start), mention.start) {
+    if is_listed or cues.reach(all_cues, text, max(previous_start, sample_start), mention.start) {
+      open_ends.push(mention.end)
+      if number_after(text, mention.end) is some(number) { open_ends.push(number.end) }
+
       line += text[counted_to..mention.start].count(byte => byte == '\n')
       counted_to = mention.start
       statements.push(Statement { mention, line })
