@@ -575,3 +575,23 @@ test "labels, cues and spellings may be added" with scenarios {
     ) == CommandResult { stdout: expected }
   })
 }
+
+test "samples warns of a symbol that may have been misread" with scenarios {
+  with_tool(() => {
+    report = "Sample: a\r\nSpace group P1 (No. 2)\r\nSample: b\r\nSpace group P21/x\r\n"
+      + "Sample: c\r\nSpace group P 21\r\n3\r\nSample: d\r\nSpace group P 21\r\n"
+      + "  21 21, no.\r\n18, or P 1 bar\r\nSample: e\r\nSpace group   Pbca (#61)   8\r\n"
+    write_file("check.txt", report)
+    expected = """
+      report,sample,group,symbol,settings,lines,check
+      check.txt,a,1,P1,1,2,number
+      check.txt,b,4,P21,6,4,short
+      check.txt,c,4,P21,6,6,short
+      check.txt,d,1,P1,1,11,short several
+      check.txt,d,19,P212121,115,9,number wrapped several
+      check.txt,e,61,Pbca,290,13,
+
+      """
+    expect run_command("samples check.txt") == CommandResult { stdout: expected }
+  })
+}

@@ -39,6 +39,15 @@ fn lines_cell(stated: [Statement]) -> Text {
   numbers.map(number => "{number}").join(" ")
 }
 
+fn check_cell(stated: [Statement], has_other_rows: Bool) -> Text {
+  var warnings = List<Text>()
+  if stated.any(statement => statement.has_other_number) { warnings.push("number") }
+  if stated.any(statement => statement.looks_short) { warnings.push("short") }
+  if stated.any(statement => statement.is_wrapped) { warnings.push("wrapped") }
+  if has_other_rows { warnings.push("several") }
+  warnings.join(" ")
+}
+
 // A sample that states nothing still gets a row.
 fn rows_of(report: Str, sample: Str, stated: [Statement]) -> List<List<Text>> {
   if stated.is_empty() { return [[report, sample, "", "", "", "", "none"]] }
@@ -48,7 +57,7 @@ fn rows_of(report: Str, sample: Str, stated: [Statement]) -> List<List<Text>> {
   rows.map(row => {
     own = by_group[row.group]
     symbol = settings.group_name(row.group)
-    check = if rows.size > 1 { "several" } else { "" }
+    check = check_cell(own, rows.size > 1)
     [report, sample, "{row.group}", symbol, row.settings_cell(), lines_cell(own), check]
   })
 }

@@ -22,3 +22,9 @@ test "a sample's name can't break the table or run as a formula" {
   rows = csv.rows(table_for("Sample: =1+1\nSample: a,\"b\"\nSample: @x\nspace group P1"), ',')
   expect rows.map(row => row[1]) == ["'=1+1", "a,\"b\"", "'@x"]
 }
+
+test "a row has the warnings of all its symbols, in order, and of no others" {
+  report = "space groups P 21\n21 21, P212121/x; space group P212121 #18, P1\nP212121 #1"
+  expect table_for(report)
+    == "r,,1,P1,1,2,several\nr,,19,P212121,115,1 2,number short wrapped several\n"
+}

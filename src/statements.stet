@@ -3,9 +3,16 @@ import ./cues { Cue }
 import ./headings { Heading }
 import ./prose { gap_end, has_phrase_at }
 import ./search { Mention }
+import ./wraps { wrap_end }
 
-// A stated symbol, and the line that it starts on.
-pub data Statement { mention: Mention, line: Int }
+// A stated symbol, the line that it starts on, and any reasons to doubt its group.
+pub data Statement {
+  mention: Mention,
+  line: Int,
+  has_other_number: Bool,
+  looks_short: Bool,
+  is_wrapped: Bool,
+}
 
 // The value is none if it's too large for an Int.
 data Number { value: Int?, end: Int }
@@ -27,6 +34,14 @@ fn number_after(text: [u8], symbol_end: Int) -> Number? {
     value: text[start..end].parse_digits(10),
     end: if text.get(bracket) == ')' { bracket + 1 } else { end },
   }
+}
+
+// What follows a symbol that ends here may be more of it, in a spelling that isn't listed.
+fn looks_short(text: [u8], end: Int) -> Bool {
+  if text.get(end) == '/' { return true }
+
+  next = wrap_end(text, end) else if text.get(end) == ' ' { end + 1 } else { return false }
+  text.get(next) is some('0'..='9') or has_phrase_at(text, next, "bar")
 }
 
 const separators: List<List<Text>> = [[","], ["or"], [",", "or"], ["or", ","]]
@@ -61,11 +76,18 @@ pub fn find(
     sample_start = headings.over(all_headings, mention.start)?.start else 0
     if is_listed or cues.reach(all_cues, text, max(previous_start, sample_start), mention.start) {
       open_ends.push(mention.end)
-      if number_after(text, mention.end) is some(number) { open_ends.push(number.end) }
+      number = number_after(text, mention.end)
+      if number is some(given) { open_ends.push(given.end) }
 
       line += text[counted_to..mention.start].count(byte => byte == '\n')
       counted_to = mention.start
-      statements.push(Statement { mention, line })
+      statements.push(Statement {
+        mention,
+        line,
+        has_other_number: number is some(given) and given.value != Int(mention.meaning.group),
+        looks_short: looks_short(text, mention.end),
+        is_wrapped: text[mention.start..mention.end].has('\n'),
+      })
     }
 
     previous_start = mention.start

@@ -45,3 +45,21 @@ test "nothing else continues a list" {
 test "a list goes on after a number, even if that's a user's spelling" {
   expect stated_in("space group Cc (#7) or C2/c") == ["Cc", "C2/c"]
 }
+
+test "a number is compared with the group by its value, however long it is" {
+  zeros = "0".repeat(each(0, 1, 40))
+  expect not statements_in("space group Cc #{zeros}9")[0].has_other_number
+  other = each("0", "90", "265", "18446744073709551625", "9".repeat(100))
+  expect statements_in("space group Cc #{zeros}{other}")[0].has_other_number
+}
+
+test "a symbol looks short before a slash, or before one space or a wrap and a digit or bar" {
+  gap = each(" ", "\n", " \t\n  ")
+  for rest in ["/", "{gap}0", "{gap}9th", "{gap}BAR."] {
+    expect statements_in("space group P1{rest}")[0].looks_short
+  }
+
+  for rest in ["", "{gap}", " /", "  3", "\t3", "\n\n3", "{gap}barium", "{gap}²", "-bar"] {
+    expect not statements_in("space group P1{rest}")[0].looks_short
+  }
+}
