@@ -22,9 +22,9 @@ fn without_indent(line: Str) -> Str {
 }
 
 fn name_in(after_label: Str) -> Str {
-  var name = after_label[after_label.skip(0, blanks)..]
-  for ending in ["\t", "  ", ", "] { name = name.cut_text(ending).0 }
-  name.trim_chars(" ")
+  rest = after_label[after_label.skip(0, blanks)..]
+  end = ["\t", "  ", ", "].filter_map(ending => rest.find_bytes(ending)).min() else rest.size
+  rest[..end].trim_chars(" ")
 }
 
 // Returns none if the line isn't a heading.

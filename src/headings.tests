@@ -13,6 +13,8 @@ test "a name ends at a tab, two spaces, a comma and a space, or the line's end" 
   expect names_in("Sample: \t 1,2-diol é{ending}") == ["1,2-diol é"]
 }
 
+expect names_in("Sample: A,  B") == ["A"]
+
 test "a name may be empty, or end with a comma" {
   expect names_in("Sample:\nA\nSample: , B\nSample: C,\nSample: D,\tE") == ["", "", "C,", "D,"]
 }
