@@ -6,6 +6,21 @@ pub const built_in_label = "Sample:"
 // `start` is where its line starts.
 pub data Heading { start: Int, name: Text }
 
+pub spec fn are_in_order(headings: [Heading]) -> Bool {
+  every j in 0..headings.size {
+    every i in 0..j { headings[i].start < headings[j].start }
+  }
+}
+
+// A sample runs from its heading to the next, and the one before the first has an empty name.
+pub spec fn is_in_sample(headings: [Heading], at: Int, name: Str) -> Bool {
+  (name == "" and every heading in headings { at < heading.start }) or any i in 0..headings.size {
+    headings[i].name == name
+      and headings[i].start <= at
+      and (i + 1 == headings.size or at < headings[i + 1].start)
+  }
+}
+
 fn without_indent(line: Str) -> Str {
   var at = 0
   while at < line.size {
@@ -42,6 +57,8 @@ fn name_on(line: Str, labels: [Str]) -> Str? {
 
 // The text is plain text, and the labels are normalized.
 pub fn find(text: Str, labels: [Text]) -> List<Heading> {
+  claim are_in_order(result)
+
   unindented = labels.map(label => without_indent(label))
   var headings = List<Heading>(), start = 0
   while start < text.size {
@@ -55,5 +72,10 @@ pub fn find(text: Str, labels: [Text]) -> List<Heading> {
 
 // Returns the heading of the sample that has the byte at `at`, or none before the first heading.
 pub fn over(headings: [Heading], at: Int) -> read Heading? {
+  proved require are_in_order(headings)
+  claim every name: Text {
+    is_in_sample(headings, at, name) == (name == (result?.name else ""))
+  }
+
   headings.get(headings.partition_point(heading => heading.start <= at) - 1)
 }

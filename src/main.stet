@@ -221,16 +221,43 @@ fn tag(reports: [cli.File], options: TagOptions) -> u8 {
 }
 
 fn report_samples(report: cli.File, finder: Finder, wording: Wording) -> Text {
+  claim before io.reader(path) { path == report.path() }
+  claim succeeds == io.Reader.read_all returned _
+  claim if succeeds {
+    last io.Reader.read_all returned text
+      and result == samples.lines(shown_name(report), text, finder, wording)
+  }
+
   samples.lines(shown_name(report), read_report(report), finder, wording)
+}
+
+spec fn samples_so_far() -> [u8] {
+  samples.header.bytes + report_samples.calls.flat_map(call => call.result?.bytes else [])
 }
 
 // A report that can't be read doesn't stop the others.
 fn list_samples(reports: [cli.File], options: SamplesOptions) -> u8 {
+  claim never uses files except [files.read]
+
+  // Reports are searched for the same spellings as by `tag`.
+  claim before report_samples(_, finder, _) {
+    last load_catalog(options.spellings) returned known
+      and identical(finder, Finder.of(known.meanings))
+  }
+
+  // Each report is tried in the order given, and the table has the lines of those that were read.
+  claim before report_samples(report, _, _) { reports.get(report_samples.calls.size) == report }
+  claim if succeeds { report_samples.calls.size == reports.size }
+  claim if succeeds { io.printed() == samples_so_far() }
+  claim if succeeds { (result == 0) == report_samples never failed }
+
   finder = Finder.of(load_catalog(options.spellings).meanings)
   wording = Wording.of(options.labels.map(as_in_report), options.cues.map(as_in_report))
   var exit_code: u8 = 0
   var csv_table: Text = samples.header
   for report in reports {
+    invariant csv_table.bytes == samples_so_far()
+
     lines = report_samples(report, finder, wording) catch failure {
       exit_code = io.report(1, "sgtag: left out {report}: {failure}")
       continue

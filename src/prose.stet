@@ -1,12 +1,20 @@
 // The pieces of a report's prose that the rules on samples are made of. They all work on *plain
 // text*, which is normalized, and has an LF for each line break.
+part proofs/prose
+
 import unicode
 import ./boundary { can_end_word, can_start_word, char_ending_at }
 import ./encodings
 
 pub const blanks = ascii_set(" \t")
 
+pub spec fn with_line_feeds(report: [u8]) -> [u8] {
+  report.replace("\r\n", "\n").replace("\r", "\n")
+}
+
 pub fn plain_text(report: [u8]) -> Text {
+  claim result.bytes == encodings.normalized(with_line_feeds(report))
+
   encodings.normalize(report.replace("\r\n", "\n").replace("\r", "\n"))
 }
 

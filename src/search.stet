@@ -204,7 +204,7 @@ pub fn Finder.mentions_in_text(self, text: [u8]) -> List<Mention> {
 }
 
 // The mentions are those that were found in the normalized text, at the same places in the report.
-spec fn are_located(mentions: [Mention], found: [Mention], report: [u8]) -> Bool {
+pub spec fn are_located(mentions: [Mention], found: [Mention], report: [u8]) -> Bool {
   mentions.size == found.size and every i in 0..found.size {
     mentions[i].meaning == found[i].meaning
       and is_same_place(report, mentions[i].start, found[i].start)

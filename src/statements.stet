@@ -59,6 +59,15 @@ fn joins_list(text: [u8], from: Int, to: Int) -> Bool {
   })
 }
 
+pub spec fn are_in_order(stated: [Statement]) -> Bool {
+  every j in 0..stated.size {
+    every i in 0..j {
+      stated[i].mention.end <= stated[j].mention.start
+        and stated[i].mention.start <= stated[j].mention.start
+    }
+  }
+}
+
 // The mentions and the headings are those of this plain text.
 pub fn find(
   text: [u8],
@@ -66,10 +75,24 @@ pub fn find(
   all_headings: [Heading],
   all_cues: [Cue],
 ) -> List<Statement> {
+  proved require search.are_apart(mentions, text.size) and headings.are_in_order(all_headings)
+  claim are_in_order(result)
+  claim every statement in result {
+    mentions.has(statement.mention)
+      and statement.line == 1 + text[..statement.mention.start].count(byte => byte == '\n')
+  }
+
   var statements = List<Statement>(), previous_start = 0
   var line = 1, counted_to = 0
   var open_ends = List<Int>()  // No symbol has yet followed these stated symbols and numbers.
-  for mention in mentions {
+  for done, mention in mentions {
+    invariant 0 <= counted_to <= text.size
+      and line == 1 + text[..counted_to].count(byte => byte == '\n')
+    invariant are_in_order(statements)
+    invariant every statement in statements {
+      done > 0 and statement.mention.start <= statement.mention.end <= mentions[done - 1].end
+    }
+
     is_listed = open_ends.any(end => joins_list(text, end, mention.start))
     open_ends.retain(end => end > mention.start)
 

@@ -1,0 +1,46 @@
+// Why a report's plain text doesn't depend on how its lines end.
+part of prose
+
+pub proof fn line_feeds_are_restored(report: [u8], ending: Str) {
+  require not report.has('\r') and (ending == "\r\n" or ending == "\r")
+  claim with_line_feeds(report) == report
+  claim with_line_feeds(report.replace("\n", ending)) == report
+
+  replacing_is_undone(report, ending)
+  nothing_is_replaced(report, "\r\n", "\n", 0)
+  nothing_is_replaced(report, "\r", "\n", 0)
+  if ending == "\r" {
+    nothing_is_replaced(report.replace("\n", ending), "\r\n", "\n", 1)
+  }
+}
+
+proof fn replacing_is_undone(report: [u8], ending: Str) {
+  require not report.has('\r') and (ending == "\r\n" or ending == "\r")
+  decreases report.size
+  claim report.replace("\n", ending).replace(ending, "\n") == report
+  claim if ending == "\r" { not report.replace("\n", ending).has('\n') }
+
+  if report.find('\n') is some(at) {
+    rest = report[at + 1..]
+    replacing_is_undone(rest, ending)
+    prove report == report[..at] + "\n".bytes + rest
+    first_is_replaced(report[..at], "\n", rest, ending)
+    first_is_replaced(report[..at], ending, rest.replace("\n", ending), "\n")
+  } else {
+    nothing_is_replaced(report, "\n", ending, 0)
+    nothing_is_replaced(report, ending, "\n", 0)
+  }
+}
+
+proof fn nothing_is_replaced(text: [u8], piece: [u8], other: [u8], missing: Int) {
+  require 0 <= missing < piece.size and not text.has(piece[missing])
+  claim text.replace(piece, other) == text
+}
+
+proof fn first_is_replaced(before: [u8], piece: [u8], rest: [u8], other: [u8]) {
+  require piece.size > 0 and not before.has(piece[0])
+  claim (before + piece + rest).replace(piece, other) == before + other + rest.replace(piece, other)
+
+  prove appears_at(before + piece + rest, piece, before.size)
+  prove (before + piece + rest).find_bytes(piece) == before.size
+}
