@@ -4,7 +4,7 @@ import ./prose { blanks, has_phrase_at }
 pub const built_in_label = "Sample:"
 
 // `start` is where its line starts.
-pub data Heading { start: Int, name: Text }
+pub data Heading { start: Size, name: Text }
 
 pub spec fn are_in_order(headings: [Heading]) -> Bool {
   every j in 0..headings.size {
@@ -75,6 +75,11 @@ pub fn over(headings: [Heading], at: Int) -> read Heading? {
   proved require are_in_order(headings)
   claim every name: Text {
     is_in_sample(headings, at, name) == (name == (result?.name else ""))
+  }
+
+  claim if result is some(heading) { headings.has(heading) and heading.start <= at }
+  claim every heading in headings {
+    if heading.start <= at { result is some(last) and heading.start <= last.start }
   }
 
   headings.get(headings.partition_point(heading => heading.start <= at) - 1)

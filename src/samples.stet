@@ -44,12 +44,15 @@ fn share_out(stated: [Statement], found: [Heading]) -> Map<Text, List<Statement>
     samples[""] = []
   }
 
-  for heading in found { samples[heading.name] = [] }
-  spec headed = samples
-  prove every name, _ in headed {
-    name == "" or any heading in found { heading.name == name }
+  for heading in found {
+    invariant every name, _ in samples {
+      name == "" or any other in found { other.name == name }
+    }
+
+    samples[heading.name] = []
   }
 
+  spec headed = samples
   for done, statement in stated {
     invariant every name: Text { samples.has(name) == headed.has(name) }
     invariant every name, own in samples {

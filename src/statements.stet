@@ -21,6 +21,9 @@ const digits = ascii_set("0123456789")
 
 // Reads a number such as (No. 14) or #14, after a symbol that ends here.
 fn number_after(text: [u8], symbol_end: Int) -> Number? {
+  require 0 <= symbol_end <= text.size
+  claim if result is some(number) { symbol_end < number.end <= text.size }
+
   var at = gap_end(text, symbol_end)
   if text.get(at) is some('(' | ',') { at = gap_end(text, at + 1) }
 
@@ -48,6 +51,8 @@ const separators: List<List<Text>> = [[","], ["or"], [",", "or"], ["or", ","]]
 
 // text[from..to] is one of the separators, with a gap on either side of each of its parts.
 fn joins_list(text: [u8], from: Int, to: Int) -> Bool {
+  require 0 <= from <= text.size
+
   separators.any(parts => {
     var at = gap_end(text, from)
     for part in parts {
@@ -59,62 +64,149 @@ fn joins_list(text: [u8], from: Int, to: Int) -> Bool {
   })
 }
 
+fn Statement.of(text: [u8], mention: Mention, line: Int, number: Number?) -> Statement {
+  claim result.mention == mention and result.line == line
+
+  Statement {
+    mention,
+    line,
+    has_other_number: number is some(given) and given.value != Int(mention.meaning.group),
+    looks_short: looks_short(text, mention.end),
+    is_wrapped: text[mention.start..mention.end].has('\n'),
+  }
+}
+
+// The mention at `index` is the first that starts at `from` or later.
+spec fn is_first_from(mentions: [Mention], index: Int, from: Int) -> Bool {
+  0 <= index < mentions.size
+    and from <= mentions[index].start
+    and (index == 0 or mentions[index - 1].start < from)
+}
+
+// It's the first after a cue that reaches it, and no heading starts between the two.
+spec fn follows_cue(
+  text: [u8],
+  mentions: [Mention],
+  index: Int,
+  found: [Heading],
+  all_cues: [Cue],
+) -> Bool {
+  opaque
+
+  any end in 1..text.size + 1 {
+    is_first_from(mentions, index, end)
+      and cues.one_leads_to(all_cues, text, end, mentions[index].start)
+      and every heading in found { not (end <= heading.start <= mentions[index].start) }
+  }
+}
+
+fn is_cued(text: [u8], mentions: [Mention], index: Int, found: [Heading], all_cues: [Cue]) -> Bool {
+  proved require 0 <= index < mentions.size and search.are_apart(mentions, text.size)
+  proved require headings.are_in_order(found)
+  claim result == follows_cue(text, mentions, index, found, all_cues)
+
+  start = mentions[index].start
+  previous_start = mentions.get(index - 1)?.start else 0
+  sample_start = headings.over(found, start)?.start else 0
+  cues.reach(all_cues, text, max(previous_start, sample_start), start)
+}
+
+// The mention, or its number, ends here.
+spec fn ends_at(text: [u8], mention: Mention, end: Int) -> Bool {
+  0 <= mention.end <= text.size
+    and (end == mention.end or number_after(text, mention.end)?.end == end)
+}
+
+// It's the first after a stated symbol or its number, and just a separator lies between the two.
+spec fn continues_list(text: [u8], mentions: [Mention], index: Int, stated: [Statement]) -> Bool {
+  opaque
+
+  any end in 0..text.size + 1 {
+    is_first_from(mentions, index, end)
+      and joins_list(text, end, mentions[index].start)
+      and any earlier in stated { ends_at(text, earlier.mention, end) }
+  }
+}
+
+proof fn lists_go_forward(
+  text: [u8],
+  mentions: [Mention],
+  index: Int,
+  stated: [Statement],
+  later: Statement,
+) {
+  require 0 <= index < mentions.size and mentions[index].start < later.mention.end
+  claim continues_list(text, mentions, index, stated + [later])
+    == continues_list(text, mentions, index, stated)
+}
+
 pub spec fn are_in_order(stated: [Statement]) -> Bool {
   every j in 0..stated.size {
-    every i in 0..j {
-      stated[i].mention.end <= stated[j].mention.start
-        and stated[i].mention.start <= stated[j].mention.start
-    }
+    every i in 0..j { stated[i].mention.start < stated[j].mention.start }
   }
 }
 
 // The mentions and the headings are those of this plain text.
-pub fn find(
-  text: [u8],
-  mentions: [Mention],
-  all_headings: [Heading],
-  all_cues: [Cue],
-) -> List<Statement> {
-  proved require search.are_apart(mentions, text.size) and headings.are_in_order(all_headings)
+pub fn find(text: [u8], mentions: [Mention], found: [Heading], all_cues: [Cue]) -> List<Statement> {
+  proved require search.are_apart(mentions, text.size) and headings.are_in_order(found)
+  proved require every mention in mentions { mention.start < mention.end }
   claim are_in_order(result)
+  claim every index, mention in mentions {
+    (any statement in result { statement.mention == mention })
+      == (follows_cue(text, mentions, index, found, all_cues)
+        or continues_list(text, mentions, index, result))
+  }
+
   claim every statement in result {
     mentions.has(statement.mention)
       and statement.line == 1 + text[..statement.mention.start].count(byte => byte == '\n')
   }
 
-  var statements = List<Statement>(), previous_start = 0
-  var line = 1, counted_to = 0
+  var stated = List<Statement>(), line = 1, counted_to = 0
   var open_ends = List<Int>()  // No symbol has yet followed these stated symbols and numbers.
   for done, mention in mentions {
     invariant 0 <= counted_to <= text.size
       and line == 1 + text[..counted_to].count(byte => byte == '\n')
-    invariant are_in_order(statements)
-    invariant every statement in statements {
-      done > 0 and statement.mention.start <= statement.mention.end <= mentions[done - 1].end
+    invariant are_in_order(stated)
+    invariant every statement in stated {
+      done > 0 and statement.mention.start <= mentions[done - 1].start
     }
 
-    is_listed = open_ends.any(end => joins_list(text, end, mention.start))
+    invariant every end: Int {
+      open_ends.has(end)
+        == (done > 0
+          and end > mentions[done - 1].start
+          and any earlier in stated { ends_at(text, earlier.mention, end) })
+    }
+
+    invariant every index in 0..done {
+      (any statement in stated { statement.mention == mentions[index] })
+        == (follows_cue(text, mentions, index, found, all_cues)
+          or continues_list(text, mentions, index, stated))
+    }
+
+    is_listed = open_ends.any(end => end <= mention.start and joins_list(text, end, mention.start))
+    prove is_listed == continues_list(text, mentions, done, stated)
+    prove every index in 0..done { mentions[index].start < mention.start }
     open_ends.retain(end => end > mention.start)
+    if not is_listed and not is_cued(text, mentions, done, found, all_cues) { continue }
 
-    sample_start = headings.over(all_headings, mention.start)?.start else 0
-    if is_listed or cues.reach(all_cues, text, max(previous_start, sample_start), mention.start) {
-      open_ends.push(mention.end)
-      number = number_after(text, mention.end)
-      if number is some(given) { open_ends.push(given.end) }
+    open_ends.push(mention.end)
+    number = number_after(text, mention.end)
+    if number is some(given) { open_ends.push(given.end) }
 
-      line += text[counted_to..mention.start].count(byte => byte == '\n')
-      counted_to = mention.start
-      statements.push(Statement {
-        mention,
-        line,
-        has_other_number: number is some(given) and given.value != Int(mention.meaning.group),
-        looks_short: looks_short(text, mention.end),
-        is_wrapped: text[mention.start..mention.end].has('\n'),
-      })
+    line += text[counted_to..mention.start].count(byte => byte == '\n')
+    counted_to = mention.start
+    latest = Statement.of(text, mention, line, number)
+    prove every index in 0..done + 1 {
+      continues_list(text, mentions, index, stated + [latest])
+        == continues_list(text, mentions, index, stated)
+    } by {
+      lists_go_forward(text, mentions, index, stated, latest)
     }
 
-    previous_start = mention.start
+    stated.push(latest)
   }
 
-  statements
+  stated
 }
