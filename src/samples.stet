@@ -52,6 +52,11 @@ fn share_out(stated: [Statement], found: [Heading]) -> Map<Text, List<Statement>
     samples[heading.name] = []
   }
 
+  // The sample with an empty name needs no heading if it has the first statement.
+  prove if samples.has("") and found.size > 0 and not found.any(heading => heading.name == "") {
+    stated.size > 0 and is_in_sample(found, stated[0].mention.start, "")
+  }
+
   spec headed = samples
   for done, statement in stated {
     invariant every name: Text { samples.has(name) == headed.has(name) }

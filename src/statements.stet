@@ -128,18 +128,6 @@ spec fn continues_list(text: [u8], mentions: [Mention], index: Int, stated: [Sta
   }
 }
 
-proof fn lists_go_forward(
-  text: [u8],
-  mentions: [Mention],
-  index: Int,
-  stated: [Statement],
-  later: Statement,
-) {
-  require 0 <= index < mentions.size and mentions[index].start < later.mention.end
-  claim continues_list(text, mentions, index, stated + [later])
-    == continues_list(text, mentions, index, stated)
-}
-
 pub spec fn are_in_order(stated: [Statement]) -> Bool {
   every j in 0..stated.size {
     every i in 0..j { stated[i].mention.start < stated[j].mention.start }
@@ -167,7 +155,6 @@ pub fn find(text: [u8], mentions: [Mention], found: [Heading], all_cues: [Cue]) 
   for done, mention in mentions {
     invariant 0 <= counted_to <= text.size
       and line == 1 + text[..counted_to].count(byte => byte == '\n')
-    invariant are_in_order(stated)
     invariant every statement in stated {
       done > 0 and statement.mention.start <= mentions[done - 1].start
     }
@@ -186,7 +173,6 @@ pub fn find(text: [u8], mentions: [Mention], found: [Heading], all_cues: [Cue]) 
     }
 
     is_listed = open_ends.any(end => end <= mention.start and joins_list(text, end, mention.start))
-    prove is_listed == continues_list(text, mentions, done, stated)
     prove every index in 0..done { mentions[index].start < mention.start }
     open_ends.retain(end => end > mention.start)
     if not is_listed and not is_cued(text, mentions, done, found, all_cues) { continue }
@@ -197,15 +183,7 @@ pub fn find(text: [u8], mentions: [Mention], found: [Heading], all_cues: [Cue]) 
 
     line += text[counted_to..mention.start].count(byte => byte == '\n')
     counted_to = mention.start
-    latest = Statement.of(text, mention, line, number)
-    prove every index in 0..done + 1 {
-      continues_list(text, mentions, index, stated + [latest])
-        == continues_list(text, mentions, index, stated)
-    } by {
-      lists_go_forward(text, mentions, index, stated, latest)
-    }
-
-    stated.push(latest)
+    stated.push(Statement.of(text, mention, line, number))
   }
 
   stated

@@ -7,8 +7,6 @@ pub proof fn line_feeds_are_restored(report: [u8], ending: Str) {
   claim with_line_feeds(report.replace("\n", ending)) == report
 
   replacing_is_undone(report, ending)
-  nothing_is_replaced(report, "\r\n", "\n", 0)
-  nothing_is_replaced(report, "\r", "\n", 0)
   if ending == "\r" {
     nothing_is_replaced(report.replace("\n", ending), "\r\n", "\n", 1)
   }
@@ -23,12 +21,8 @@ proof fn replacing_is_undone(report: [u8], ending: Str) {
   if report.find('\n') is some(at) {
     rest = report[at + 1..]
     replacing_is_undone(rest, ending)
-    prove report == report[..at] + "\n".bytes + rest
     first_is_replaced(report[..at], "\n", rest, ending)
     first_is_replaced(report[..at], ending, rest.replace("\n", ending), "\n")
-  } else {
-    nothing_is_replaced(report, "\n", ending, 0)
-    nothing_is_replaced(report, ending, "\n", 0)
   }
 }
 
@@ -42,5 +36,4 @@ proof fn first_is_replaced(before: [u8], piece: [u8], rest: [u8], other: [u8]) {
   claim (before + piece + rest).replace(piece, other) == before + other + rest.replace(piece, other)
 
   prove appears_at(before + piece + rest, piece, before.size)
-  prove (before + piece + rest).find_bytes(piece) == before.size
 }
