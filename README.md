@@ -2,7 +2,7 @@
 
 Finds the Hermann–Mauguin space group symbols in plain-text lab reports, however they're spelled.
 It writes a copy of each report with the symbols tagged, and prints a CSV table of the groups that
-each report mentions.
+each report mentions. It can also list the group that each sample was reported in (see Samples).
 
 Build it with `stet build -o tmp/sgtag`, and put tmp/sgtag on your PATH.
 
@@ -103,6 +103,71 @@ The text can't always tell which was meant, so check symbols at the ends of line
 - A break anywhere else isn't a wrap. `P21` above `2121` gets group 4, and so does a symbol like
   `P 21 21 21` with a blank line or a page break after its first `21`.
 
+## Samples
+`samples` writes no files. It prints a row for each group that's *stated* for each sample, so an
+atom `C2` isn't counted. It finds symbols as `tag` does, and treats `--spellings`, unreadable
+reports, encodings and exit codes in the same way.
+
+    $ cat > batch.txt <<'END'
+    Sample: AW-112   C12 H14 O2 P2
+    The absences give space group P21/c (No. 14). Atom C2 is split.
+    Sample: AW-113, second crop
+    The absences allow space groups Cc (No. 9) or C2/c (No. 15).
+    Sample: AW-114
+    Twinned.
+    END
+    $ sgtag samples batch.txt
+    report,sample,group,symbol,settings,lines,check
+    batch.txt,AW-112,14,P21/c,81,2,
+    batch.txt,AW-113,9,Cc,39,4,several
+    batch.txt,AW-113,15,C2/c,90,4,several
+    batch.txt,AW-114,,,,,none
+
+A *heading* is a line that starts with the label `Sample:`, after any spaces, tabs, form feeds or
+byte-order mark. The name follows, and ends at a tab, two spaces, a comma and a space, or the line's
+end. A sample runs to the next heading, and headings with the same name in one report are one
+sample. Text before the first heading is a sample with an empty name, if it states a symbol or
+there's no heading.
+
+A *gap* is any spaces and tabs, or none, with at most one line break. The *cues* are `space group`,
+`space groups`, `space-group` and `space_group_name_H-M`, where a space stands for any gap.
+- The first symbol after a cue is stated if at most five words lie between them, and no blank line,
+  heading or sentence end. That's a full stop between a letter and a space, tab or line break,
+  except in `No.`
+- A symbol's *number* follows it: an optional `(` or comma, `No.` or `#`, digits, and an optional
+  `)`, with any gap before each.
+- The symbol after a stated one, or after its number, is stated too if only gaps and a comma, `or`,
+  or both lie between.
+
+`--label TEXT` and `--cue TEXT` add labels and cues, as in `--label 'Probe Nr.' --cue Raumgruppe`.
+They may be repeated, but can't be blank. The longest label that fits wins. Labels, cues, `No.`,
+`or` and `bar` ignore the case of A to Z, and never match part of a word.
+
+Reports come in the order given, samples by first appearance, and groups by number. `lines` has the
+lines on which the row's symbols start, and `check` says why to read them:
+
+| | |
+|-|-|
+| `number` | A symbol's number isn't its group, as in `P1 (No. 2)`. The row keeps the symbol's group. |
+| `short` | A symbol is followed by `/`, or by one space or a wrap and then a digit or `bar`, as in `P21/x`. |
+| `wrapped` | A symbol runs on to the next line. |
+| `several` | The sample has other rows. |
+| `none` | The sample states nothing. |
+
+These rules can't understand prose, so an empty `check` doesn't mean that a row is right.
+- A group that's denied, guessed or another compound's still counts. `The space group is not Pnma`
+  gives Pnma, and `space group P21/c, C2 is split` gives C2 too.
+- A group is missed without a cue before it, as in `Refined in P21/c` or `the P21/c space group`, or
+  too far from one, as in `The space group was much later found to be Pnma`. An abbreviation ends a
+  sentence, so it's also missed in `space group, i.e. Pnma`.
+- Only the first symbol counts in `space groups P-1 and C2`, in `space group Pnma, later P21/c`, and
+  in a column under `Space group`. So the row may have the group that was rejected.
+- If the symbol after a cue isn't a known spelling, the next one within reach is taken for it, even
+  an atom. A number alone, as in `space group No. 14`, states nothing.
+- A symbol belongs to the heading above it, whichever sample its sentence is about. If a heading's
+  label isn't known, its symbols go to the sample before. Names that differ at all, as `AW-1` and
+  `aw-1` do, are two samples, and names that differ only after a comma and a space are one.
+
 ## How sure it is
 Proved, for every report and every list of spellings. A report is compared with the spellings by its
 characters, with a space for each no-break space and `–` for each lone 0x96.
@@ -119,7 +184,7 @@ characters, with a space for each no-break space and `–` for each lone 0x96.
 - A tag shows the group and the setting that the list gives the span's spelling, with a `?` just if
   that's assumed. On one line, the span is exactly that spelling. Wrapped, it differs only in its
   whitespace. A copy has no other tags but empty ones, whatever the report has in it.
-- The table has the lines of just the reports whose copies were saved. A report's lines have each
+- `tag`'s table has the lines of just the reports whose copies were saved. A report's lines have each
   group that's tagged in its copy, once and in order, with its settings and its count, and no other
   group. They read back as CSV, whatever the report's name is.
 - Each line of each spellings file takes effect, in the order given, and no later line undoes it. A
@@ -133,6 +198,19 @@ characters, with a space for each no-break space and `–` for each lone 0x96.
 - Without `--replace`, a file is replaced only if it has just been read, and differs from the new
   copy in nothing but tags. That doesn't cover another program that writes it between the two.
 
+Proved of `samples`. Finding the headings, and recognizing a cue, a word, a blank line, a sentence
+end, a number or a list's comma and `or`, are only tested.
+- It changes no file. Its table has the lines of just the reports that could be read, in the order
+  given, and they read back as CSV, whatever the names are.
+- A symbol is stated just if it's the first after a cue, with at most five words and no blank line,
+  heading or sentence end between, or if it continues a list.
+- Every sample has a row. Each stated symbol counts in exactly one, which is that of its group,
+  under the sample that it starts in. A row has the settings and the lines of just its own symbols,
+  each once, with the lines ascending.
+- Where lines end in LF, each stated symbol is one that `tag` tags, with the same group and setting.
+- The table stays the same if each LF is changed to CR LF, or each to CR. That `tag` finds the same
+  symbols after such a change is only tested.
+
 These cover the calls that finish, and don't rule out a panic or running out of memory. They take
 Stet's own libraries as correct.
 
@@ -143,7 +221,9 @@ Only tested:
   group's other settings against its first, but it hasn't been compared with a published table.
 - That built-in spellings which differ only in their spaces have the same numbers, so that no wrap
   changes them. Which spelling wins, if one of yours lets a wrap fit two.
-- The table's header, how it shows a report's name, the name of each group, and the order of the
+- The warnings in `check`, the order of a report's samples, and that `--label` and `--cue` take
+  effect. The whole table of `samples` is compared with a slow model, on generated reports.
+- Each table's header, how it shows a report's name, the name of each group, and the order of the
   settings in a cell.
 - The command line, the messages, where each copy goes, and that a report is left out only if it
   can't be read, or its copy can't be saved or would replace a file that has to stay.
@@ -151,3 +231,4 @@ Only tested:
 
 A report is held in memory. One of 1 GB, with 23 million symbols, took 7 seconds and 3.6 GB.
 Without `--replace`, so is a file that has its copy's name, and a rerun took 11 seconds and 6.2 GB.
+`samples` took 41 seconds and 6.8 GB for a 1 GB report with 5.7 million samples.
