@@ -1,10 +1,7 @@
 # Notes
 
 ## Open questions
-- In `samples`, should a page break count as a blank line? A blank line is taken to have only spaces
-  and tabs, so a cue reaches past a line that has a form feed.
-- Should a symbol's number end at a heading? The ticket doesn't say so, and it doesn't. That shows
-  only with a label such as `#` or `No.`, where a heading directly below a symbol is its number too.
+None.
 
 ## Rules that must always hold
 1. Removing the tags from a copy gives back the report, byte for byte, whatever was in it, with
@@ -68,5 +65,7 @@
 - Between two stated symbols, the comma and the `or` may come in either order. A gap alone isn't
   enough, and nor is `and`.
 - A letter keeps its combining marks, so a full stop after `é` ends a sentence however it's composed.
+- A blank line has only spaces and tabs. A page break isn't one, so a cue reaches past a form feed.
 - A symbol's number is compared by its value, so `No. 014` is 14. A letter after it isn't looked at.
+  It doesn't end at a heading, so with a label such as `#`, a heading may be a symbol's number too.
 - `samples` lists a report each time that it's given, even if two have the same file name.
