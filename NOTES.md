@@ -21,6 +21,9 @@ None.
     under the sample it starts in, with the group and setting that `tag` gives it.
 12. That table is the same whether lines end in LF, CR LF or CR.
 13. `samples` writes no files.
+14. A report found in a folder gets the same tags, and the same rows but for its name, as it would
+    if given alone.
+15. Each report found is in the table, or is named in a message with exit code 1.
 
 ## Other rules
 - A setting's number is its Hall number: its position in the list in International Tables Vol. B.
@@ -37,10 +40,18 @@ None.
 - Spellings are matched exactly, so `p21/c` isn't a symbol. A user's spelling gets no other styles,
   but it's found however a report encodes each of its characters.
 - A report is left out, with a message, if it can't be read or its copy can't be saved. That includes
-  a copy that would replace an input, or the copy of an earlier report with the same file name. The
-  other reports are still done, and the table lists only those.
+  a copy that would replace an input, or an earlier report's copy at the same path. The other
+  reports are still done, and the table lists only those.
+- Every folder is listed before any copy is saved. So each report found is an input from the start,
+  a run doesn't find its own copies, and the messages about folders come first.
+- The output folder is passed over however its path is spelled, even through a link. If it's the
+  given folder itself, its reports are found, and left out since their copies would replace them.
+- A folder can't be listed if anything in it can't be looked up. A file in such a folder may be an
+  input, so no copy replaces it, even with `--replace`. Files elsewhere are still replaced.
+- A given folder that can't be listed isn't also said to have no reports. One with no reports but
+  for a folder below it that can't be listed gets both messages.
 - The output folder is made if need be. A link, a pipe or a folder that has a copy's name is never
-  replaced, even with `--replace`.
+  replaced, even with `--replace`. No copy is saved through a link that leads out of that folder.
 - Once an input or a new copy can't be looked up, as in a folder that can't be entered, that run
   replaces no file, even with `--replace`, and leaves out the reports that would. An input that's
   missing doesn't count.
