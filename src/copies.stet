@@ -126,8 +126,8 @@ fn Copies.has_copy_of(self, path: Path, report: [u8]) -> Bool {
   @stat_unprotected(path)?.kind == :file and tags.remove(io.read(path)) == report
 }
 
-// Saves the copy of the report at `report_path`, under the last name in that path.
-pub fn Copies.save(edit self, report_path: Str, report: [u8], contents: [u8]) {
+// Saves the copy of a report under that name.
+pub fn Copies.save(edit self, name: Str, report: [u8], contents: [u8]) {
   proved require tags.untagged(contents) == report
   claim before io.save(_, saved, _) { saved == contents }
   claim before io.save_new(_, saved, _) { saved == contents }
@@ -141,8 +141,7 @@ pub fn Copies.save(edit self, report_path: Str, report: [u8], contents: [u8]) {
       or (not @replaces_others and found_no_copy_of(report))
   }
 
-  (before_slash, after_slash) = report_path.cut_last('/')
-  path: Path = "{@folder}/{after_slash else before_slash}"
+  path: Path = "{@folder}/{name}"
   if @replaces_others {
     _ = @stat_unprotected(path)
     io.save(path, contents)

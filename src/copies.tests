@@ -2,7 +2,7 @@ import system { FakeDisk }
 import server/scenarios { check_all_or_nothing, check_concurrent }
 
 // Saves the copy of a report that has no symbols.
-fn Copies.save_text(edit self, report_path: Str, text: Str) { @save(report_path, text, text) }
+fn Copies.save_text(edit self, name: Str, text: Str) { @save(name, text, text) }
 
 // This stands in for main, which would build its searcher again for every fault that's tried.
 fn save_one_copy() -> u8 {
@@ -75,8 +75,8 @@ test "whichever call fails, no input, saved copy or other text is replaced"
     false
   }
 
-  _ = copies.save_text("1987/a.txt", "the second copy") catch _ {}
-  _ = copies.save_text("out/b.txt", "the third copy") catch _ {}
+  _ = copies.save_text("a.txt", "the second copy") catch _ {}
+  _ = copies.save_text("b.txt", "the third copy") catch _ {}
   if not replaces_others {
     _ = copies.save_text("c.txt", "the fourth copy") catch _ {}
   }

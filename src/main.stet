@@ -6,6 +6,7 @@ import system
 import ./catalog { BadLine, Catalog, Problem }
 import ./copies { Copies, WouldReplace }
 import ./encodings
+import ./reports { Report }
 import ./samples { Wording }
 import ./search { Finder }
 import ./settings
@@ -91,25 +92,32 @@ fn load_catalog(files: [cli.File]) -> Catalog {
   known
 }
 
-// In an argument, a byte that isn't UTF-8 comes as a private-use character, which nobody can read.
-fn shown_name(report: cli.File) -> Text { encodings.decode(system.raw_name_bytes(report.text())) }
+// In a file's name, a byte that isn't UTF-8 comes as a private-use character, which nobody can
+// read.
+fn shown_name(report: Report) -> Text { encodings.decode(system.raw_name_bytes(report.name)) }
 
-fn read_report(report: cli.File) -> List<u8> {
-  text = io.reader(report.path()).read_all()
+fn read_report(report: Report) -> List<u8> {
+  text = io.reader(report.path).read_all()
   if encodings.looks_like_utf_16(text) {
-    Log.line("sgtag: {report} looks like UTF-16, so save it as UTF-8 to have its symbols found")
+    name = system.unquoted_line(report.name)
+    Log.line("sgtag: {name} looks like UTF-16, so save it as UTF-8 to have its symbols found")
   }
 
   text
 }
 
+// Says why the report isn't in the table, and returns the exit code.
+fn leave_out(report: Report, reason: LogLine) -> u8 {
+  io.report(1, "sgtag: left out {system.unquoted_line(report.name)}: {reason}")
+}
+
 // Saves the report's copy, and returns its lines of the table.
-fn tag_report(report: cli.File, finder: Finder, edit output: Copies) -> Text {
-  claim before io.reader(path) { path == report.path() }
+fn tag_report(report: Report, finder: Finder, edit output: Copies) -> Text {
+  claim before io.reader(path) { path == report.path }
 
   // The copy and the lines are made from the same mentions, in the bytes that were read.
   claim before Copies.save(_, name, _, contents) {
-    name == report.text()
+    name == report.copy_name
       and last io.Reader.read_all returned text
       and contents == tags.add(text, finder.mentions(text))
   }
@@ -125,7 +133,7 @@ fn tag_report(report: cli.File, finder: Finder, edit output: Copies) -> Text {
   text = read_report(report)
   mentions = finder.mentions(text)
   proof tags.removing_undoes_adding(text, mentions)
-  output.save(report.text(), text, tags.add(text, mentions))
+  output.save(report.copy_name, text, tags.add(text, mentions))
   summary.lines(shown_name(report), mentions)
 }
 
@@ -150,14 +158,14 @@ spec fn table_so_far() -> [u8] {
 }
 
 // A report that fails doesn't stop the others.
-fn tag(reports: [cli.File], options: TagOptions) -> u8 {
+fn tag(reports: [Report], options: TagOptions) -> u8 {
   claim never uses files except [files.read, io.make_folders, io.save, io.save_new]
 
   // No input is replaced, and nor is a copy that this run has saved.
   // - It believes the disk's answers, so another program could still move a file in between.
   claim before io.save(path, _, _) { copies.is_safe_to_save(path) }
   claim before io.save(_, _, _) {
-    every report in reports { copies.look_up(report.path()) called }
+    every report in reports { copies.look_up(report.path) called }
   }
 
   claim before io.save(_, _, _) {
@@ -192,7 +200,7 @@ fn tag(reports: [cli.File], options: TagOptions) -> u8 {
   claim if succeeds { (result == 0) == tag_report never failed }
 
   finder = Finder.of(load_catalog(options.spellings).meanings)
-  var inputs = reports.map(report => report.path())
+  var inputs = reports.map(report => report.path)
   for file in options.spellings { inputs.push(file.path()) }
 
   var output = Copies.open(options.out.path(), inputs, options.replace)
@@ -208,7 +216,7 @@ fn tag(reports: [cli.File], options: TagOptions) -> u8 {
         WouldReplace(file) => explain(file)
       }
 
-      exit_code = io.report(1, "sgtag: left out {report}: {reason}")
+      exit_code = leave_out(report, reason)
       continue
     }
 
@@ -220,8 +228,8 @@ fn tag(reports: [cli.File], options: TagOptions) -> u8 {
   exit_code
 }
 
-fn report_samples(report: cli.File, finder: Finder, wording: Wording) -> Text {
-  claim before io.reader(path) { path == report.path() }
+fn report_samples(report: Report, finder: Finder, wording: Wording) -> Text {
+  claim before io.reader(path) { path == report.path }
   claim succeeds == io.Reader.read_all returned _
   claim if succeeds {
     last io.Reader.read_all returned text
@@ -236,7 +244,7 @@ spec fn samples_so_far() -> [u8] {
 }
 
 // A report that can't be read doesn't stop the others.
-fn list_samples(reports: [cli.File], options: SamplesOptions) -> u8 {
+fn list_samples(reports: [Report], options: SamplesOptions) -> u8 {
   claim never uses files except [files.read]
 
   // Reports are searched for the same spellings as by `tag`.
@@ -259,7 +267,7 @@ fn list_samples(reports: [cli.File], options: SamplesOptions) -> u8 {
     invariant csv_table.bytes == samples_so_far()
 
     lines = report_samples(report, finder, wording) catch failure {
-      exit_code = io.report(1, "sgtag: left out {report}: {failure}")
+      exit_code = leave_out(report, "{failure}")
       continue
     }
 
@@ -281,8 +289,8 @@ fn untag(file: Path?) {
 
 fn run(command: Command) -> u8 {
   match command {
-    :tag(reports, options) => return tag(reports, options)
-    :samples(reports, options) => return list_samples(reports, options)
+    :tag(arguments, options) => return tag(arguments.map(Report.given), options)
+    :samples(arguments, options) => return list_samples(arguments.map(Report.given), options)
     :untag(file) => untag(file.path())
     :settings => io.with_stdout(add => add(settings.listing()))
   }
