@@ -1,12 +1,13 @@
-// The sgtag command. It exits with 1 if a report was left out or a file couldn't be read or
-// written, and with 2 if the command line or a line of a spellings file is wrong.
+// The sgtag command. It exits with 1 if a report was left out, a folder has none, or a file or a
+// folder couldn't be read or written. It exits with 2 if the command line or a line of a spellings
+// file is wrong.
 import cli
 import io
 import system
 import ./catalog { BadLine, Catalog, Problem }
 import ./copies { Copies, WouldReplace }
 import ./encodings
-import ./reports { Report }
+import ./reports { FolderProblem, Report }
 import ./samples { Wording }
 import ./search { Finder }
 import ./settings
@@ -287,10 +288,26 @@ fn untag(file: Path?) {
   io.with_stdout(add => add(tags.remove(text)))
 }
 
+// Prints a message for each problem, and returns the exit code.
+fn warn_of(problems: [FolderProblem]) -> u8 {
+  var exit_code: u8 = 0
+  for problem in problems {
+    exit_code = io.report(1, match problem {
+      :unlisted(folder) => "sgtag: can't list {system.unquoted_line(folder.name)}: {folder.failure}"
+      :no_reports(name) => "sgtag: found no reports in {system.unquoted_line(name)}"
+    })
+  }
+
+  exit_code
+}
+
 fn run(command: Command) -> u8 {
   match command {
     :tag(arguments, options) => return tag(arguments.map(Report.given), options)
-    :samples(arguments, options) => return list_samples(arguments.map(Report.given), options)
+    :samples(arguments, options) => {
+      found = reports.find(arguments)
+      return max(warn_of(found.problems), list_samples(found.reports, options))
+    }
     :untag(file) => untag(file.path())
     :settings => io.with_stdout(add => add(settings.listing()))
   }

@@ -1,7 +1,10 @@
 // These tests run the real main on a simulated machine.
 import csv
+import file_details
 import system
-import server/scenarios { CommandResult, read_file, read_file_bytes, run_command, write_file }
+import server/scenarios {
+  CommandResult, main_host, read_file, read_file_bytes, run_command, write_file,
+}
 
 const quartz = "Quartz is P 32 2 1.\r\n"
 const tagged_quartz = "Quartz is <sg group=\"154\" setting=\"443\">P 32 2 1</sg>.\r\n"
@@ -593,5 +596,61 @@ test "samples warns of a symbol that may have been misread" with scenarios {
 
       """
     expect run_command("samples check.txt") == CommandResult { stdout: expected }
+  })
+}
+
+const years: List<(Text, Text)> = [
+  ("archive/1987/r.txt", "Sample: A1\nRefined in space group P 21/n.\n"),
+  ("archive/1988/r.txt", "Sample: B7\nThe space group is Pnma.\n"),
+  ("archive/1988/spring/R2.TXT", "Sample: B9\nTwinned.\n"),
+]
+
+fn write_files(files: [(Text, Text)]) {
+  for (name, text) in files { write_file(name, text) }
+}
+
+test "samples takes folders, each at its place among the arguments" with scenarios {
+  with_tool(() => {
+    write_files(years)
+    expected = """
+      report,sample,group,symbol,settings,lines,check
+      archive/1988/r.txt,B7,62,Pnma,292,2,
+      archive/1988/spring/R2.TXT,B9,,,,,none
+      archive/1987/r.txt,A1,14,P21/c,82,2,
+
+      """
+    expect run_command("samples archive/1988/ archive/1987") == CommandResult { stdout: expected }
+  })
+}
+
+test "a folder with no reports doesn't stop the others" with scenarios {
+  with_tool(() => {
+    for name in ["page1.tif", ".notes.txt"] { write_file("scans/{name}", "space group P1\n") }
+    write_file("1991/t.txt", "Sample: C3\nspace group C2/c (No. 15)\n")
+    expect run_command("samples scans 1991") == CommandResult {
+      exit_code: 1,
+      stdout: samples.header + "1991/t.txt,C3,15,C2/c,90,2,\n",
+      stderr: "sgtag: found no reports in scans\n",
+    }
+  })
+}
+
+// The folder can still be entered, and written to.
+fn make_unlistable(folder: Str) {
+  main_host().edit_disk(disk => {
+    with Fs, Disk, FileInfo, FileControl = edit disk {
+      file_details.chmod(system.any_path(folder), 0o300) catch e { panic("{e}") }
+    }
+  })
+}
+
+test "a folder that can't be listed is named, and doesn't stop the others" with scenarios {
+  with_tool(() => {
+    write_files(years)
+    make_unlistable("archive/1987")
+    run = run_command("samples {each("archive", "archive/", "archive/1987 archive/1988")}")
+    rows = "archive/1988/r.txt,B7,62,Pnma,292,2,\narchive/1988/spring/R2.TXT,B9,,,,,none\n"
+    stderr = "sgtag: can't list archive/1987: \"archive/1987\": access is denied\n"
+    expect run == CommandResult { exit_code: 1, stdout: samples.header + rows, stderr }
   })
 }

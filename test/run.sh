@@ -72,12 +72,13 @@ Müller.txt,62,Pnma,292,1
 TABLE
 test -f "tagged/$latin_1_name"
 
-# In `samples`, a label and a sample's name may be Latin-1 too. A folder is left out.
+# In `samples`, a label and a sample's name may be Latin-1 too.
 mkdir only
 printf 'Pr\374fling M\366l\nSpace group Pnma\n' > "only/$latin_1_name"
-expect_exit 1 samples only "only/$latin_1_name" --label "$(printf 'Pr\374fling')"
+expect_exit 0 samples only "only/$latin_1_name" --label "$(printf 'Pr\374fling')"
 diff - stdout <<TABLE
 report,sample,group,symbol,settings,lines,check
+only/Müller.txt,Möl,62,Pnma,292,2,
 only/Müller.txt,Möl,62,Pnma,292,2,
 TABLE
 

@@ -1,0 +1,90 @@
+// Finds the reports that the arguments stand for, which may be files or whole folders.
+import cli
+import io
+import system
+
+pub data Report {
+  path: Path,
+  name: Text,       // what the table and the messages call it
+  copy_name: Text,  // its copy's path below the output folder
+}
+
+pub data Unlisted { path: Path, name: Text, failure: io.Error }
+pub type FolderProblem = unlisted(Unlisted) | no_reports(Text)
+pub data Found { reports: List<Report> = [], problems: List<FolderProblem> = [] }
+
+// A report that's itself an argument keeps just its file name.
+pub fn Report.given(argument: cli.File) -> Report {
+  (before_slash, after_slash) = argument.text().cut_last('/')
+  Report { path: argument.path(), name: argument.text(), copy_name: after_slash else before_slash }
+}
+
+// In what follows, `below` is a path below the given folder, and is empty for that folder itself.
+fn path_of(folder: cli.File, below: Str) -> Path {
+  if below.is_empty() { return folder.path() }
+  folder.path().inside(below) else panic("a listing has only valid names")
+}
+
+fn joined(folder: Str, below: Str) -> Text {
+  needs_slash = not folder.is_empty() and not folder.ends_with("/") and not below.is_empty()
+  if needs_slash { "{folder}/{below}" } else { "{folder}{below}" }
+}
+
+fn Report.found(folder: cli.File, below: Str) -> Report {
+  Report { path: path_of(folder, below), name: joined(folder.text(), below), copy_name: below }
+}
+
+fn is_hidden(entry: io.Entry) -> Bool { entry.name.starts_with(".") }
+
+// A listing doesn't follow links, so a link is neither a file nor a folder.
+fn is_report(entry: io.Entry) -> Bool {
+  entry.stat.kind == :file and not is_hidden(entry) and entry.name.lower_ascii().ends_with(".txt")
+}
+
+fn is_searched(entry: io.Entry) -> Bool { entry.stat.kind == :folder and not is_hidden(entry) }
+
+// A folder that can't be listed doesn't stop the others.
+fn search(folder: cli.File) -> Found {
+  var found = Found {}, subfolders: List<Text> = [""], done = 0
+  while done < subfolders.size {
+    below = subfolders[done]
+    done += 1
+    path = path_of(folder, below)
+    entries = io.list(path) catch failure {
+      found.problems.push(:unlisted(Unlisted { path, name: joined(folder.text(), below), failure }))
+      if below.is_empty() { return found }
+      continue
+    }
+
+    for entry in entries {
+      if is_report(entry) {
+        found.reports.push(Report.found(folder, joined(below, entry.name)))
+      }
+
+      if is_searched(entry) { subfolders.push(joined(below, entry.name)) }
+    }
+  }
+
+  if found.reports.is_empty() { found.problems.push(:no_reports(folder.text())) }
+
+  // A name's text sorts differently from its bytes, if they aren't UTF-8.
+  found.reports.sort_by(report => system.raw_name_bytes(report.copy_name))
+  found
+}
+
+// An argument that can't be looked up is taken for a report, and reading it will say what's wrong.
+fn find_one(argument: cli.File) -> Found {
+  stat = io.stat(argument.path()) catch _ { none }
+  if stat?.kind == :folder { search(argument) } else { Found { reports: [Report.given(argument)] } }
+}
+
+pub fn find(arguments: [cli.File]) -> Found {
+  var all = Found {}
+  for argument in arguments {
+    Found { reports, problems } = find_one(argument)
+    all.reports += reports
+    all.problems += problems
+  }
+
+  all
+}
