@@ -1,4 +1,5 @@
-// Saves the tagged copies in one folder, without replacing a file that the run or its user needs.
+// Saves the tagged copies below one folder, without replacing a file that the run or its user
+// needs.
 import io
 import ./tags
 
@@ -32,6 +33,7 @@ pub type Copies {
   folder: Path,
   // A file needn't be a copy of the same report to be replaced.
   pub readonly replaces_others: Bool,
+  subfolders: Set<Text> = Set(),  // those that have been made, since each try costs a sync
   protected: Map<FileId, WouldReplace>,
   protects_all: Bool,
 }
@@ -126,7 +128,19 @@ fn Copies.has_copy_of(self, path: Path, report: [u8]) -> Bool {
   @stat_unprotected(path)?.kind == :file and tags.remove(io.read(path)) == report
 }
 
-// Saves the copy of a report under that name.
+fn Copies.path_of(self, name: Str) -> Path {
+  @folder.inside(name) else fail io.error(@folder, :invalid)
+}
+
+fn Copies.make_folders_above(edit self, name: Str) {
+  (subfolder, some(_)) = name.cut_last('/') else return
+  if @subfolders.has(subfolder) { return }
+
+  io.make_folders(@path_of(subfolder))
+  @subfolders.add(subfolder)
+}
+
+// Saves the copy of a report. Its name is a path below the folder, such as 1987/r.txt.
 pub fn Copies.save(edit self, name: Str, report: [u8], contents: [u8]) {
   proved require tags.untagged(contents) == report
   claim before io.save(_, saved, _) { saved == contents }
@@ -141,7 +155,8 @@ pub fn Copies.save(edit self, name: Str, report: [u8], contents: [u8]) {
       or (not @replaces_others and found_no_copy_of(report))
   }
 
-  path: Path = "{@folder}/{name}"
+  path = @path_of(name)
+  @make_folders_above(name)
   if @replaces_others {
     _ = @stat_unprotected(path)
     io.save(path, contents)

@@ -303,7 +303,10 @@ fn warn_of(problems: [FolderProblem]) -> u8 {
 
 fn run(command: Command) -> u8 {
   match command {
-    :tag(arguments, options) => return tag(arguments.map(Report.given), options)
+    :tag(arguments, options) => {
+      found = reports.find(arguments, options.out.path())
+      return max(warn_of(found.problems), tag(found.reports, options))
+    }
     :samples(arguments, options) => {
       found = reports.find(arguments)
       return max(warn_of(found.problems), list_samples(found.reports, options))

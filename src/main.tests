@@ -654,3 +654,94 @@ test "a folder that can't be listed is named, and doesn't stop the others" with 
     expect run == CommandResult { exit_code: 1, stdout: samples.header + rows, stderr }
   })
 }
+
+test "each copy has its report's path below the folder" with scenarios {
+  with_tool(() => {
+    write_files(years)
+    expected = """
+      report,group,symbol,settings,mentions
+      archive/1987/r.txt,14,P21/c,82,1
+      archive/1988/r.txt,62,Pnma,292,1
+      archive/1988/spring/R2.TXT,,,,0
+
+      """
+    expect run_command("tag archive --out tagged") == CommandResult { stdout: expected }
+    for (name, text) in years {
+      expect run_command("untag {name.replace("archive", "tagged")}").stdout == text
+    }
+  })
+}
+
+test "a folder stands for its .txt files in byte order, and no argument is passed over"
+    with scenarios {
+  with_tool(() => {
+    write_files([
+      ("box/a0.txt", "P-1\n"),
+      ("box/a/b.txt", "C2/c\n"),
+      ("box/a.txt", "Pbca\n"),
+      ("box/B.Txt", "Pnma\n"),
+      ("box/d.txt/e.txt", "P212121\n"),
+      ("box/z.cif", "P 1 21/c 1\n"),
+      ("box/a.txt.bak", "P1\n"),
+      ("box/._a.txt", "P1\n"),
+      ("box/.old/k.txt", "Cc\n"),
+    ])
+
+    expected = """
+      report,group,symbol,settings,mentions
+      box/z.cif,14,P21/c,81,1
+      box/B.Txt,62,Pnma,292,1
+      box/a.txt,61,Pbca,290,1
+      box/a/b.txt,15,C2/c,90,1
+      box/a0.txt,2,P-1,2,1
+      box/d.txt/e.txt,19,P212121,115,1
+      box/.old/k.txt,9,Cc,39,1
+
+      """
+    expect run_command("tag box/z.cif box box/.old --out out") == CommandResult { stdout: expected }
+    expect run_command("untag out/z.cif") == CommandResult { stdout: "P 1 21/c 1\n" }
+    expect run_command("untag out/k.txt") == CommandResult { stdout: "Cc\n" }
+  })
+}
+
+test "the output folder is passed over, but not another of its name" with scenarios {
+  with_tool(() => {
+    write_file("lab/1990/s.txt", "The spinel is Fd3m.\n")
+    write_file("lab/1990/done/u.txt", "Solved in Pbca.\n")
+    write_file("lab/done/earlier.txt", "Solved in <sg group=\"62\" setting=\"292\">Pnma</sg>.\n")
+    rows = "lab/1990/done/u.txt,61,Pbca,290,1\nlab/1990/s.txt,227,Fd-3m,525?,1\n"
+    for out in ["./lab/done", "lab/1990/../done/"] {
+      expect run_command("tag lab --out {out}") == CommandResult { stdout: summary.header + rows }
+    }
+  })
+}
+
+test "a copy replaces no report that's found later, and no copy from another folder"
+    with scenarios {
+  with_tool(() => {
+    write_files(years)
+    flag = each("", " --replace")
+    run = run_command("tag archive/1987 archive/1988 --out archive/1988{flag}")
+    expect run.exit_code == 1 and run.stdout == summary.header
+    expect run.stderr.count("its copy would replace an input") == 3
+    for (name, text) in years { expect read_file(name) == text }
+
+    merged = run_command("tag archive/1987 archive/1988 --out out{flag}")
+    rows = "archive/1987/r.txt,14,P21/c,82,1\narchive/1988/spring/R2.TXT,,,,0\n"
+    expect merged.exit_code == 1 and merged.stdout == summary.header + rows
+    expect merged.stderr.starts_with("sgtag: left out archive/1988/r.txt: its copy would replace")
+    expect run_command("untag out/r.txt").stdout == years[0].1
+  })
+}
+
+test "a file in the way of a copy's folder stays, and doesn't stop the others" with scenarios {
+  with_tool(() => {
+    write_files(years)
+    write_file("out/1988", "a file")
+    run = run_command("tag archive --out out" + each("", " --replace"))
+    expect run.exit_code == 1
+      and run.stdout == summary.header + "archive/1987/r.txt,14,P21/c,82,1\n"
+    for (name, _) in years[1..] { expect run.stderr.contains("left out {name}: ") }
+    expect read_file("out/1988") == "a file"
+  })
+}

@@ -14,7 +14,7 @@ pub type FolderProblem = unlisted(Unlisted) | no_reports(Text)
 pub data Found { reports: List<Report> = [], problems: List<FolderProblem> = [] }
 
 // A report that's itself an argument keeps just its file name.
-pub fn Report.given(argument: cli.File) -> Report {
+fn Report.given(argument: cli.File) -> Report {
   (before_slash, after_slash) = argument.text().cut_last('/')
   Report { path: argument.path(), name: argument.text(), copy_name: after_slash else before_slash }
 }
@@ -41,10 +41,14 @@ fn is_report(entry: io.Entry) -> Bool {
   entry.stat.kind == :file and not is_hidden(entry) and entry.name.lower_ascii().ends_with(".txt")
 }
 
-fn is_searched(entry: io.Entry) -> Bool { entry.stat.kind == :folder and not is_hidden(entry) }
+// The output folder is known by device and inode, since its path may be spelled in many ways.
+fn is_searched(entry: io.Entry, output: io.Stat?) -> Bool {
+  is_output = output is some(stat) and stat.is_same_file(entry.stat)
+  entry.stat.kind == :folder and not is_hidden(entry) and not is_output
+}
 
 // A folder that can't be listed doesn't stop the others.
-fn search(folder: cli.File) -> Found {
+fn search(folder: cli.File, output: io.Stat?) -> Found {
   var found = Found {}, subfolders: List<Text> = [""], done = 0
   while done < subfolders.size {
     below = subfolders[done]
@@ -61,7 +65,7 @@ fn search(folder: cli.File) -> Found {
         found.reports.push(Report.found(folder, joined(below, entry.name)))
       }
 
-      if is_searched(entry) { subfolders.push(joined(below, entry.name)) }
+      if is_searched(entry, output) { subfolders.push(joined(below, entry.name)) }
     }
   }
 
@@ -73,15 +77,17 @@ fn search(folder: cli.File) -> Found {
 }
 
 // An argument that can't be looked up is taken for a report, and reading it will say what's wrong.
-fn find_one(argument: cli.File) -> Found {
+fn find_one(argument: cli.File, output: Path?) -> Found {
   stat = io.stat(argument.path()) catch _ { none }
-  if stat?.kind == :folder { search(argument) } else { Found { reports: [Report.given(argument)] } }
+  if stat?.kind != :folder { return Found { reports: [Report.given(argument)] } }
+  search(argument, if output is some(path) { io.stat(path) } else { none })
 }
 
-pub fn find(arguments: [cli.File]) -> Found {
+// Fails only if the output folder, which is to be passed over, can't be looked up.
+pub fn find(arguments: [cli.File], output: Path? = none) -> Found {
   var all = Found {}
   for argument in arguments {
-    Found { reports, problems } = find_one(argument)
+    Found { reports, problems } = find_one(argument, output)
     all.reports += reports
     all.problems += problems
   }
