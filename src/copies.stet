@@ -7,6 +7,7 @@ pub type WouldReplace =
   | an_input
   | another_copy
   | an_unknown_file
+  | an_unlisted_file
   | another_text
   | an_unreadable_file(io.Error)
 
@@ -36,6 +37,7 @@ pub type Copies {
   subfolders: Set<Text> = Set(),  // those that have been made, since each try costs a sync
   protected: Map<FileId, WouldReplace>,
   protects_all: Bool,
+  unlisted: List<Path> = [],  // folders in this one whose files may be inputs
 }
 
 spec fn Copies.protects(self, target: Target) -> Bool {
@@ -106,6 +108,13 @@ pub fn Copies.open(folder: Path, inputs: [Path], replaces_others: Bool = false) 
   copies
 }
 
+// Nobody knows which reports are in a folder that couldn't be listed, so none of its files is
+// replaced. A folder above the output folder doesn't count, since that would have been passed over.
+pub fn Copies.protect_unlisted(edit self, folder: Path) {
+  is_in_reach = io.is_within(folder, @folder) catch _ { true }
+  if is_in_reach { @unlisted.push(folder) }
+}
+
 // Returns false if the name is taken, even by a link or by a file that another run has just made.
 fn save_if_free(path: Path, contents: [u8]) -> Bool {
   found = io.stat(path) catch failure { fail WouldReplace.an_unreadable_file(failure) }
@@ -117,9 +126,11 @@ fn save_if_free(path: Path, contents: [u8]) -> Bool {
 
 // Returns what's at the path, unless that's a protected file.
 fn Copies.stat_unprotected(self, path: Path) -> io.Stat? {
+  is_unlisted = @unlisted.any(folder => io.is_within(path, folder))
   file = try io.stat(path)
   if @protected.get((file.device, file.inode)) is some(reason) { fail reason }
   if @protects_all { fail WouldReplace.an_unknown_file }
+  if is_unlisted { fail WouldReplace.an_unlisted_file }
   file
 }
 

@@ -50,7 +50,7 @@ SamplesOptions is cli.Cli {
 
 // Only `tag` changes files, and it runs once.
 claim never uses files except [files.read, tag]
-claim before tag(_, _) { tag never called }
+claim before tag(_, _, _) { tag never called }
 
 data BadSpellings { file: cli.File, line_number: Int, problem: Problem }
 
@@ -143,6 +143,7 @@ fn explain(refusal: WouldReplace) -> LogLine {
     :an_input => "an input"
     :another_copy => "that of a report with the same name"
     :an_unknown_file => "a file that may be an input or a new copy, since a look-up failed"
+    :an_unlisted_file => "a file in a folder of reports that can't be listed"
     :another_text => "a file that differs in more than its tags"
     :an_unreadable_file(failure) => "a file that can't be read ({failure})"
   }
@@ -159,7 +160,7 @@ spec fn table_so_far() -> [u8] {
 }
 
 // A report that fails doesn't stop the others.
-fn tag(reports: [Report], options: TagOptions) -> u8 {
+fn tag(reports: [Report], unlisted: [Path], options: TagOptions) -> u8 {
   claim never uses files except [files.read, io.make_folders, io.save, io.save_new]
 
   // No input is replaced, and nor is a copy that this run has saved.
@@ -205,6 +206,8 @@ fn tag(reports: [Report], options: TagOptions) -> u8 {
   for file in options.spellings { inputs.push(file.path()) }
 
   var output = Copies.open(options.out.path(), inputs, options.replace)
+  for folder in unlisted { output.protect_unlisted(folder) }
+
   var exit_code: u8 = 0
   var csv_table: Text = summary.header
   for report in reports {
@@ -305,7 +308,7 @@ fn run(command: Command) -> u8 {
   match command {
     :tag(arguments, options) => {
       found = reports.find(arguments, options.out.path())
-      return max(warn_of(found.problems), tag(found.reports, options))
+      return max(warn_of(found.problems), tag(found.reports, found.unlisted(), options))
     }
     :samples(arguments, options) => {
       found = reports.find(arguments)

@@ -745,3 +745,26 @@ test "a file in the way of a copy's folder stays, and doesn't stop the others" w
     expect read_file("out/1988") == "a file"
   })
 }
+
+test "a copy replaces no report in a folder that can't be listed, but the rest is done"
+    with scenarios {
+  with_tool(() => {
+    write_files([("new/1987/r.txt", "P1"), ("new/1988/r.txt", "P1")])
+    write_files([("out/1987/r.txt", "P1"), ("out/1988/r.txt", "P1")])
+    make_unlistable("out/1987")
+    run = run_command("tag new out/1987 --out out" + each("", " --replace"))
+    expect read_file("out/1987/r.txt") == "P1"
+    expect run.exit_code == 1 and run.stdout == summary.header + "new/1988/r.txt,1,P1,1,1\n"
+    expect run.stderr.contains("left out new/1987/r.txt: its copy would replace a file in a folder")
+  })
+}
+
+test "a rerun replaces its copies, even if they're below a folder that can't be listed"
+    with scenarios {
+  with_tool(() => {
+    write_files([("lab/r.txt", "P1"), ("lab/locked/out/r.txt", "P1")])
+    make_unlistable("lab/locked")
+    run = run_command("tag lab --out lab/locked/out")
+    expect run.exit_code == 1 and run.stdout == summary.header + "lab/r.txt,1,P1,1,1\n"
+  })
+}

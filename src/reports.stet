@@ -13,6 +13,10 @@ pub data Unlisted { path: Path, name: Text, failure: io.Error }
 pub type FolderProblem = unlisted(Unlisted) | no_reports(Text)
 pub data Found { reports: List<Report> = [], problems: List<FolderProblem> = [] }
 
+pub fn Found.unlisted(self) -> List<Path> {
+  @problems.filter_map(problem => if problem is :unlisted(folder) { folder.path } else { none })
+}
+
 // A report that's itself an argument keeps just its file name.
 fn Report.given(argument: cli.File) -> Report {
   (before_slash, after_slash) = argument.text().cut_last('/')
