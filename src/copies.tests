@@ -26,6 +26,17 @@ test "of two runs at once, neither replaces the other's copy of another report" 
   })
 }
 
+fn save_in_subfolder() -> u8 {
+  [name] = Env.args() else return 2
+  var copies = Copies.open("out", []) catch _ { return 1 }
+  copies.save_text("1987/spring/{name}", name) catch _ { return 1 }
+  0
+}
+
+test "two runs at once may make the same subfolder" with scenarios {
+  scenarios.run(save_in_subfolder, autostart: false, () => check_concurrent("a.txt", "b.txt"))
+}
+
 table Piece    | text: Str {
   word         | "P1"
   space        | " "

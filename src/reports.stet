@@ -23,10 +23,13 @@ fn Report.given(argument: cli.File) -> Report {
   Report { path: argument.path(), name: argument.text(), copy_name: after_slash else before_slash }
 }
 
+// A folder that's an argument.
+data Folder { path: Path, name: Text }
+
 // In what follows, `below` is a path below the given folder, and is empty for that folder itself.
-fn path_of(folder: cli.File, below: Str) -> Path {
-  if below.is_empty() { return folder.path() }
-  folder.path().inside(below) else panic("a listing has only valid names")
+fn path_of(folder: Folder, below: Str) -> Path {
+  if below.is_empty() { return folder.path }
+  folder.path.inside(below) else panic("a listing has only valid names")
 }
 
 fn joined(folder: Str, below: Str) -> Text {
@@ -34,8 +37,8 @@ fn joined(folder: Str, below: Str) -> Text {
   if needs_slash { "{folder}/{below}" } else { "{folder}{below}" }
 }
 
-fn Report.found(folder: cli.File, below: Str) -> Report {
-  Report { path: path_of(folder, below), name: joined(folder.text(), below), copy_name: below }
+fn Report.found(folder: Folder, below: Str) -> Report {
+  Report { path: path_of(folder, below), name: joined(folder.name, below), copy_name: below }
 }
 
 fn is_hidden(entry: io.Entry) -> Bool { entry.name.starts_with(".") }
@@ -52,14 +55,14 @@ fn is_searched(entry: io.Entry, output: io.Stat?) -> Bool {
 }
 
 // A folder that can't be listed doesn't stop the others.
-fn search(folder: cli.File, output: io.Stat?) -> Found {
+fn search(folder: Folder, output: io.Stat?) -> Found {
   var found = Found {}, subfolders: List<Text> = [""], done = 0
   while done < subfolders.size {
     below = subfolders[done]
     done += 1
     path = path_of(folder, below)
     entries = io.list(path) catch failure {
-      found.problems.push(:unlisted(Unlisted { path, name: joined(folder.text(), below), failure }))
+      found.problems.push(:unlisted(Unlisted { path, name: joined(folder.name, below), failure }))
       if below.is_empty() { return found }
       continue
     }
@@ -73,7 +76,7 @@ fn search(folder: cli.File, output: io.Stat?) -> Found {
     }
   }
 
-  if found.reports.is_empty() { found.problems.push(:no_reports(folder.text())) }
+  if found.reports.is_empty() { found.problems.push(:no_reports(folder.name)) }
 
   // A name's text sorts differently from its bytes, if they aren't UTF-8.
   found.reports.sort_by(report => system.raw_name_bytes(report.copy_name))
@@ -84,7 +87,8 @@ fn search(folder: cli.File, output: io.Stat?) -> Found {
 fn find_one(argument: cli.File, output: Path?) -> Found {
   stat = io.stat(argument.path()) catch _ { none }
   if stat?.kind != :folder { return Found { reports: [Report.given(argument)] } }
-  search(argument, if output is some(path) { io.stat(path) } else { none })
+  folder = Folder { path: argument.path(), name: argument.text() }
+  search(folder, if output is some(path) { io.stat(path) } else { none })
 }
 
 // Fails only if the output folder, which is to be passed over, can't be looked up.
