@@ -1,6 +1,7 @@
 // Saves the tagged copies below one folder, without replacing a file that the run or its user
 // needs.
 import io
+import ./reports { Unlisted }
 import ./tags
 
 pub type WouldReplace =
@@ -109,10 +110,14 @@ pub fn Copies.open(folder: Path, inputs: [Path], replaces_others: Bool = false) 
 }
 
 // Nobody knows which reports are in a folder that couldn't be listed, so none of its files is
-// replaced. A folder above the output folder doesn't count, since that would have been passed over.
-pub fn Copies.protect_unlisted(edit self, folder: Path) {
-  is_in_reach = io.is_within(folder, @folder) catch _ { true }
-  if is_in_reach { @unlisted.push(folder) }
+// replaced. They're only at risk if the given folder is in the output folder, since a search from
+// above passes that over.
+pub fn Copies.protect_unlisted(edit self, folder: Unlisted) {
+  if may_be_within(folder.given, @folder) { @unlisted.push(folder.path) }
+}
+
+fn may_be_within(path: Path, folder: Path) -> Bool {
+  io.is_within(path, folder) catch _ { true }
 }
 
 // Returns false if the name is taken, even by a link or by a file that another run has just made.
@@ -126,7 +131,7 @@ fn save_if_free(path: Path, contents: [u8]) -> Bool {
 
 // Returns what's at the path, unless that's a protected file.
 fn Copies.stat_unprotected(self, path: Path) -> io.Stat? {
-  is_unlisted = @unlisted.any(folder => io.is_within(path, folder))
+  is_unlisted = @unlisted.any(folder => may_be_within(path, folder))
   file = try io.stat(path)
   if @protected.get((file.device, file.inode)) is some(reason) { fail reason }
   if @protects_all { fail WouldReplace.an_unknown_file }

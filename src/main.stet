@@ -7,7 +7,7 @@ import system
 import ./catalog { BadLine, Catalog, Problem }
 import ./copies { Copies, WouldReplace }
 import ./encodings
-import ./reports { FolderProblem, Report }
+import ./reports { FolderProblem, Report, Unlisted }
 import ./samples { Wording }
 import ./search { Finder }
 import ./settings
@@ -160,7 +160,7 @@ spec fn table_so_far() -> [u8] {
 }
 
 // A report that fails doesn't stop the others.
-fn tag(reports: [Report], unlisted: [Path], options: TagOptions) -> u8 {
+fn tag(reports: [Report], unlisted: [Unlisted], options: TagOptions) -> u8 {
   claim never uses files except [files.read, io.make_folders, io.save, io.save_new]
 
   // No input is replaced, and nor is a copy that this run has saved.

@@ -9,12 +9,14 @@ pub data Report {
   copy_name: Text,  // its copy's path below the output folder
 }
 
-pub data Unlisted { path: Path, name: Text, failure: io.Error }
+// A folder that couldn't be listed. It's the given folder, or lies below that.
+pub data Unlisted { given: Path, path: Path, name: Text, failure: io.Error }
+
 pub type FolderProblem = unlisted(Unlisted) | no_reports(Text)
 pub data Found { reports: List<Report> = [], problems: List<FolderProblem> = [] }
 
-pub fn Found.unlisted(self) -> List<Path> {
-  @problems.filter_map(problem => if problem is :unlisted(folder) { folder.path } else { none })
+pub fn Found.unlisted(self) -> List<Unlisted> {
+  @problems.filter_map(problem => if problem is :unlisted(folder) { folder } else { none })
 }
 
 // A report that's itself an argument keeps just its file name.
@@ -62,7 +64,8 @@ fn search(folder: Folder, output: io.Stat?) -> Found {
     done += 1
     path = path_of(folder, below)
     entries = io.list(path) catch failure {
-      found.problems.push(:unlisted(Unlisted { path, name: joined(folder.name, below), failure }))
+      name = joined(folder.name, below)
+      found.problems.push(:unlisted(Unlisted { given: folder.path, path, name, failure }))
       if below.is_empty() { return found }
       continue
     }
