@@ -86,6 +86,11 @@ spec fn found_no_copy_of(report: [u8]) -> Bool {
     or (last io.read returned existing and tags.untagged(existing) != report)
 }
 
+// The copy's path lies in a folder that couldn't be listed, or the disk wouldn't say.
+spec fn Copies.found_unlisted_folder(self) -> Bool {
+  any may_be_within(_, folder) returned true { @unlisted.has(folder) }
+}
+
 fn Copies.protect(edit self, target: Target, reason: WouldReplace) {
   match target {
     :file(id) => @protected[id] = reason
@@ -168,6 +173,7 @@ pub fn Copies.save(edit self, name: Str, report: [u8], contents: [u8]) {
   // A copy is refused only if it would replace a protected file, or one that may not be its own.
   claim if fails WouldReplace(_) {
     (any io.stat(_) returned some(file) { (old self).protects(:file((file.device, file.inode))) })
+      or (old self).found_unlisted_folder()
       or (not @replaces_others and found_no_copy_of(report))
   }
 

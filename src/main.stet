@@ -201,11 +201,19 @@ fn tag(reports: [Report], unlisted: [Unlisted], options: TagOptions) -> u8 {
   claim if succeeds { io.printed() == table_so_far() }
   claim if succeeds { (result == 0) == tag_report never failed }
 
+  // Each of the others is named in a message.
+  claim after tag_report(report) failed _ { leave_out(report) called }
+  claim if succeeds { result <= 1 }
+
   finder = Finder.of(load_catalog(options.spellings).meanings)
   var inputs = reports.map(report => report.path)
   for file in options.spellings { inputs.push(file.path()) }
 
   var output = Copies.open(options.out.path(), inputs, options.replace)
+  prove every i, report in reports { inputs[i] == report.path }
+  prove every i, file in options.spellings { inputs[reports.size + i] == file.path() }
+  prove every file in options.spellings { copies.look_up(file.path()) called }
+  prove every report in reports { copies.look_up(report.path) called }
   for folder in unlisted { output.protect_unlisted(folder) }
 
   var exit_code: u8 = 0
@@ -213,6 +221,7 @@ fn tag(reports: [Report], unlisted: [Unlisted], options: TagOptions) -> u8 {
   for report in reports {
     invariant output.protects_each_target() and output.replaces_others == options.replace
     invariant csv_table.bytes == table_so_far()
+    invariant every input in reports { copies.look_up(input.path) called }
 
     lines = tag_report(report, finder, edit output) catch e {
       reason: LogLine = match e {
@@ -263,6 +272,10 @@ fn list_samples(reports: [Report], options: SamplesOptions) -> u8 {
   claim if succeeds { io.printed() == samples_so_far() }
   claim if succeeds { (result == 0) == report_samples never failed }
 
+  // Each of the others is named in a message.
+  claim after report_samples(report) failed _ { leave_out(report) called }
+  claim if succeeds { result <= 1 }
+
   finder = Finder.of(load_catalog(options.spellings).meanings)
   wording = Wording.of(options.labels.map(as_in_report), options.cues.map(as_in_report))
   var exit_code: u8 = 0
@@ -293,6 +306,9 @@ fn untag(file: Path?) {
 
 // Prints a message for each problem, and returns the exit code.
 fn warn_of(problems: [FolderProblem]) -> u8 {
+  claim io.report.calls.size == problems.size
+  claim result == if problems.is_empty() { 0 } else { 1 }
+
   var exit_code: u8 = 0
   for problem in problems {
     exit_code = io.report(1, match problem {
@@ -304,7 +320,30 @@ fn warn_of(problems: [FolderProblem]) -> u8 {
   exit_code
 }
 
+// The reports and the problems are those of the arguments, and neither part's exit code is lost.
+spec fn is_all_done(exit_code: u8) -> Bool {
+  last reports.find returned found
+    and warn_of(found.problems) called
+    and (exit_code == 1 or exit_code == 0 and found.problems.is_empty())
+    and (exit_code == 1 or tag returned 0 or list_samples returned 0)
+}
+
 fn run(command: Command) -> u8 {
+  claim before reports.find(arguments, output) {
+    (command is :tag(given, options) and arguments == given and output == options.out.path())
+      or (command is :samples(given, _) and arguments == given and output is none)
+  }
+
+  claim before tag(given, unlisted, _) {
+    last reports.find returned found and given == found.reports and unlisted == found.unlisted()
+  }
+
+  claim before list_samples(given, _) {
+    last reports.find returned found and given == found.reports
+  }
+
+  claim if succeeds and command is :tag(_, _) | :samples(_, _) { is_all_done(result) }
+
   match command {
     :tag(arguments, options) => {
       found = reports.find(arguments, options.out.path())

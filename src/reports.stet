@@ -56,21 +56,76 @@ fn is_searched(entry: io.Entry, output: io.Stat?) -> Bool {
   entry.stat.kind == :folder and not is_hidden(entry) and not is_output
 }
 
+fn list(folder: Folder, below: Str) -> List<io.Entry> { io.list(path_of(folder, below)) }
+
+spec fn has_listed(folder: Folder, report: Report) -> Bool {
+  any list(_, below) returned entries {
+    any entry in entries {
+      is_report(entry) and report == Report.found(folder, joined(below, entry.name))
+    }
+  }
+}
+
 // A folder that can't be listed doesn't stop the others.
 fn search(folder: Folder, output: io.Stat?) -> Found {
+  // It lists the given folder, and each one in a listing that isn't passed over, and no other.
+  claim list(folder, "") called
+  claim every list(_, below) returned entries {
+    every entry in entries {
+      if is_searched(entry, output) { list(folder, joined(below, entry.name)) called }
+    }
+  }
+
+  claim before list(_, subfolder) {
+    subfolder == "" or any list(_, below) returned entries {
+      any entry in entries {
+        is_searched(entry, output) and subfolder == joined(below, entry.name)
+      }
+    }
+  }
+
+  // It finds just the reports in those listings.
+  claim every report in result.reports { has_listed(folder, report) }
+  claim every list(_, below) returned entries {
+    every entry in entries {
+      if is_report(entry) {
+        result.reports.has(Report.found(folder, joined(below, entry.name)))
+      }
+    }
+  }
+
+  claim every list(_, below) failed _ {
+    any problem in result.problems {
+      problem is :unlisted(lost) and lost.name == joined(folder.name, below)
+    }
+  }
+
+  claim if result.reports.is_empty() { not result.problems.is_empty() }
+
   var found = Found {}, subfolders: List<Text> = [""], done = 0
   while done < subfolders.size {
+    invariant every report in found.reports { has_listed(folder, report) }
+    invariant every i in 0..done { list(folder, subfolders[i]) called }
+    invariant every list(_, above) returned listed {
+      every entry in listed {
+        if is_searched(entry, output) { subfolders.has(joined(above, entry.name)) }
+      }
+    }
+
+    invariant subfolders[0] == ""
+
     below = subfolders[done]
     done += 1
-    path = path_of(folder, below)
-    entries = io.list(path) catch failure {
-      name = joined(folder.name, below)
+    entries = list(folder, below) catch failure {
+      (path, name) = (path_of(folder, below), joined(folder.name, below))
       found.problems.push(:unlisted(Unlisted { given: folder.path, path, name, failure }))
-      if below.is_empty() { return found }
+      if done == 1 { return found }  // The given folder may well have reports.
       continue
     }
 
     for entry in entries {
+      invariant every report in found.reports { has_listed(folder, report) }
+
       if is_report(entry) {
         found.reports.push(Report.found(folder, joined(below, entry.name)))
       }
@@ -86,8 +141,25 @@ fn search(folder: Folder, output: io.Stat?) -> Found {
   found
 }
 
+spec fn is_folder(argument: cli.File) -> Bool {
+  any io.stat(path) returned some(stat) { path == argument.path() and stat.kind == :folder }
+}
+
 // An argument that can't be looked up is taken for a report, and reading it will say what's wrong.
 fn find_one(argument: cli.File, output: Path?) -> Found {
+  claim before search(folder, _) {
+    folder.path == argument.path() and folder.name == argument.text()
+  }
+
+  claim if succeeds {
+    (is_folder(argument) and last search returned found and result == found)
+      or (not is_folder(argument)
+        and result.problems.is_empty()
+        and result.reports is [report]
+        and report.path == argument.path()
+        and report.name == argument.text())
+  }
+
   stat = io.stat(argument.path()) catch _ { none }
   if stat?.kind != :folder { return Found { reports: [Report.given(argument)] } }
   folder = Folder { path: argument.path(), name: argument.text() }
@@ -96,6 +168,14 @@ fn find_one(argument: cli.File, output: Path?) -> Found {
 
 // Fails only if the output folder, which is to be passed over, can't be looked up.
 pub fn find(arguments: [cli.File], output: Path? = none) -> Found {
+  // Each argument's reports stand at its place.
+  claim before find_one(argument, _) { arguments.get(find_one.calls.size) == argument }
+  claim if succeeds {
+    find_one.calls.size == arguments.size
+      and result.reports == find_one.calls.flat_map(call => call.result?.reports else [])
+      and result.problems == find_one.calls.flat_map(call => call.result?.problems else [])
+  }
+
   var all = Found {}
   for argument in arguments {
     Found { reports, problems } = find_one(argument, output)
