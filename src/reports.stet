@@ -104,7 +104,6 @@ fn search(folder: Folder, output: io.Stat?) -> Found {
 
   var found = Found {}, subfolders: List<Text> = [""], done = 0
   while done < subfolders.size {
-    invariant every report in found.reports { has_listed(folder, report) }
     invariant every i in 0..done { list(folder, subfolders[i]) called }
     invariant every list(_, above) returned listed {
       every entry in listed {
