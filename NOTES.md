@@ -46,8 +46,9 @@ None.
   a run doesn't find its own copies, and the messages about folders come first.
 - The output folder is passed over however its path is spelled, even through a link. If it's the
   given folder itself, its reports are found, and left out since their copies would replace them.
-- A folder can't be listed if anything in it can't be looked up. A file in such a folder may be an
-  input, so no copy replaces it, even with `--replace`. Files elsewhere are still replaced.
+- A folder can't be listed if its path is too long, or if anything in it can't be looked up. A file
+  in such a folder may be an input, so no copy replaces it, even with `--replace`. Files elsewhere
+  are still replaced.
 - A given folder that can't be listed isn't also said to have no reports. One with no reports but
   for a folder below it that can't be listed gets both messages.
 - The output folder is made if need be. A link, a pipe or a folder that has a copy's name is never

@@ -17,15 +17,45 @@ Build it with `stet build -o tmp/sgtag`, and put tmp/sgtag on your PATH.
     $ sgtag settings | grep '^82,'
     82,14,P 1 21/n 1
 
-`tag` takes any number of reports, in UTF-8 or Latin-1. Each copy has its report's file name. If the
-folder already has a file of that name, it's replaced only if removing its tags gives exactly the
-report, as on a rerun with new spellings. Otherwise, or if that file can't be read, it stays as it
-is, and the report is left out. After correcting a report, give `--replace` to replace the file
-anyway. Even that never replaces an input, or a copy from this run. A new copy has the default
-permissions, so others may be able to read the copy of a private report.
+`tag` takes any number of reports, in UTF-8 or Latin-1, or folders of them (see Folders). The copy
+of a report that's itself an argument has its file name. If the output folder already has a file
+with a copy's name, it's replaced only if removing its tags gives exactly the report, as on a rerun
+with new spellings. Otherwise, or if that file can't be read, it stays as it is, and the report is
+left out. After correcting a report, give `--replace` to replace the file anyway. Even that never
+replaces an input, or a copy from this run. A new copy or folder has the default permissions, so
+others may be able to read the copy of a private report.
 
-The exit code is 1 if a report was left out or a file couldn't be read or written, and 2 for a
-mistake in the command line or a spellings file.
+The exit code is 1 if a report was left out, a given folder has no reports, or a file or a folder
+couldn't be read or written. It's 2 for a mistake in the command line or a spellings file.
+
+## Folders
+`tag` and `samples` take a folder wherever they take a report. It stands for each plain file in it,
+at any depth, whose name ends in `.txt` in any case. They come in the byte order of their paths, so
+`B.txt` is before `a.txt`. Each copy has its report's path below the folder.
+
+    $ mkdir -p archive/1987 archive/1988
+    $ echo P21/n > archive/1987/r.txt
+    $ echo Pnma > archive/1988/r.txt
+    $ sgtag tag archive --out tagged
+    report,group,symbol,settings,mentions
+    archive/1987/r.txt,14,P21/c,82,1
+    archive/1988/r.txt,62,Pnma,292,1
+    $ cat tagged/1988/r.txt
+    <sg group="62" setting="292">Pnma</sg>
+
+These are passed over, with no message:
+- Files whose names don't end in `.txt`, and anything that isn't a plain file, such as a pipe.
+- Symbolic links, whether to files or to folders.
+- Files and folders whose names start with `.`, and all that's in such a folder.
+- This run's output folder, if it lies below the given one.
+
+A file or a folder that's itself an argument is never passed over. Nor is another run's output
+folder, and `samples` has none of its own. So keep the copies outside the archive, or they'll be
+read as reports. So will a spellings file there, if its name ends in `.txt`.
+
+If a folder at any depth can't be listed, or a given one has no reports, a message names it, and the
+rest is still done. Two given folders share the output folder, so `sgtag tag archive/1987
+archive/1988` would leave out the second `r.txt`. Give the folder above them instead.
 
 ## Tags
 The group is its number from 1 to 230. The setting is its Hall number from 1 to 530, which
@@ -105,8 +135,8 @@ The text can't always tell which was meant, so check symbols at the ends of line
 
 ## Samples
 `samples` writes no files. It prints a row for each group that's *stated* for each sample, so an
-atom `C2` isn't counted. It finds symbols as `tag` does, and treats `--spellings`, unreadable
-reports, encodings and exit codes in the same way.
+atom `C2` isn't counted. It finds symbols as `tag` does, and treats folders, `--spellings`,
+unreadable reports, encodings and exit codes in the same way.
 
     $ cat > batch.txt <<'END'
     Sample: AW-112   C12 H14 O2 P2
@@ -211,6 +241,18 @@ end, a number or a list's comma and `or`, are only tested.
 - The table stays the same if each LF is changed to CR LF, or each to CR. That `tag` finds the same
   symbols after such a change is only tested.
 
+Proved of folders. Which names and kinds of file are passed over, and how a report's path and name
+are put together, are only tested.
+- The given folder is searched, and so is each one in it that isn't passed over, at any depth, and
+  no other. The reports found are just those in the disk's listings, and stand at their argument's
+  place. Any other argument is one report.
+- Each report found is tried, and its tags and rows depend only on its bytes, its name and the
+  options, as for one that's given alone.
+- Each is in the table, or gets a message and makes the exit code 1. A folder that can't be listed,
+  or a given one with no reports, gets a message and that exit code too. This leaves out a run that
+  stops as a whole, for its spellings, its output folder or a table that can't be printed. What the
+  messages say is only tested.
+
 These cover the calls that finish, and don't rule out a panic or running out of memory. They take
 Stet's own libraries as correct.
 
@@ -227,8 +269,12 @@ Only tested:
   settings in a cell.
 - The command line, the messages, where each copy goes, and that a report is left out only if it
   can't be read, or its copy can't be saved or would replace a file that has to stay.
+- The order of a folder's reports, that none is found twice, and that no copy replaces a file in a
+  folder that can't be listed. The reports found are compared with a plain list, on generated trees.
 - That after a crash or a failing disk, a copy is the old one or the new one.
 
 A report is held in memory. One of 1 GB, with 23 million symbols, took 7 seconds and 3.6 GB.
 Without `--replace`, so is a file that has its copy's name, and a rerun took 11 seconds and 6.2 GB.
 `samples` took 41 seconds and 6.8 GB for a 1 GB report with 5.7 million samples.
+A folder of 100,000 small reports took `samples` 3 seconds and 113 MB. `tag` took 63 seconds, since
+it waits for each copy to reach the disk.

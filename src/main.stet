@@ -16,6 +16,7 @@ import ./summary
 import ./tags
 
 // Tags the Hermann–Mauguin space group symbols in plain-text reports.
+// A folder stands for the .txt files in it, at any depth.
 type Command =
   | tag(reports: Reports, TagOptions)  // write tagged copies, and print a table of their groups
   | samples(reports: Reports, SamplesOptions)  // print the groups that are stated for each sample
@@ -109,6 +110,8 @@ fn read_report(report: Report) -> List<u8> {
 
 // Says why the report isn't in the table, and returns the exit code.
 fn leave_out(report: Report, reason: LogLine) -> u8 {
+  claim io.report called
+
   io.report(1, "sgtag: left out {system.unquoted_line(report.name)}: {reason}")
 }
 

@@ -56,7 +56,12 @@ fn is_searched(entry: io.Entry, output: io.Stat?) -> Bool {
   entry.stat.kind == :folder and not is_hidden(entry) and not is_output
 }
 
-fn list(folder: Folder, below: Str) -> List<io.Entry> { io.list(path_of(folder, below)) }
+fn list(folder: Folder, below: Str) -> List<io.Entry> {
+  claim before io.list(path) { path == path_of(folder, below) }
+  claim if succeeds { last io.list returned entries and result == entries }
+
+  io.list(path_of(folder, below))
+}
 
 spec fn has_listed(folder: Folder, report: Report) -> Bool {
   any list(_, below) returned entries {
