@@ -200,7 +200,7 @@ These rules can't understand prose, so an empty `check` doesn't mean that a row 
 
 ## How sure it is
 Proved, for every report and every list of spellings. A report is compared with the spellings by its
-characters, with a space for each no-break space and `–` for each lone 0x96.
+characters, with a space for each no-break space (U+00A0 only) and `–` for each lone 0x96.
 - Removing the tags from a copy gives back the report, byte for byte.
 - Tagged spans never overlap.
 - Each span is a listed spelling, on one line or wrapped, that lies at word boundaries and keeps the
@@ -216,42 +216,45 @@ characters, with a space for each no-break space and `–` for each lone 0x96.
   whitespace. A copy has no other tags but empty ones, whatever the report has in it.
 - `tag`'s table has the lines of just the reports whose copies were saved. A report's lines have each
   group that's tagged in its copy, once and in order, with its settings and its count, and no other
-  group. They read back as CSV, whatever the report's name is.
+  group.
+- Both tables are valid CSV, whatever the names are. But a name may gain a `'`, so that a
+  spreadsheet won't run it: `-78C` is shown as `'-78C`, and `a,-b.txt` as `a,'-b.txt`.
 - Each line of each spellings file takes effect, in the order given, and no later line undoes it. A
   spelling that the files don't name stays as it was, and none is removed or moved to another group.
   Files that could be read are refused only for a mistake in a line, and the first is the one found.
   Naming its file and line in the message is only tested.
-- A run changes the disk only by making folders and saving copies. It saves one only where the disk
-  has just said that there's no file, or one that's neither an input nor a copy that this run has
-  saved. This goes by device and inode numbers. It doesn't cover an input that was missing when the
-  run began, a save that failed, or another program that moves files meanwhile.
+- A run changes the disk only by making folders and saving copies.
+- A copy never replaces an input, or another copy from the same run, even under another name. The
+  inputs are the spellings files and the reports that were given or found. A file that's passed over
+  isn't one, so `--replace` can overwrite an original that's kept in the output folder. This doesn't
+  cover an input that was missing when the run began, a save that failed, or another program that
+  moves files meanwhile.
 - Without `--replace`, a file is replaced only if it has just been read, and differs from the new
-  copy in nothing but tags. That doesn't cover another program that writes it between the two.
+  copy in nothing but tags. So a tag that you corrected by hand isn't kept. This doesn't cover
+  another program that writes the file just after it's read.
 
 Proved of `samples`. Finding the headings, and recognizing a cue, a word, a blank line, a sentence
 end, a number or a list's comma and `or`, are only tested.
 - It changes no file. Its table has the lines of just the reports that could be read, in the order
-  given, and they read back as CSV, whatever the names are.
+  given.
 - A symbol is stated just if it's the first after a cue, with at most five words and no blank line,
   heading or sentence end between, or if it continues a list.
 - Every sample has a row. Each stated symbol counts in exactly one, which is that of its group,
   under the sample that it starts in. A row has the settings and the lines of just its own symbols,
   each once, with the lines ascending.
 - Where lines end in LF, each stated symbol is one that `tag` tags, with the same group and setting.
-- The table stays the same if each LF is changed to CR LF, or each to CR. That `tag` finds the same
-  symbols after such a change is only tested.
+- The table is the same whether a report's lines all end in LF, all in CR LF or all in CR. That
+  `tag` finds the same symbols in all three is only tested.
 
-Proved of folders. Which names and kinds of file are passed over, and how a report's path and name
-are put together, are only tested.
-- The given folder is searched, and so is each one in it that isn't passed over, at any depth, and
-  no other. The reports found are just those in the disk's listings, and stand at their argument's
-  place. Any other argument is one report.
+Proved of folders. Telling that an argument is a folder, choosing what to pass over (including the
+output folder), and putting together a report's path and name are only tested.
+- A folder is searched at every depth. Each file that's listed there and isn't passed over is found
+  as a report, and nothing else is.
 - Each report found is tried, and its tags and rows depend only on its bytes, its name and the
   options, as for one that's given alone.
-- Each is in the table, or gets a message and makes the exit code 1. A folder that can't be listed,
-  or a given one with no reports, gets a message and that exit code too. This leaves out a run that
-  stops as a whole, for its spellings, its output folder or a table that can't be printed. What the
-  messages say is only tested.
+- Unless the whole run stops, each report found is in the table, or gets a message and makes the
+  exit code 1. A folder that can't be listed, or a given one with no reports, gets a message and
+  that exit code too.
 
 These cover the calls that finish, and don't rule out a panic or running out of memory. They take
 Stet's own libraries as correct.
@@ -267,10 +270,13 @@ Only tested:
   effect. The whole table of `samples` is compared with a slow model, on generated reports.
 - Each table's header, how it shows a report's name, the name of each group, and the order of the
   settings in a cell.
-- The command line, the messages, where each copy goes, and that a report is left out only if it
-  can't be read, or its copy can't be saved or would replace a file that has to stay.
-- The order of a folder's reports, that none is found twice, and that no copy replaces a file in a
-  folder that can't be listed. The reports found are compared with a plain list, on generated trees.
+- The command line, what the messages say, and where each copy goes.
+- That a report is left out only if it can't be read, or its copy can't be saved or would replace a
+  file that has to stay. Two runs at once into one output folder can break this (see REVIEWS.md).
+- That a whole run stops only for its spellings, its output folder or a table that can't be printed.
+- The order of the reports in `tag`'s table, and of a folder's reports in either table.
+- That no report in a folder is found twice, and that no copy replaces a file in a folder that can't
+  be listed. The reports found are compared with a plain list, on generated trees.
 - That after a crash or a failing disk, a copy is the old one or the new one.
 
 A report is held in memory. One of 1 GB, with 23 million symbols, took 7 seconds and 3.6 GB.
