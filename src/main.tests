@@ -128,6 +128,42 @@ test "a bar may be a macron on either side of its digit, or any hyphen" with sce
   })
 }
 
+test "a bar may be a word, after a hyphen, in brackets or in capitals" with scenarios {
+  with_tool(() => {
+    report = "P1-bar, P1(bar), P1BAR, P 1-BAR and P1(BAR).\n"
+      + "R3BARM, P 21/A 3BAR, Fd3-barm:2 and P4(bar)2(1)c.\nNot P 1 bar, P1-barium or P1BARE.\n"
+    write_file("bars.txt", report)
+    expected = """
+      report,group,symbol,settings,mentions
+      bars.txt,1,P1,1,2
+      bars.txt,2,P-1,2,5
+      bars.txt,114,P-421c,391,1
+      bars.txt,166,R-3m,458?,1
+      bars.txt,205,Pa-3,501,1
+      bars.txt,227,Fd-3m,526,1
+
+      """
+    expect run_command("tag bars.txt --out out") == CommandResult { stdout: expected }
+  })
+}
+
+test "samples reads a bar that's a word as part of its symbol" with scenarios {
+  with_tool(() => {
+    report = "Sample: A\nspace group P1(bar) (No. 2)\nSample: B\nspace group P1 or P1-bar.\n"
+      + "Sample: C\nspace group P 21/A\n3BAR\n"
+    write_file("r.txt", report)
+    expected = """
+      report,sample,group,symbol,settings,lines,check
+      r.txt,A,2,P-1,2,2,
+      r.txt,B,1,P1,1,4,several
+      r.txt,B,2,P-1,2,4,several
+      r.txt,C,205,Pa-3,501,6,wrapped
+
+      """
+    expect run_command("samples r.txt") == CommandResult { stdout: expected }
+  })
+}
+
 test "a symbol that runs on to the next line is one mention" with scenarios {
   with_tool(() => {
     write_file("a.txt", "The crystals are orthorhombic, space group P 21\n21 21, with Z = 4.\n")
