@@ -63,6 +63,11 @@ const bar_styles: List<Text> = [
   "#\u{304}",
   "#\u{305}",
   "#bar",
+  "#-bar",
+  "#(bar)",
+  "#BAR",
+  "#-BAR",
+  "#(BAR)",
   `\bar{#}`,
   "#¯",
   "¯#",
