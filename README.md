@@ -75,7 +75,8 @@ The full and short symbols of all 530 settings are built in, in these styles:
 | Slashes | `P21/c`, `P21 / c`, `P21/ c`, `P21 /c` |
 | Spaces, for three parts in groups 75 to 230 | `P 32 21`, `P63/m mc`, `Fd 3m` |
 | Screw axes | `P21`, `P2_1`, `P2(1)`, `P2₁`, `P2_{1}`, `P2$_1$`, `P2$_{1}$`, `P2<sub>1</sub>`, `P2~1~` |
-| Bars | `P-1`, `P−1`, `P–1`, `P1̄`, `P1̅`, `P1¯`, `P¯1`, `P1bar`, `P\bar{1}`, and the hyphens U+2010 and U+2011 |
+| Bars | `P-1`, `P−1`, `P–1`, `P1̄`, `P1̅`, `P1¯`, `P¯1`, `P\bar{1}`, and the hyphens U+2010 and U+2011 |
+| Bars as a word | `P1bar`, `P1-bar`, `P1(bar)`, `P1BAR`, `P1-BAR`, `P1(BAR)` |
 | Older forms | `Fm3m` for `Fm-3m`, `Cmca` for `Cmce`, and capitals, as in `P21/C` and `PNMA` |
 | Origin or axes | `Fd-3m:2`, `R -3 m :H` |
 

@@ -29,18 +29,23 @@ fn ScrewStyle.write(self, digit: u8) -> Text {
 }
 
 // What goes around the digit that has a bar over it.
-table BarStyle    | before: Str | after: Str {
-  hyphen          | "-"         | ""
-  unicode_hyphen  | "\u{2010}"  | ""
-  no_break_hyphen | "\u{2011}"  | ""
-  minus           | "\u{2212}"  | ""
-  en_dash         | "\u{2013}"  | ""
-  macron          | ""          | "\u{304}"
-  macron_before   | "\u{af}"    | ""
-  macron_after    | ""          | "\u{af}"
-  overline        | ""          | "\u{305}"
-  word            | ""          | "bar"
-  tex             | "\\bar\{"   | "}"
+table BarStyle       | before: Str | after: Str {
+  hyphen             | "-"         | ""
+  unicode_hyphen     | "\u{2010}"  | ""
+  no_break_hyphen    | "\u{2011}"  | ""
+  minus              | "\u{2212}"  | ""
+  en_dash            | "\u{2013}"  | ""
+  macron             | ""          | "\u{304}"
+  macron_before      | "\u{af}"    | ""
+  macron_after       | ""          | "\u{af}"
+  overline           | ""          | "\u{305}"
+  word               | ""          | "bar"
+  hyphened_word      | ""          | "-bar"
+  bracketed_word     | ""          | "(bar)"
+  capitals           | ""          | "BAR"
+  hyphened_capitals  | ""          | "-BAR"
+  bracketed_capitals | ""          | "(BAR)"
+  tex                | "\\bar\{"   | "}"
 }
 
 type Spacing = apart | together | first_apart
