@@ -635,6 +635,55 @@ test "samples warns of a symbol that may have been misread" with scenarios {
   })
 }
 
+test "samples warns of a symbol that a stray character or a decimal may have changed"
+    with scenarios {
+  with_tool(() => {
+    report = "Sample: A\nspace group P21 3.2 A data\nSample: B\nspace group R3 2,0 A\n"
+      + "Sample: C\nspace group P2(1)n\nSample: D\nspace group R3-m\n"
+      + "Sample: E\nspace group P2_1_/c\nSample: F\nspace group P21\u{2044}c\n"
+      + "Sample: G\nspace group P21\u{202f}21\u{202f}21\nSample: H\nspace group P1\u{8}¯\n"
+    write_file("near.txt", report)
+    expected = """
+      report,sample,group,symbol,settings,lines,check
+      near.txt,A,198,P213,492,2,short
+      near.txt,B,155,R32,444?,4,short
+      near.txt,C,3,P2,3,6,short
+      near.txt,D,146,R3,433?,8,short
+      near.txt,E,4,P21,6,10,short
+      near.txt,F,4,P21,6,12,short
+      near.txt,G,4,P21,6,14,short
+      near.txt,H,1,P1,1,16,short
+
+      """
+    expect run_command("samples near.txt") == CommandResult { stdout: expected }
+  })
+}
+
+test "a symbol doesn't look short before its number, punctuation or the report's end"
+    with scenarios {
+  with_tool(() => {
+    report = "Sample: A\nspace group P21/c(No. 14)\r\nSample: B\nspace group Pnma#61\r\n"
+      + "Sample: C\nspace group 'P 21 21 21'\r\nSample: D\nspace group [Pbca], Z = 8\r\n"
+      + "Sample: E\nspace group C2/c\u{a0}at 100 K\r\n"
+      + "Sample: F\nspace group P21/n. 25 reflections\r\n"
+      + "Sample: G\nspace group Pm-3 m\r\nSample: H\nspace group P-1"
+    write_file("whole.txt", report)
+    expected = """
+      report,sample,group,symbol,settings,lines,check
+      whole.txt,A,14,P21/c,81,2,
+      whole.txt,B,62,Pnma,292,4,number
+      whole.txt,C,19,P212121,115,6,
+      whole.txt,D,61,Pbca,290,8,
+      whole.txt,E,15,C2/c,90,10,
+      whole.txt,F,14,P21/c,82,12,
+      whole.txt,G,200,Pm-3,494,14,
+      whole.txt,H,2,P-1,2,16,
+
+      """
+    expect run_command("samples whole.txt") == CommandResult { stdout: expected }
+  })
+}
+
 const years: List<(Text, Text)> = [
   ("archive/1987/r.txt", "Sample: A1\nRefined in space group P 21/n.\n"),
   ("archive/1988/r.txt", "Sample: B7\nThe space group is Pnma.\n"),
