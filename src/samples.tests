@@ -31,6 +31,24 @@ test "a row has the warnings of all its symbols, in order, and of no others" {
     == "r,,1,P1,1,2,several\nr,,19,P212121,115,1 2,number short wrapped several\n"
 }
 
+test "a stray character in a symbol never gives another group without a warning" {
+  finder = Finder.of(catalog.built_in().meanings)
+  wording = Wording.of([], [])
+  for setting in settings.all {
+    symbol = setting.full_symbols[0].shortened(setting.group).compact()
+    for at in 2..symbol.size {
+      var strays: List<Str> = ["_", "(", "*", "\\", "\u{2044}", "\u{202f}", "\u{8}"]
+      if symbol[at].is_digit() { strays += [".", ","] }
+      for stray in strays {
+        report = "space group {symbol[..at]}{stray}{symbol[at..]}"
+        for row in table_of("r", report, finder, wording) {
+          expect row[2] == "{setting.group}" or row[6] != ""
+        }
+      }
+    }
+  }
+}
+
 // The model follows the rules forward from each cue, and tries every way to read each gap. It works
 // on the characters of the report itself, with the symbols that `tag` finds there.
 data Model { chars: List<Char> }
@@ -153,11 +171,18 @@ fn Model.is_short(self, end: Int) -> Bool {
   })
 }
 
+fn Model.runs_on(self, symbol: Symbol) -> Bool {
+  next = @text(symbol.end, symbol.end + 1)
+  is_decimal = next is "." | "," and @chars.get(symbol.end + 1) is some('0'..='9')
+  is_stray = next != "" and not " \t\r\n\u{c}.,;:?!)]'\"".contains(next)
+  @number(symbol) is none and (is_decimal or is_stray)
+}
+
 fn Model.row(self, own: [Symbol], has_others: Bool) -> List<Text> {
   group = own[0].meaning.group
   warnings: List<(Text, Bool)> = [
     ("number", own.any(s => @number(s) is some((digits, _)) and digits.to_int() != Int(group))),
-    ("short", own.any(s => @is_short(s.end))),
+    ("short", own.any(s => @is_short(s.end) or @runs_on(s))),
     ("wrapped", own.any(s => @breaks_in(s.start, s.end) > 0)),
     ("several", has_others),
   ]
@@ -207,7 +232,7 @@ const word_choices = "space group|space group|SPACE\ngroups|spacegroup|space-gro
   + "P1|P1|P1,|P1 or|P 21|P\n21|P 21/c|P 21/\nn|P1 (No. 1),|P 21 #14|"
   + "or|or|No.|(no.|#|1|14)|bar|a|é|is not yet|a b c d"
 
-const spacing_choices = " | | | | |\u{a0}||\n| \n\t|\n \n|\t|  |, |,|. |.|/"
+const spacing_choices = " | | | | |\u{a0}||\n| \n\t|\n \n|\t|  |, |,|. |.|/|(|-|;|\u{c}|\u{202f}"
 
 fn draw(choices: Str, edit rng: random.Rng) -> Text {
   listed = choices.split('|').list()

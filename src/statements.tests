@@ -59,7 +59,32 @@ test "a symbol looks short before a slash, or before one space or a wrap and a d
     expect statements_in("space group P1{rest}")[0].looks_short
   }
 
-  for rest in ["", "{gap}", " /", "  3", "\t3", "\n\n3", "{gap}barium", "{gap}²", "-bar"] {
+  for rest in ["", "{gap}", " /", "  3", "\t3", "\n\n3", "{gap}barium", "{gap}²"] {
     expect not statements_in("space group P1{rest}")[0].looks_short
   }
+}
+
+test "with no number, a symbol looks short before all but a space or closing punctuation" {
+  closers = " \u{a0}\t\r\n\u{c}.,;:?!)]'\""
+  for code in 0..0x2100 {
+    next = "{Char.of(u32(code)) else panic("these are all characters")}"
+    stated = statements_in(prose.plain_text("space group P1{next}"))
+
+    // A letter or a digit leaves no symbol.
+    if stated is [statement] { expect statement.looks_short == not closers.contains(next) }
+  }
+}
+
+test "with no number, a symbol looks short before a full stop or a comma and a digit" {
+  (mark, digit) = (each(".", ","), each(0..=9))
+  expect statements_in("space group P1{mark}{digit}")[0].looks_short
+  for rest in ["{mark} {digit}", "{mark}\n{digit}", "{mark}²", "{mark}a", ":{digit}"] {
+    expect not statements_in("space group P1{rest}")[0].looks_short
+  }
+}
+
+test "a symbol doesn't look short before its number, even a wrong one" {
+  sign = each("(No. ", "(#", "#", "(\nno.")
+  expect not statements_in("space group Cc{sign}{each("9", "1", "9".repeat(100))})")[0].looks_short
+  expect statements_in("space group Cc{sign})")[0].looks_short
 }
