@@ -180,12 +180,20 @@ lines on which the row's symbols start, and `check` says why to read them:
 | | |
 |-|-|
 | `number` | A symbol's number isn't its group, as in `P1 (No. 2)`. The row keeps the symbol's group. |
-| `short` | A symbol is followed by `/`, or by one space or a wrap and then a digit or `bar`, as in `P21/x`. |
+| `short` | What follows a symbol suggests that it was misread, as in `P21/x` (see below). |
 | `wrapped` | A symbol runs on to the next line. |
 | `several` | The sample has other rows. |
 | `none` | The sample states nothing. |
 
+A symbol is `short` if it's followed by `/`, or by one space or a wrap and then a digit or `bar`.
+If it has no number, it's also `short` if it's followed directly by either of these:
+- A full stop or a comma, and then a digit 0 to 9. So `P21 3.2 A data` is group 198, with a warning.
+- Any character but a space, a tab, a line break, a form feed, or one of `. , ; : ? ! ) ] ' "`, as
+  in `P2(1)n` and `R3-m`. A no-break space counts as a space, and the report's end isn't a character.
+
 These rules can't understand prose, so an empty `check` doesn't mean that a row is right.
+- A symbol that's cut short at a space gets no warning unless a digit or `bar` follows. `Pm-3 m`
+  gives group 200, though Pm-3m is group 221.
 - A group that's denied, guessed or another compound's still counts. `The space group is not Pnma`
   gives Pnma, and `space group P21/c, C2 is split` gives C2 too.
 - A group is missed without a cue before it, as in `Refined in P21/c` or `the P21/c space group`, or

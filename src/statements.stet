@@ -47,6 +47,14 @@ fn looks_short(text: [u8], end: Int) -> Bool {
   text.get(next) is some('0'..='9') or has_phrase_at(text, next, "bar")
 }
 
+const after_whole_symbol = ascii_set(" \t\n\u{c}.,;:?!)]'\"")
+
+// A symbol that ends here touches a stray character, or its last digit may be that of a decimal.
+fn runs_on(text: [u8], end: Int) -> Bool {
+  next = text.get(end) else return false
+  not after_whole_symbol.has(next) or (next is '.' | ',' and text.get(end + 1) is some('0'..='9'))
+}
+
 const separators: List<List<Text>> = [[","], ["or"], [",", "or"], ["or", ","]]
 
 // text[from..to] is one of the separators, with a gap on either side of each of its parts.
@@ -71,7 +79,7 @@ fn Statement.of(text: [u8], mention: Mention, line: Int, number: Number?) -> Sta
     mention,
     line,
     has_other_number: number is some(given) and given.value != Int(mention.meaning.group),
-    looks_short: looks_short(text, mention.end),
+    looks_short: looks_short(text, mention.end) or (number is none and runs_on(text, mention.end)),
     is_wrapped: text[mention.start..mention.end].has('\n'),
   }
 }
