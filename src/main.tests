@@ -708,6 +708,45 @@ test "samples takes folders, each at its place among the arguments" with scenari
   })
 }
 
+test "samples leaves out the tagged copies in a folder" with scenarios {
+  with_tool(() => {
+    write_file(
+      "a/r.txt",
+      "Sample: A\nspace group Cc or C2/c\nSample: B\nThe space group is P21/c\n",
+    )
+    write_file("a/z.txt", "Sample: Z\nspace group Pnma\n")
+    tagged =
+      "a/r.txt,9,Cc,39,1\na/r.txt,14,P21/c,81,1\na/r.txt,15,C2/c,90,1\na/z.txt,62,Pnma,292,1\n"
+    expect run_command("tag a --out a/tagged") == CommandResult { stdout: summary.header + tagged }
+
+    expected = """
+      report,sample,group,symbol,settings,lines,check
+      a/r.txt,A,9,Cc,39,2,several
+      a/r.txt,A,15,C2/c,90,2,several
+      a/r.txt,B,14,P21/c,81,4,
+      a/z.txt,Z,62,Pnma,292,2,
+
+      """
+    run = run_command("samples a")
+    expect run.exit_code == 1 and run.stdout == expected
+    expect run.stderr.lines().size == 2
+    for name in ["r.txt", "z.txt"] { expect run.stderr.contains("left out a/tagged/{name}: ") }
+    expect run.stderr.lines().all(line => line.contains("tagged copy") and line.contains("untag"))
+  })
+}
+
+test "samples leaves out a tagged copy that's given, though tag takes it" with scenarios {
+  with_tool(() => {
+    write_file("copy.txt", "Sample: A\nspace group <sg group=\"2\" setting=\"2\">P-1</sg>\n")
+    write_file("note.txt", "Density <sg of brine.\nspace group Pbca\n")
+    run = run_command("samples copy.txt note.txt")
+    expect run.exit_code == 1 and run.stdout == samples.header + "note.txt,,61,Pbca,290,2,\n"
+    expect run.stderr.contains("left out copy.txt: ")
+    expect run_command("tag copy.txt --out again")
+      == CommandResult { stdout: summary.header + "copy.txt,2,P-1,2,1\n" }
+  })
+}
+
 test "a folder with no reports doesn't stop the others" with scenarios {
   with_tool(() => {
     for name in ["page1.tif", ".notes.txt"] { write_file("scans/{name}", "space group P1\n") }
