@@ -246,7 +246,7 @@ fn tag(reports: [Report], unlisted: [Unlisted], options: TagOptions) -> u8 {
 
 fn report_samples(report: Report, finder: Finder, wording: Wording) -> Text {
   claim before io.reader(path) { path == report.path }
-  claim succeeds == io.Reader.read_all returned _
+  claim succeeds == (last io.Reader.read_all returned text and not tags.has_opening_tag(text))
   claim if succeeds {
     last io.Reader.read_all returned text
       and result == samples.lines(shown_name(report), text, finder, wording)

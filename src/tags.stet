@@ -69,6 +69,21 @@ pub fn remove(text: [u8]) -> List<u8> {
   out
 }
 
+// The text has the start of a symbol's tag, so it's taken for a tagged copy.
+pub fn has_opening_tag(text: [u8]) -> Bool { text.contains(`<sg group="`) }
+
+// Any copy in which a symbol is tagged can be told from a report.
+pub proof fn a_tagged_copy_is_known(report: [u8], mentions: [Mention]) {
+  require are_apart(mentions, report.size) and mentions.size > 0
+  claim has_opening_tag(add(report, mentions))
+
+  prove appears_at(
+    tagged(report, mentions, 0),
+    `<sg group="`.bytes,
+    escaped(report[..mentions[0].start]).size,
+  )
+}
+
 // Removing the tags gives back the report, byte for byte.
 pub proof fn removing_undoes_adding(report: [u8], mentions: [Mention]) {
   require are_apart(mentions, report.size)
