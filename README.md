@@ -50,8 +50,9 @@ These are passed over, with no message:
 - This run's output folder, if it lies below the given one.
 
 A file or a folder that's itself an argument is never passed over. Nor is another run's output
-folder, and `samples` has none of its own. So keep the copies outside the archive, or they'll be
-read as reports. So will a spellings file there, if its name ends in `.txt`.
+folder, and `samples` has none of its own. So keep the copies outside the archive, or `tag` will
+tag them again, and `samples` will print a message for each. A spellings file there is read as a
+report, if its name ends in `.txt`.
 
 If a folder at any depth can't be listed, or a given one has no reports, a message names it, and the
 rest is still done. Two given folders share the output folder, so `sgtag tag archive/1987
@@ -137,7 +138,9 @@ The text can't always tell which was meant, so check symbols at the ends of line
 ## Samples
 `samples` writes no files. It prints a row for each group that's *stated* for each sample, so an
 atom `C2` isn't counted. It finds symbols as `tag` does, and treats folders, `--spellings`,
-unreadable reports, encodings and exit codes in the same way.
+unreadable reports, encodings and exit codes in the same way. But it leaves out a *tagged copy*,
+which is any report that has `<sg group="` in it, with a message and exit code 1. Give it the
+original, or what `untag` prints. The copy of a report with no symbols has no such tag, so it's read.
 
     $ cat > batch.txt <<'END'
     Sample: AW-112   C12 H14 O2 P2
@@ -244,8 +247,8 @@ characters, with a space for each no-break space (U+00A0 only) and `–` for eac
 
 Proved of `samples`. Finding the headings, and recognizing a cue, a word, a blank line, a sentence
 end, a number or a list's comma and `or`, are only tested.
-- It changes no file. Its table has the lines of just the reports that could be read, in the order
-  given.
+- It changes no file. Its table has the lines of just the reports that could be read and aren't
+  tagged copies, in the order given. Any copy in which `tag` tagged a symbol counts as one.
 - A symbol is stated just if it's the first after a cue, with at most five words and no blank line,
   heading or sentence end between, or if it continues a list.
 - Every sample has a row. Each stated symbol counts in exactly one, which is that of its group,

@@ -244,6 +244,9 @@ fn tag(reports: [Report], unlisted: [Unlisted], options: TagOptions) -> u8 {
   exit_code
 }
 
+// Its tags would be read as words, and its rows would repeat its report's.
+data TaggedCopy {}
+
 fn report_samples(report: Report, finder: Finder, wording: Wording) -> Text {
   claim before io.reader(path) { path == report.path }
   claim succeeds == (last io.Reader.read_all returned text and not tags.has_opening_tag(text))
@@ -252,14 +255,16 @@ fn report_samples(report: Report, finder: Finder, wording: Wording) -> Text {
       and result == samples.lines(shown_name(report), text, finder, wording)
   }
 
-  samples.lines(shown_name(report), read_report(report), finder, wording)
+  text = read_report(report)
+  if tags.has_opening_tag(text) { fail TaggedCopy {} }
+  samples.lines(shown_name(report), text, finder, wording)
 }
 
 spec fn samples_so_far() -> [u8] {
   samples.header.bytes + report_samples.calls.flat_map(call => call.result?.bytes else [])
 }
 
-// A report that can't be read doesn't stop the others.
+// A report that's left out doesn't stop the others.
 fn list_samples(reports: [Report], options: SamplesOptions) -> u8 {
   claim never uses files except [files.read]
 
@@ -269,7 +274,7 @@ fn list_samples(reports: [Report], options: SamplesOptions) -> u8 {
       and identical(finder, Finder.of(known.meanings))
   }
 
-  // Each report is tried in the order given, and the table has the lines of those that were read.
+  // Each report is tried in the order given, and the table has the lines of those that got any.
   claim before report_samples(report, _, _) { reports.get(report_samples.calls.size) == report }
   claim if succeeds { report_samples.calls.size == reports.size }
   claim if succeeds { io.printed() == samples_so_far() }
@@ -286,8 +291,13 @@ fn list_samples(reports: [Report], options: SamplesOptions) -> u8 {
   for report in reports {
     invariant csv_table.bytes == samples_so_far()
 
-    lines = report_samples(report, finder, wording) catch failure {
-      exit_code = leave_out(report, "{failure}")
+    lines = report_samples(report, finder, wording) catch e {
+      reason: LogLine = match e {
+        io.Error(failure) => "{failure}"
+        TaggedCopy(_) => "it looks like a tagged copy, so give the original, or untag it first"
+      }
+
+      exit_code = leave_out(report, reason)
       continue
     }
 

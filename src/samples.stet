@@ -7,6 +7,7 @@ import ./search { Finder }
 import ./settings
 import ./statements { Statement }
 import ./summary { Row }
+import ./tags
 
 pub const header = "report,sample,group,symbol,settings,lines,check\n"
 
@@ -166,7 +167,7 @@ pub fn lines(name: Str, report: [u8], finder: Finder, wording: Wording) -> Text 
   summary.as_csv(table_of(name, prose.plain_text(report), finder, wording))
 }
 
-// The table is the same whether lines end in LF, CR LF or CR.
+// The table is the same whether lines end in LF, CR LF or CR, and so is what's left out of it.
 pub proof fn line_endings_change_nothing(
   name: Str,
   report: [u8],
@@ -181,7 +182,10 @@ pub proof fn line_endings_change_nothing(
     if lines(name, stored, finder, wording) returns other { other == written }
   }
 
+  claim tags.has_opening_tag(stored) == tags.has_opening_tag(report)
+
   prose.line_feeds_are_restored(report, ending)
+  prose.phrases_are_kept(report, ending, `<sg group="`.bytes)
 }
 
 // If lines end in LF, the symbols that may be stated are those that `tag` tags, with their

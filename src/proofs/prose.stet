@@ -12,6 +12,47 @@ pub proof fn line_feeds_are_restored(report: [u8], ending: Str) {
   }
 }
 
+// A phrase that has no line break is found however the lines end.
+pub proof fn phrases_are_kept(report: [u8], ending: Str, phrase: [u8]) {
+  require (ending == "\r\n" or ending == "\r") and not phrase.has('\r') and not phrase.has('\n')
+  decreases report.size
+  claim report.replace("\n", ending).contains(phrase) == report.contains(phrase)
+
+  if report.find('\n') is some(at) {
+    rest = report[at + 1..]
+    phrases_are_kept(rest, ending, phrase)
+    first_is_replaced(report[..at], "\n", rest, ending)
+    is_on_one_side(report[..at], "\n", rest, phrase)
+    is_on_one_side(report[..at], ending, rest.replace("\n", ending), phrase)
+  } else {
+    nothing_is_replaced(report, "\n", ending, 0)
+  }
+}
+
+proof fn is_on_one_side(before: [u8], gap: [u8], after: [u8], phrase: [u8]) {
+  require gap.size > 0 and every byte in gap { not phrase.has(byte) }
+  claim (before + gap + after).contains(phrase)
+    == (before.contains(phrase) or after.contains(phrase))
+
+  whole = before + gap + after
+  prove every at in 0..before.size + 1 {
+    if appears_at(before, phrase, at) { appears_at(whole, phrase, at) }
+  }
+
+  prove every at in 0..after.size + 1 {
+    appears_at(after, phrase, at) == appears_at(whole, phrase, before.size + gap.size + at)
+  }
+
+  prove every at in 0..before.size + gap.size {
+    if phrase.size > 0 and appears_at(whole, phrase, at) {
+      whole[at] == phrase[0]
+        and at < before.size
+        and (at + phrase.size <= before.size or whole[before.size] == phrase[before.size - at])
+        and appears_at(before, phrase, at)
+    }
+  }
+}
+
 proof fn replacing_is_undone(report: [u8], ending: Str) {
   require not report.has('\r') and (ending == "\r\n" or ending == "\r")
   decreases report.size
