@@ -87,8 +87,8 @@ cmp "large/tagged/${deep}r.txt" large/tagged/1999/100.txt
 # Even root can't list a folder whose path is too long. The rest is still done, and done again.
 mkdir -p "endless/$(printf "$(printf 'x%.0s' $(seq 200))/%.0s" $(seq 25))"
 echo P1 > endless/r.txt
-for _ in first second; do
-  expect_exit 1 tag endless --out rest
+for out in rest rest . .; do
+  expect_exit 1 tag endless --out $out
   grep -q "can't list endless/x" stderr
   echo endless/r.txt | diff - names
 done
