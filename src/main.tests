@@ -892,3 +892,30 @@ test "a rerun replaces its copies, even if they're below a folder that can't be 
     expect run.exit_code == 1 and run.stdout == summary.header + "lab/r.txt,1,P1,1,1\n"
   })
 }
+
+// A path may have 4,095 bytes. These folders are on both sides of that, and so are their reports.
+test "however long a path is, a rerun does what the first run did" with scenarios {
+  set_time_limit(120s)
+  with_tool(() => {
+    deep = "a/" + "{"x".repeat(200)}/".repeat(20) + "y".repeat(each(10, 60, 120))
+    write_files([("a/1987/r.txt", "P1"), ("{deep}/{"r".repeat(30)}.txt", "P2")])
+    command = "tag a --out {each(".", "out", "a/out")}"
+    first = run_command(command)
+    expect first.stdout.contains("\na/1987/r.txt,1,P1,1,1\n")
+    expect first.exit_code == if deep.size < 4050 { 0 } else { 1 }
+    for flag in ["", " --replace"] { expect run_command(command + flag) == first }
+  })
+}
+
+test "a folder whose path is too long keeps its files, even if a copy's path to them is short"
+    with scenarios {
+  with_tool(() => {
+    folder = "x".repeat(200)
+    write_files([("new/a/{folder}/r.txt", "P1"), ("new/a/s.txt", "P1")])
+    write_files([("a/{folder}/r.txt", "P1"), ("a/s.txt.bak", "P1")])
+    run = run_command("tag new {"a/../".repeat(800)}a --out ." + each("", " --replace"))
+    expect read_file("a/{folder}/r.txt") == "P1"
+    expect run.exit_code == 1 and run.stdout == summary.header + "new/a/s.txt,1,P1,1,1\n"
+    expect run.stderr.contains("r.txt: its copy would replace a file in a folder")
+  })
+}
