@@ -55,7 +55,7 @@ None.
   replaced, even with `--replace`. No copy is saved through a link that leads out of that folder.
 - Once an input or a new copy can't be looked up, as in a folder that can't be entered, that run
   replaces no file, even with `--replace`, and leaves out the reports that would. An input that's
-  missing doesn't count.
+  missing doesn't count, and nor does one that was found in a folder, even if its path is too long.
 - A UTF-16 report is copied with a warning, and its symbols aren't found. It's known by its
   byte-order mark, or by one other byte between two NULs anywhere in it.
 - The table has the reports in the order given, and each one's groups by number. A report with no

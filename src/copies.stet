@@ -1,7 +1,8 @@
 // Saves the tagged copies below one folder, without replacing a file that the run or its user
 // needs.
+import file_details
 import io
-import ./reports { Unlisted }
+import ./reports { Report, Unlisted }
 import ./tags
 
 pub type WouldReplace =
@@ -15,19 +16,24 @@ pub type WouldReplace =
 // Files are known by device and inode, since links and letter case give one file many names.
 type FileId = (Int, Int)
 
+fn id_of(file: io.Stat) -> FileId { (file.device, file.inode) }
+
 // Where a path leads. It's unknown if the disk wouldn't say, and then it might lead to any file.
 type Target = file(FileId) | nothing | unknown
 
-fn look_up(path: Path) -> Target {
+// If the path can't be looked up, a listing may still have said which file it is.
+fn look_up(path: Path, listed: io.Stat? = none) -> Target {
   claim io.stat(path) called
   claim every io.stat(_) returned found {
     result == if found is some(file) { :file((file.device, file.inode)) } else { :nothing }
   }
 
-  claim every io.stat(_) failed _ { result == :unknown }
+  claim every io.stat(_) failed _ {
+    result == if listed is some(file) { :file((file.device, file.inode)) } else { :unknown }
+  }
 
-  found = io.stat(path) catch _ { return :unknown }
-  if found is some(file) { :file((file.device, file.inode)) } else { :nothing }
+  found = io.stat(path) catch _ { listed else return :unknown }
+  if found is some(file) { :file(id_of(file)) } else { :nothing }
 }
 
 // `protects_all` is set once an input or a saved copy is unknown.
@@ -38,7 +44,7 @@ pub type Copies {
   subfolders: Set<Text> = Set(),  // those that have been made, since each try costs a sync
   protected: Map<FileId, WouldReplace>,
   protects_all: Bool,
-  unlisted: List<Path> = [],  // folders in this one whose files may be inputs
+  unlisted: Set<FileId> = Set(),  // folders whose files may be inputs
 }
 
 spec fn Copies.protects(self, target: Target) -> Bool {
@@ -86,9 +92,10 @@ spec fn found_no_copy_of(report: [u8]) -> Bool {
     or (last io.read returned existing and tags.untagged(existing) != report)
 }
 
-// The copy's path lies in a folder that couldn't be listed, or the disk wouldn't say.
+// A folder on the way to the copy is one that couldn't be listed, or the disk wouldn't say.
 spec fn Copies.found_unlisted_folder(self) -> Bool {
-  any may_be_within(_, folder) returned true { @unlisted.has(folder) }
+  Copies.is_in_unlisted_folder failed _
+    or any io.stat(_) returned some(folder) { @unlisted.has((folder.device, folder.inode)) }
 }
 
 fn Copies.protect(edit self, target: Target, reason: WouldReplace) {
@@ -114,15 +121,37 @@ pub fn Copies.open(folder: Path, inputs: [Path], replaces_others: Bool = false) 
   copies
 }
 
-// Nobody knows which reports are in a folder that couldn't be listed, so none of its files is
-// replaced. They're only at risk if the given folder is in the output folder, since a search from
-// above passes that over.
-pub fn Copies.protect_unlisted(edit self, folder: Unlisted) {
-  if may_be_within(folder.given, @folder) { @unlisted.push(folder.path) }
+pub fn Copies.protect_report(edit self, report: Report) {
+  @protect(look_up(report.path, report.listed), :an_input)
 }
 
-fn may_be_within(path: Path, folder: Path) -> Bool {
-  io.is_within(path, folder) catch _ { true }
+// Nobody knows which reports are in a folder that couldn't be listed, so none of its files is
+// replaced.
+pub fn Copies.protect_unlisted(edit self, folder: Unlisted) { @unlisted.add(id_of(folder.stat)) }
+
+// A folder above the output folder doesn't count, since a search from there passes that over.
+fn Copies.is_in_unlisted_folder(self, name: Str) -> Bool {
+  if @unlisted.is_empty() { return false }
+
+  var below = @without_links(name)
+  while below.cut_last('/') is (above, some(_)) {
+    if @is_unlisted(@path_of(above)) { return true }
+    below = above
+  }
+
+  @is_unlisted(@folder)
+}
+
+// A real path may be too long, so it's used only from the root, where the other way is refused.
+fn Copies.without_links(self, name: Str) -> Text {
+  file_details.resolve_inside_text(@folder, name, :follow) catch failure {
+    if io.real_path(@folder) != "/" { fail failure }
+    io.real_path(@path_of(name)).trim_prefix("/")
+  }
+}
+
+fn Copies.is_unlisted(self, folder: Path) -> Bool {
+  io.stat(folder) is some(stat) and @unlisted.has(id_of(stat))
 }
 
 // Returns false if the name is taken, even by a link or by a file that another run has just made.
@@ -135,18 +164,18 @@ fn save_if_free(path: Path, contents: [u8]) -> Bool {
 }
 
 // Returns what's at the path, unless that's a protected file.
-fn Copies.stat_unprotected(self, path: Path) -> io.Stat? {
-  is_unlisted = @unlisted.any(folder => may_be_within(path, folder))
+fn Copies.stat_unprotected(self, path: Path, name: Str) -> io.Stat? {
+  is_unlisted: Bool? = @is_in_unlisted_folder(name) catch _ { none }
   file = try io.stat(path)
-  if @protected.get((file.device, file.inode)) is some(reason) { fail reason }
-  if @protects_all { fail WouldReplace.an_unknown_file }
-  if is_unlisted { fail WouldReplace.an_unlisted_file }
+  if @protected.get(id_of(file)) is some(reason) { fail reason }
+  if @protects_all or is_unlisted is none { fail WouldReplace.an_unknown_file }
+  if is_unlisted == true { fail WouldReplace.an_unlisted_file }
   file
 }
 
 // Reading a pipe could wait forever, so only a plain file is read.
-fn Copies.has_copy_of(self, path: Path, report: [u8]) -> Bool {
-  @stat_unprotected(path)?.kind == :file and tags.remove(io.read(path)) == report
+fn Copies.has_copy_of(self, path: Path, name: Str, report: [u8]) -> Bool {
+  @stat_unprotected(path, name)?.kind == :file and tags.remove(io.read(path)) == report
 }
 
 fn Copies.path_of(self, name: Str) -> Path {
@@ -180,10 +209,10 @@ pub fn Copies.save(edit self, name: Str, report: [u8], contents: [u8]) {
   path = @path_of(name)
   @make_folders_above(name)
   if @replaces_others {
-    _ = @stat_unprotected(path)
+    _ = @stat_unprotected(path, name)
     io.save(path, contents)
   } else if not save_if_free(path, contents) {
-    is_copy = @has_copy_of(path, report) catch io.Error(failure) {
+    is_copy = @has_copy_of(path, name, report) catch io.Error(failure) {
       fail WouldReplace.an_unreadable_file(failure)
     }
 

@@ -145,3 +145,33 @@ test "on a disk that ignores case, a name in capitals is the same file"
   expect copies.save_text("A.TXT", "a copy") fails WouldReplace.another_copy
   expect copies.save_text("B.TXT", "a copy") fails WouldReplace.an_input
 }
+
+fn Copies.cannot_list(edit self, folder: Path) {
+  stat = io.stat(folder) else panic("the folder is missing")
+  @protect_unlisted(Unlisted { stat, name: "{folder}", failure: io.error(folder, :denied) })
+}
+
+test "a file stays just if it's below a folder that can't be listed, whichever link leads to it"
+    with Fs, Disk, FileInfo, FileControl = FakeDisk.new() {
+  for name in ["out/a/b/r.txt", "out/c/r.txt"] { Fs.files[name] = copy "P1".bytes }
+  file_details.make_symlink("a/b", "out/link")
+  var copies = Copies.open("out", [], each(false, true))
+  unlisted = each(".", "out", "out/a", "out/a/b", "out/c")
+  copies.cannot_list(system.any_path(unlisted))
+
+  name = each("a/b/r.txt", "link/r.txt")
+  if unlisted is "." | "out/c" {
+    expect copies.save_text(name, "P1") succeeds
+  } else {
+    expect copies.save_text(name, "P1") fails WouldReplace.an_unlisted_file
+  }
+}
+
+test "the same goes if the output folder is the root"
+    with Fs, Disk, FileInfo, FileControl = FakeDisk.new() {
+  for name in ["a/r.txt", "c/r.txt"] { Fs.files[name] = copy "P1".bytes }
+  var copies = Copies.open("/", [], each(false, true))
+  copies.cannot_list("a")
+  expect copies.save_text("here/a/r.txt", "P1") fails WouldReplace.an_unlisted_file
+  expect copies.save_text("here/c/r.txt", "P1") succeeds
+}

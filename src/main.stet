@@ -209,14 +209,16 @@ fn tag(reports: [Report], unlisted: [Unlisted], options: TagOptions) -> u8 {
   claim if succeeds { result <= 1 }
 
   finder = Finder.of(load_catalog(options.spellings).meanings)
-  var inputs = reports.map(report => report.path)
-  for file in options.spellings { inputs.push(file.path()) }
-
-  var output = Copies.open(options.out.path(), inputs, options.replace)
-  prove every i, report in reports { inputs[i] == report.path }
-  prove every i, file in options.spellings { inputs[reports.size + i] == file.path() }
+  spellings = options.spellings.map(file => file.path())
+  var output = Copies.open(options.out.path(), spellings, options.replace)
+  prove every i, file in options.spellings { spellings[i] == file.path() }
   prove every file in options.spellings { copies.look_up(file.path()) called }
-  prove every report in reports { copies.look_up(report.path) called }
+  for done, report in reports {
+    invariant every i in 0..done { copies.look_up(reports[i].path) called }
+
+    output.protect_report(report)
+  }
+
   for folder in unlisted { output.protect_unlisted(folder) }
 
   var exit_code: u8 = 0

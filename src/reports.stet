@@ -7,10 +7,12 @@ pub data Report {
   path: Path,
   name: Text,       // what the table and the messages call it
   copy_name: Text,  // its copy's path below the output folder
+  // What its folder's listing said of it. Its path may be too long to look up.
+  listed: io.Stat? = none,
 }
 
-// A folder that couldn't be listed. It's the given folder, or lies below that.
-pub data Unlisted { given: Path, path: Path, name: Text, failure: io.Error }
+// A folder that couldn't be listed. It's known by its stat, since its path may be too long to use.
+pub data Unlisted { stat: io.Stat, name: Text, failure: io.Error }
 
 pub type FolderProblem = unlisted(Unlisted) | no_reports(Text)
 pub data Found { reports: List<Report> = [], problems: List<FolderProblem> = [] }
@@ -26,7 +28,7 @@ fn Report.given(argument: cli.File) -> Report {
 }
 
 // A folder that's an argument.
-data Folder { path: Path, name: Text }
+data Folder { path: Path, name: Text, stat: io.Stat }
 
 // In what follows, `below` is a path below the given folder, and is empty for that folder itself.
 fn path_of(folder: Folder, below: Str) -> Path {
@@ -39,8 +41,20 @@ fn joined(folder: Str, below: Str) -> Text {
   if needs_slash { "{folder}/{below}" } else { "{folder}{below}" }
 }
 
-fn Report.found(folder: Folder, below: Str) -> Report {
-  Report { path: path_of(folder, below), name: joined(folder.name, below), copy_name: below }
+fn Report.found(folder: Folder, subfolder: Str, entry: io.Entry) -> Report {
+  below = joined(subfolder, entry.name)
+  Report {
+    path: path_of(folder, below),
+    name: joined(folder.name, below),
+    copy_name: below,
+    listed: entry.stat,
+  }
+}
+
+data Subfolder { below: Text, stat: io.Stat }
+
+fn Subfolder.of(above: Str, entry: io.Entry) -> Subfolder {
+  Subfolder { below: joined(above, entry.name), stat: entry.stat }
 }
 
 fn is_hidden(entry: io.Entry) -> Bool { entry.name.starts_with(".") }
@@ -66,7 +80,7 @@ fn list(folder: Folder, below: Str) -> List<io.Entry> {
 spec fn has_listed(folder: Folder, report: Report) -> Bool {
   any list(_, below) returned entries {
     any entry in entries {
-      is_report(entry) and report == Report.found(folder, joined(below, entry.name))
+      is_report(entry) and report == Report.found(folder, below, entry)
     }
   }
 }
@@ -93,9 +107,7 @@ fn search(folder: Folder, output: io.Stat?) -> Found {
   claim every report in result.reports { has_listed(folder, report) }
   claim every list(_, below) returned entries {
     every entry in entries {
-      if is_report(entry) {
-        result.reports.has(Report.found(folder, joined(below, entry.name)))
-      }
+      if is_report(entry) { result.reports.has(Report.found(folder, below, entry)) }
     }
   }
 
@@ -107,22 +119,23 @@ fn search(folder: Folder, output: io.Stat?) -> Found {
 
   claim if result.reports.is_empty() { not result.problems.is_empty() }
 
-  var found = Found {}, subfolders: List<Text> = [""], done = 0
+  var found = Found {}
+  var subfolders: List<Subfolder> = [Subfolder { below: "", stat: folder.stat }]
+  var done = 0
   while done < subfolders.size {
-    invariant every i in 0..done { list(folder, subfolders[i]) called }
+    invariant every i in 0..done { list(folder, subfolders[i].below) called }
     invariant every list(_, above) returned listed {
       every entry in listed {
-        if is_searched(entry, output) { subfolders.has(joined(above, entry.name)) }
+        if is_searched(entry, output) { subfolders.has(Subfolder.of(above, entry)) }
       }
     }
 
-    invariant subfolders[0] == ""
+    invariant subfolders[0].below == ""
 
-    below = subfolders[done]
+    Subfolder { below, stat } = copy subfolders[done]
     done += 1
     entries = list(folder, below) catch failure {
-      (path, name) = (path_of(folder, below), joined(folder.name, below))
-      found.problems.push(:unlisted(Unlisted { given: folder.path, path, name, failure }))
+      found.problems.push(:unlisted(Unlisted { stat, name: joined(folder.name, below), failure }))
       if done == 1 { return found }  // The given folder may well have reports.
       continue
     }
@@ -130,11 +143,9 @@ fn search(folder: Folder, output: io.Stat?) -> Found {
     for entry in entries {
       invariant every report in found.reports { has_listed(folder, report) }
 
-      if is_report(entry) {
-        found.reports.push(Report.found(folder, joined(below, entry.name)))
-      }
+      if is_report(entry) { found.reports.push(Report.found(folder, below, entry)) }
 
-      if is_searched(entry, output) { subfolders.push(joined(below, entry.name)) }
+      if is_searched(entry, output) { subfolders.push(Subfolder.of(below, entry)) }
     }
   }
 
@@ -164,10 +175,13 @@ fn find_one(argument: cli.File, output: Path?) -> Found {
         and report.name == argument.text())
   }
 
-  stat = io.stat(argument.path()) catch _ { none }
-  if stat?.kind != :folder { return Found { reports: [Report.given(argument)] } }
-  folder = Folder { path: argument.path(), name: argument.text() }
-  search(folder, if output is some(path) { io.stat(path) } else { none })
+  looked_up = io.stat(argument.path()) catch _ { none }
+  if looked_up is some(stat) and stat.kind == :folder {
+    folder = Folder { path: argument.path(), name: argument.text(), stat }
+    return search(folder, if output is some(path) { io.stat(path) } else { none })
+  }
+
+  Found { reports: [Report.given(argument)] }
 }
 
 // Fails only if the output folder, which is to be passed over, can't be looked up.

@@ -1,7 +1,9 @@
 import file_details
 import system { FakeDisk }
 
-fn top(name: Str = "top") -> Folder { Folder { path: "top", name } }
+fn top(name: Str = "top") -> Folder {
+  Folder { path: "top", name, stat: io.stat("top") else panic("each test makes this folder") }
+}
 
 // These sort on both sides of a slash. No file has a folder's name, so any of them can be combined.
 const folder_names: List<Text> = ["a", "a-", "B", ".git", "d.txt", "out"]
@@ -53,13 +55,14 @@ test "whichever call fails, each report is found or is in a folder that's named"
     with Fs, Disk, FileInfo, FileControl = FakeDisk.new() {
   names: List<Text> = ["top/a.txt", "top/b/c/d.txt", "top/b/e.txt", "top/f/g.txt"]
   for name in names { Fs.files[name] = [] }
+  folder = top()
   good_calls = each(0..=30)
   Fs.failing_calls = [good_calls]
 
-  found = search(top(), none)
+  found = search(folder, none)
   var named = found.reports.map(report => report.name)
   for problem in found.problems {
-    if problem is :unlisted(folder) { named.push(folder.name) }
+    if problem is :unlisted(lost) { named.push(lost.name) }
   }
 
   for name in names { expect named.count(start => name.starts_with(start)) == 1 }
