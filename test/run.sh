@@ -62,6 +62,23 @@ for make in mkfifo mkdir 'ln -s gone' 'ln -s other.txt' 'ln -s ../report.txt' 'c
   rm -r taken
 done
 
+# A rerun overlaps another, which may give its b.txt the inode that the first one's a.txt had.
+# Opening the pipe waits until the first has got that far.
+echo P1 > a.txt
+echo P2 > b.txt
+mkfifo slow
+expect_exit 0 tag a.txt b.txt --out both
+"$PROGRAM" tag a.txt slow b.txt --out both > held_up &
+exec 3> slow
+expect_exit 0 tag a.txt b.txt --out both
+echo P3 >&3
+exec 3>&-
+wait $!
+printf '%s\n' report a.txt b.txt > names
+cut -d, -f1 stdout | diff names -
+printf '%s\n' report a.txt slow b.txt > names
+cut -d, -f1 held_up | diff names -
+
 # The table is UTF-8, and shows a Latin-1 file name as it was meant. The copy keeps the name's bytes.
 latin_1_name=$(printf 'M\374ller.txt')
 echo Pnma > "$latin_1_name"
