@@ -175,3 +175,90 @@ test "the same goes if the output folder is the root"
   expect copies.save_text("here/a/r.txt", "P1") fails WouldReplace.an_unlisted_file
   expect copies.save_text("here/c/r.txt", "P1") succeeds
 }
+
+// Another program replaces and removes files. As on ext4, a new file gets the inode that was freed
+// last. The fake disk doesn't do that, so a freed inode is kept under a name of its own.
+data Neighbor { freed: List<Path> = [], count: Int = 0 }
+
+fn Neighbor.remove(edit self, path: Path) {
+  @count += 1
+  spare: Path = "freed-{@count}"
+  io.rename(path, spare)
+  @freed.push(spare)
+}
+
+fn Neighbor.rewrite(edit self, path: Path) {
+  contents = io.read(path)
+  draft = @freed.pop() else "draft"
+  file = io.open_to_write(draft)
+  file.resize(0)
+  file.add(contents)
+  @remove(path)
+  io.rename(draft, path)
+}
+
+// The last two are inputs. out/here is a link to out, so the others have two names each.
+table Place     | path: Str        | name: Str {
+  a             | "out/a.txt"      | "a.txt"
+  b             | "out/b.txt"      | "b.txt"
+  deep_a        | "out/1987/a.txt" | "1987/a.txt"
+  input_inside  | "out/in.txt"     | "in.txt"
+  input_outside | "in.txt"         | "new.txt"
+}
+
+type Step = save(Place) | save_by_link(Place) | rewrite(Place) | remove_input
+
+test "whatever is replaced meanwhile, a copy is refused just where an input or a new copy is" (
+  steps: List<Step>,
+) with Fs, Disk, FileInfo, FileControl = FakeDisk.new() {
+  for place in Place.all { Fs.files[place.path] = copy "P1".bytes }
+  Fs.files["in.txt"] = copy "a report that's longer".bytes
+  file_details.make_symlink(".", "out/here")
+  var copies = Copies.open("out", ["out/in.txt", "in.txt"], each(false, true))
+
+  var neighbor = Neighbor {}, saved = List<Place>()
+  for step in steps.first_items(12) {
+    match step {
+      :rewrite(place) => if Fs.files.has(place.path) {
+        neighbor.rewrite(system.any_path(place.path))
+      }
+      :remove_input => if Fs.files.has("in.txt") { neighbor.remove("in.txt") }
+      :save(place) | :save_by_link(place) => {
+        name = if step is :save(_) { "{place.name}" } else { "here/{place.name}" }
+        if place is :input_inside {
+          expect copies.save_text(name, "P1") fails WouldReplace.an_input
+        } else if saved.has(place) {
+          expect copies.save_text(name, "P1") fails WouldReplace.another_copy
+        } else {
+          expect copies.save_text(name, "P1") succeeds
+          saved.push(place)
+        }
+      }
+    }
+  }
+}
+
+test "an input that's moved to a copy's place during the run stays"
+    with Fs, Disk, FileInfo, FileControl = FakeDisk.new() {
+  Fs.files["in.txt"] = copy "P1".bytes
+  var copies = Copies.open("out", ["in.txt"], each(false, true))
+  io.rename("in.txt", "out/a.txt")
+  expect copies.save_text("a.txt", "P1") fails WouldReplace.an_input
+}
+
+fn save_each() -> u8 {
+  var copies = Copies.open("out", [], true) catch _ { return 2 }
+  var refused: u8 = 0
+  for name in Env.args() {
+    copies.save_text(name, name) catch _ { refused += 1 }
+  }
+
+  refused
+}
+
+test "of two reruns at once, each refuses just its own second copy of a name" with scenarios {
+  files: List<(Str, [u8])> = [("out/a.txt", "a.txt"), ("out/b.txt", "b.txt")]
+  scenarios.run(save_each, autostart: false, files: files, () => {
+    check_concurrent("a.txt b.txt a.txt", "a.txt b.txt")
+  })
+}
