@@ -24,6 +24,7 @@ None.
 14. A report found in a folder gets the same tags, and the same rows but for its name, as it would
     if given alone.
 15. Each report found is in the table, or is named in a message with exit code 1.
+16. A report is never left out for a reason that isn't true of it.
 
 ## Other rules
 - A setting's number is its Hall number: its position in the list in International Tables Vol. B.
@@ -42,6 +43,8 @@ None.
 - A report is left out, with a message, if it can't be read or its copy can't be saved. That includes
   a copy that would replace an input, or an earlier report's copy at the same path. The other
   reports are still done, and the table lists only those.
+- Runs into one output folder may overlap, and don't wait for each other. The place of an input or a
+  new copy stays protected for the whole run, even if another program puts a new file there.
 - Every folder is listed before any copy is saved. So each report found is an input from the start,
   a run doesn't find its own copies, and the messages about folders come first.
 - The output folder is passed over however its path is spelled, even through a link. If it's the
@@ -80,4 +83,6 @@ None.
 - A blank line has only spaces and tabs. A page break isn't one, so a cue reaches past a form feed.
 - A symbol's number is compared by its value, so `No. 014` is 14. A letter after it isn't looked at.
   It doesn't end at a heading, so with a label such as `#`, a heading may be a symbol's number too.
+- A tagged copy is known by the exact bytes `<sg group="`, so not in capitals, in UTF-16, or with a
+  no-break space or a wrap for the space.
 - `samples` lists a report each time that it's given, even if two have the same file name.

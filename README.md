@@ -239,8 +239,9 @@ characters, with a space for each no-break space (U+00A0 only) and `–` for eac
 - A copy never replaces an input, or another copy from the same run, even under another name. The
   inputs are the spellings files and the reports that were given or found. A file that's passed over
   isn't one, so `--replace` can overwrite an original that's kept in the output folder. This doesn't
-  cover an input that was missing when the run began, a save that failed, or another program that
-  moves files meanwhile.
+  cover an input that was missing when the run began, or a save that failed. If another run or
+  program replaces or moves such a file meanwhile, it's proved only that no copy replaces what's at
+  the same path, spelled the same way. Other spellings of that path are only tested.
 - Without `--replace`, a file is replaced only if it has just been read, and differs from the new
   copy in nothing but tags. So a tag that you corrected by hand isn't kept. This doesn't cover
   another program that writes the file just after it's read.
@@ -284,7 +285,7 @@ Only tested:
   settings in a cell.
 - The command line, what the messages say, and where each copy goes.
 - That a report is left out only if it can't be read, or its copy can't be saved or would replace a
-  file that has to stay. Two runs at once into one output folder can break this (see REVIEWS.md).
+  file that has to stay, even while another run replaces files in the same output folder.
 - That a whole run stops only for its spellings, its output folder or a table that can't be printed.
 - The order of the reports in `tag`'s table, and of a folder's reports in either table.
 - That no report in a folder is found twice, and that no copy replaces a file in a folder that can't

@@ -13,43 +13,87 @@ pub type WouldReplace =
   | another_text
   | an_unreadable_file(io.Error)
 
-// Files are known by device and inode, since links and letter case give one file many names.
+// Links and letter case give one file many names, but it has one device and inode. Once it's
+// replaced, as by another run, the new file has another inode, and the disk reuses the old one.
 type FileId = (Int, Int)
 
 fn id_of(file: io.Stat) -> FileId { (file.device, file.inode) }
 
+// A file that was seen at a path.
+data Seen { path: Path, stat: io.Stat }
+
+// `file` has the inode that was seen. It's the same file if the path still leads to it, or if it
+// was moved from there, which keeps its size and time.
+fn Seen.is_still(self, file: io.Stat) -> Bool {
+  claim before io.stat(path) { path == @path }
+  claim if succeeds {
+    last io.stat returned found
+      and result
+        == if found is some(now) {
+          (now.device, now.inode) == (file.device, file.inode)
+        } else {
+          @stat == file
+        }
+  }
+
+  if io.stat(@path) is some(now) { id_of(now) == id_of(file) } else { @stat == file }
+}
+
+// What a path is called, whichever file is there. Its real path may be too long to be had.
+fn places_of(path: Path) -> List<Text> {
+  claim result.has(path.display())
+
+  [path.display(), io.real_path(path) catch _ { return [path.display()] }]
+}
+
 // Where a path leads. It's unknown if the disk wouldn't say, and then it might lead to any file.
-type Target = file(FileId) | nothing | unknown
+type Target = file(Seen) | nothing | unknown
 
 // If the path can't be looked up, a listing may still have said which file it is.
 fn look_up(path: Path, listed: io.Stat? = none) -> Target {
   claim io.stat(path) called
   claim every io.stat(_) returned found {
-    result == if found is some(file) { :file((file.device, file.inode)) } else { :nothing }
+    result == if found is some(stat) { :file(Seen { path, stat }) } else { :nothing }
   }
 
   claim every io.stat(_) failed _ {
-    result == if listed is some(file) { :file((file.device, file.inode)) } else { :unknown }
+    result == if listed is some(stat) { :file(Seen { path, stat }) } else { :unknown }
   }
 
   found = io.stat(path) catch _ { listed else return :unknown }
-  if found is some(file) { :file(id_of(file)) } else { :nothing }
+  if found is some(stat) { :file(Seen { path, stat }) } else { :nothing }
 }
 
-// `protects_all` is set once an input or a saved copy is unknown.
+// Returns what a save would replace. Claims name this to tell it from the other look-ups.
+fn occupant(path: Path) -> io.Stat? {
+  claim if succeeds {
+    last io.stat(checked) returned found and checked == path and result == found
+  }
+
+  io.stat(path)
+}
+
+// Each input and each saved copy is protected as a file, and so is its place.
+// `protects_all` is set once one of them is unknown.
 pub type Copies {
   folder: Path,
   // A file needn't be a copy of the same report to be replaced.
   pub readonly replaces_others: Bool,
   subfolders: Set<Text> = Set(),  // those that have been made, since each try costs a sync
-  protected: Map<FileId, WouldReplace>,
-  protects_all: Bool,
+  files: Map<FileId, List<(Seen, WouldReplace)>> = Map(),
+  places: Map<Text, WouldReplace> = Map(),
+  protects_all: Bool = false,
   unlisted: Set<FileId> = Set(),  // folders whose files may be inputs
+}
+
+spec fn Copies.has_file(self, seen: Seen) -> Bool {
+  @files.get((seen.stat.device, seen.stat.inode)) is some(known)
+    and any entry in known { entry.0 == seen }
 }
 
 spec fn Copies.protects(self, target: Target) -> Bool {
   match target {
-    :file(id) => @protected.has(id) or @protects_all
+    :file(seen) => @has_file(seen) and @places.has(seen.path.display())
     :unknown => @protects_all
     :nothing => true
   }
@@ -62,18 +106,32 @@ pub spec fn Copies.protects_each_target(self) -> Bool {
 
 pub spec fn Copies.protects_as_much_as(self, earlier: Copies) -> Bool {
   @replaces_others == earlier.replaces_others
-    and (@protects_all or not earlier.protects_all)
-    and every id, _ in earlier.protected { @protected.has(id) }
+    and every target: Target { @protects(target) or not earlier.protects(target) }
+}
+
+// The file at this path isn't at the target's, and is another file, or has only got its inode.
+spec fn is_apart_from(target: Target, path: Path, file: io.Stat) -> Bool {
+  match target {
+    :file(seen) => seen.path != path
+      and ((seen.stat.device, seen.stat.inode) != (file.device, file.inode)
+        or Seen.is_still(seen, file) returned false)
+    :unknown => false
+    :nothing => true
+  }
+}
+
+spec fn Copies.allows(self, path: Path, file: io.Stat) -> Bool {
+  every target: Target {
+    if @protects(target) { is_apart_from(target, path, file) }
+  }
 }
 
 // The disk has just said that the path is free, or leads to none of the files that were looked up.
 pub spec fn is_safe_to_save(path: Path) -> Bool {
-  last io.stat(checked) returned found
+  last occupant(checked) returned found
     and checked == path
     and if found is some(file) {
-      every look_up(_) returned target {
-        target != :unknown and target != :file((file.device, file.inode))
-      }
+      every look_up(_) returned target { is_apart_from(target, path, file) }
     }
 }
 
@@ -88,7 +146,7 @@ pub spec fn changes_only_tags(path: Path, contents: [u8]) -> Bool {
 spec fn found_no_copy_of(report: [u8]) -> Bool {
   io.stat failed _
     or io.read failed _
-    or (last io.stat returned found and found?.kind != :file)
+    or (last occupant returned found and found?.kind != :file)
     or (last io.read returned existing and tags.untagged(existing) != report)
 }
 
@@ -98,9 +156,22 @@ spec fn Copies.found_unlisted_folder(self) -> Bool {
     or any io.stat(_) returned some(folder) { @unlisted.has((folder.device, folder.inode)) }
 }
 
+// The copy's place is protected, or the disk has just shown that its file is, or wouldn't say.
+spec fn Copies.found_protected_file(self) -> Bool {
+  @protects_all
+    or (last places_of returned places and any place in places { @places.has(place) })
+    or Seen.is_still returned true
+    or Seen.is_still failed _
+}
+
 fn Copies.protect(edit self, target: Target, reason: WouldReplace) {
+  claim @protects(target) and @protects_as_much_as(old self)
+
   match target {
-    :file(id) => @protected[id] = reason
+    :file(seen) => {
+      @files.get_or_insert(id_of(seen.stat), []).push((seen, reason))
+      for place in places_of(seen.path) { @places[place] = reason }
+    }
     :unknown => @protects_all = true
     :nothing => {}  // An input that's missing is reported when it's read.
   }
@@ -116,7 +187,7 @@ pub fn Copies.open(folder: Path, inputs: [Path], replaces_others: Bool = false) 
   }
 
   io.make_folders(folder)
-  var copies = Copies { folder, replaces_others, protected: Map(), protects_all: false }
+  var copies = Copies { folder, replaces_others }
   for input in inputs { copies.protect(look_up(input), :an_input) }
   copies
 }
@@ -156,18 +227,51 @@ fn Copies.is_unlisted(self, folder: Path) -> Bool {
 
 // Returns false if the name is taken, even by a link or by a file that another run has just made.
 fn save_if_free(path: Path, contents: [u8]) -> Bool {
-  found = io.stat(path) catch failure { fail WouldReplace.an_unreadable_file(failure) }
+  found = occupant(path) catch failure { fail WouldReplace.an_unreadable_file(failure) }
   if found is not none { return false }
 
   io.save_new(path, contents) catch io.Error { reason: :exists, .. } { return false }
   true
 }
 
+fn Copies.check_place(self, path: Path) {
+  claim if succeeds { not @places.has(path.display()) }
+
+  for place in places_of(path) {
+    if @places.get(place) is some(reason) { fail reason }
+  }
+}
+
+fn Copies.check_file(self, file: io.Stat) {
+  claim if succeeds {
+    every seen: Seen {
+      if @has_file(seen) and (seen.stat.device, seen.stat.inode) == (file.device, file.inode) {
+        Seen.is_still(seen, file) returned false
+      }
+    }
+  }
+
+  known = @files.get(id_of(file)) else return
+  for done, (seen, reason) in known {
+    invariant every i in 0..done { Seen.is_still(known[i].0, file) returned false }
+
+    is_same = seen.is_still(file) catch _ { fail WouldReplace.an_unknown_file }
+    if is_same { fail reason }
+  }
+}
+
 // Returns what's at the path, unless that's a protected file.
 fn Copies.stat_unprotected(self, path: Path, name: Str) -> io.Stat? {
+  claim if succeeds {
+    last occupant(checked) returned found and checked == path and result == found
+  }
+
+  claim if succeeds and result is some(file) { @allows(path, file) }
+
   is_unlisted: Bool? = @is_in_unlisted_folder(name) catch _ { none }
-  file = try io.stat(path)
-  if @protected.get(id_of(file)) is some(reason) { fail reason }
+  file = try occupant(path)
+  @check_place(path)
+  @check_file(file)
   if @protects_all or is_unlisted is none { fail WouldReplace.an_unknown_file }
   if is_unlisted == true { fail WouldReplace.an_unlisted_file }
   file
@@ -199,9 +303,27 @@ pub fn Copies.save(edit self, name: Str, report: [u8], contents: [u8]) {
   claim @protects_each_target() and @protects_as_much_as(old self)
   claim if succeeds { @protects_all or last look_up returned :file(_) }
 
+  // It saves once, over no protected file, and then looks up the copy.
+  claim before io.save(path, _, _) {
+    last occupant(checked) returned found
+      and checked == path
+      and if found is some(file) { (old self).allows(path, file) }
+  }
+
+  claim before io.save(path, saved, _) {
+    (old self).replaces_others or changes_only_tags(path, saved)
+  }
+
+  claim before io.save(_, _, _) {
+    io.save never called and look_up never called and not io.save_new returned _
+  }
+
+  claim after io.save(saved, _, _) returned _ { look_up(saved) called }
+  claim after io.save_new(saved, _, _) returned _ { look_up(saved) called }
+
   // A copy is refused only if it would replace a protected file, or one that may not be its own.
   claim if fails WouldReplace(_) {
-    (any io.stat(_) returned some(file) { (old self).protects(:file((file.device, file.inode))) })
+    (old self).found_protected_file()
       or (old self).found_unlisted_folder()
       or (not @replaces_others and found_no_copy_of(report))
   }

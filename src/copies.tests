@@ -142,6 +142,7 @@ test "on a disk that ignores case, a name in capitals is the same file"
   Fs.files["out/b.txt"] = []
   var copies = Copies.open("out", ["out/b.txt"], each(false, true))
   copies.save_text("a.txt", "a copy")
+  if each(false, true) { io.save("out/a.txt", "a copy") }  // Another run replaces it.
   expect copies.save_text("A.TXT", "a copy") fails WouldReplace.another_copy
   expect copies.save_text("B.TXT", "a copy") fails WouldReplace.an_input
 }
