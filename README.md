@@ -94,7 +94,11 @@ group 9, and `P3 21 reflections` as P321. Groups below 75 don't have that spacin
 `P1 21 reflections` is P1.
 
 A spelling that isn't listed may start with one that is, and then gets that one's group. So
-`P 1 bar` is tagged as P1, and `P 21 212` and the typo `P21/x` as P21, with no warning.
+`P 1 bar` is tagged as P1, and `P 21 212` and the typo `P21/x` as P21, with no warning from `tag`.
+These give a wrong group with no warning from `samples` either:
+- A Hall symbol, as in a CIF, is read as a Hermann–Mauguin one. `-P 1` gives group 1, and `-R 3 2"`
+  group 155. The spelling `-P 1 = P-1` mends the commonest.
+- A bar that's typed on the line above isn't seen, so P-1 gives group 1.
 
 To add spellings, write each on a line of a UTF-8 file, with a known spelling that means the same.
 End the line with `?` to mark the setting as assumed. A line may change a built-in spelling's
@@ -197,6 +201,9 @@ If it has no number, it's also `short` if it's followed directly by either of th
 These rules can't understand prose, so an empty `check` doesn't mean that a row is right.
 - A symbol that's cut short at a space gets no warning unless a digit or `bar` follows. `Pm-3 m`
   gives group 200, though Pm-3m is group 221.
+- A number that's written another way, as in `P1 (No 2)`, `P1 [No. 2]` or `P1 (2)`, isn't compared
+  with the group, and ends a list.
+- A choice in brackets isn't a list. `P41 (or P43)` gives just P41, with no `several`.
 - A group that's denied, guessed or another compound's still counts. `The space group is not Pnma`
   gives Pnma, and `space group P21/c, C2 is split` gives C2 too.
 - A group is missed without a cue before it, as in `Refined in P21/c` or `the P21/c space group`, or

@@ -1,4 +1,5 @@
 # Reviews
+The three bugs below have since been fixed. The owner has settled the questions.
 
 ## 2027-01-07, at da34af9
 A second look, where the review below didn't go. Two small bugs, which lose no data. Both need a
