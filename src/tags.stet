@@ -76,12 +76,6 @@ pub fn has_opening_tag(text: [u8]) -> Bool { text.contains(`<sg group="`) }
 pub proof fn a_tagged_copy_is_known(report: [u8], mentions: [Mention]) {
   require are_apart(mentions, report.size) and mentions.size > 0
   claim has_opening_tag(add(report, mentions))
-
-  prove appears_at(
-    tagged(report, mentions, 0),
-    `<sg group="`.bytes,
-    escaped(report[..mentions[0].start]).size,
-  )
 }
 
 // Removing the tags gives back the report, byte for byte.

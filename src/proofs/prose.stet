@@ -24,8 +24,6 @@ pub proof fn phrases_are_kept(report: [u8], ending: Str, phrase: [u8]) {
     first_is_replaced(report[..at], "\n", rest, ending)
     is_on_one_side(report[..at], "\n", rest, phrase)
     is_on_one_side(report[..at], ending, rest.replace("\n", ending), phrase)
-  } else {
-    nothing_is_replaced(report, "\n", ending, 0)
   }
 }
 
@@ -33,24 +31,6 @@ proof fn is_on_one_side(before: [u8], gap: [u8], after: [u8], phrase: [u8]) {
   require gap.size > 0 and every byte in gap { not phrase.has(byte) }
   claim (before + gap + after).contains(phrase)
     == (before.contains(phrase) or after.contains(phrase))
-
-  whole = before + gap + after
-  prove every at in 0..before.size + 1 {
-    if appears_at(before, phrase, at) { appears_at(whole, phrase, at) }
-  }
-
-  prove every at in 0..after.size + 1 {
-    appears_at(after, phrase, at) == appears_at(whole, phrase, before.size + gap.size + at)
-  }
-
-  prove every at in 0..before.size + gap.size {
-    if phrase.size > 0 and appears_at(whole, phrase, at) {
-      whole[at] == phrase[0]
-        and at < before.size
-        and (at + phrase.size <= before.size or whole[before.size] == phrase[before.size - at])
-        and appears_at(before, phrase, at)
-    }
-  }
 }
 
 proof fn replacing_is_undone(report: [u8], ending: Str) {
