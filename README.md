@@ -291,8 +291,8 @@ Only tested:
 - Each table's header, how it shows a report's name, the name of each group, and the order of the
   settings in a cell.
 - The command line, what the messages say, and where each copy goes.
-- That a report is left out only if it can't be read, or its copy can't be saved or would replace a
-  file that has to stay, even while another run replaces files in the same output folder.
+- That `tag` leaves out a report only if it can't be read, or its copy can't be saved or would
+  replace a file that has to stay, even while another run replaces files in the same output folder.
 - That a whole run stops only for its spellings, its output folder or a table that can't be printed.
 - The order of the reports in `tag`'s table, and of a folder's reports in either table.
 - That no report in a folder is found twice, and that no copy replaces a file in a folder that can't
@@ -302,5 +302,5 @@ Only tested:
 A report is held in memory. One of 1 GB, with 23 million symbols, took 7 seconds and 3.6 GB.
 Without `--replace`, so is a file that has its copy's name, and a rerun took 11 seconds and 6.2 GB.
 `samples` took 41 seconds and 6.8 GB for a 1 GB report with 5.7 million samples.
-A folder of 100,000 small reports took `samples` 3 seconds and 113 MB. `tag` took 63 seconds, since
-it waits for each copy to reach the disk.
+A folder of 100,000 small reports took `samples` 5 seconds and 141 MB. `tag` took 203 MB and two or
+three minutes, since it waits for each copy to reach the disk.
