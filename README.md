@@ -144,7 +144,8 @@ The text can't always tell which was meant, so check symbols at the ends of line
 atom `C2` isn't counted. It finds symbols as `tag` does, and treats folders, `--spellings`,
 unreadable reports, encodings and exit codes in the same way. But it leaves out a *tagged copy*,
 which is any report that has `<sg group="` in it, with a message and exit code 1. Give it the
-original, or what `untag` prints. The copy of a report with no symbols has no such tag, so it's read.
+original, or what `untag` prints. The copy of a report with no symbols has no such tag, so it's
+read like any other.
 
     $ cat > batch.txt <<'END'
     Sample: AW-112   C12 H14 O2 P2
@@ -196,7 +197,8 @@ A symbol is `short` if it's followed by `/`, or by one space or a wrap and then 
 If it has no number, it's also `short` if it's followed directly by either of these:
 - A full stop or a comma, and then a digit 0 to 9. So `P21 3.2 A data` is group 198, with a warning.
 - Any character but a space, a tab, a line break, a form feed, or one of `. , ; : ? ! ) ] ' "`, as
-  in `P2(1)n` and `R3-m`. A no-break space counts as a space, and the report's end isn't a character.
+  in `P2(1)n` and `R3-m`. A no-break space counts as a space, and the report's end isn't a
+  character.
 
 These rules can't understand prose, so an empty `check` doesn't mean that a row is right.
 - A symbol that's cut short at a space gets no warning unless a digit or `bar` follows. `Pm-3 m`
