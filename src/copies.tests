@@ -244,6 +244,7 @@ test "an input that's moved to a copy's place during the run stays"
   Fs.files["in.txt"] = copy "P1".bytes
   var copies = Copies.open("out", ["in.txt"], each(false, true))
   io.rename("in.txt", "out/a.txt")
+  if each(false, true) { io.save("in.txt", "a new report") }
   expect copies.save_text("a.txt", "P1") fails WouldReplace.an_input
 }
 
