@@ -64,6 +64,9 @@ fn look_up(path: Path, listed: io.Stat? = none) -> Target {
   if found is some(stat) { :file(Seen { path, stat }) } else { :nothing }
 }
 
+// Claims name this to tell an input from a new copy.
+fn look_up_input(path: Path, listed: io.Stat? = none) -> Target { look_up(path, listed) }
+
 // Returns what a save would replace. Claims name this to tell it from the other look-ups.
 fn occupant(path: Path) -> io.Stat? {
   claim if succeeds {
@@ -135,6 +138,16 @@ pub spec fn is_safe_to_save(path: Path) -> Bool {
     }
 }
 
+// The disk has just said that what's at the path isn't an input as it was looked up. That takes no
+// account of the input's own path, or of what's there now.
+pub spec fn replaces_no_unchanged_input(path: Path) -> Bool {
+  last occupant(checked) returned found
+    and checked == path
+    and every look_up_input(_) returned target {
+      if target is :file(input) { found != input.stat }
+    }
+}
+
 // The file that has just been read from this path differs from the new contents only in its tags.
 pub spec fn changes_only_tags(path: Path, contents: [u8]) -> Bool {
   last io.read(read_path, _) returned existing
@@ -183,17 +196,17 @@ pub fn Copies.open(folder: Path, inputs: [Path], replaces_others: Bool = false) 
   }
 
   claim if succeeds {
-    every input in inputs { look_up(input) called }
+    every input in inputs { look_up_input(input) called }
   }
 
   io.make_folders(folder)
   var copies = Copies { folder, replaces_others }
-  for input in inputs { copies.protect(look_up(input), :an_input) }
+  for input in inputs { copies.protect(look_up_input(input), :an_input) }
   copies
 }
 
 pub fn Copies.protect_report(edit self, report: Report) {
-  @protect(look_up(report.path, report.listed), :an_input)
+  @protect(look_up_input(report.path, report.listed), :an_input)
 }
 
 // Nobody knows which reports are in a folder that couldn't be listed, so none of its files is

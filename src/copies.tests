@@ -248,6 +248,54 @@ test "an input that's moved to a copy's place during the run stays"
   expect copies.save_text("a.txt", "P1") fails WouldReplace.an_input
 }
 
+type Shuffle = move(from: Place, to: Place) | link(from: Place, to: Place) | put_new(Place)
+
+// Every file has the same text and time, so only the shuffles say which are inputs.
+test "however files are moved and linked, a copy is refused just where an input is or was" (
+  shuffles: List<Shuffle>,
+) with Fs, Disk, FileInfo, FileControl = FakeDisk.new() {
+  for place in Place.all { Fs.files[place.path] = copy "P1".bytes }
+  var copies = Copies.open("out", ["out/in.txt", "in.txt"], each(false, true))
+
+  var inputs: List<Place> = [:input_inside, :input_outside]
+
+  // A spare name keeps each input's inode from going to a new file, which could then pass for it.
+  for input in inputs {
+    file_details.make_hard_link(system.any_path(input.path), "./{input}")
+  }
+
+  for shuffle in shuffles.first_items(12) {
+    match shuffle {
+      :put_new(place) => {
+        io.save(system.any_path(place.path), "P1")
+        inputs.retain(other => other != place)
+      }
+      :move(from, to) | :link(from, to) => {
+        source = system.any_path(from.path)
+        if from == to or not io.exists(source) { continue }
+
+        io.remove(system.any_path(to.path))
+        file_details.make_hard_link(source, system.any_path(to.path))
+        inputs.retain(other => other != to)
+        if inputs.has(from) { inputs.push(to) }
+        if shuffle is :move(_, _) {
+          io.remove(source)
+          inputs.retain(other => other != from)
+        }
+      }
+    }
+  }
+
+  if io.exists("out/in.txt") { inputs.push(:input_inside) }
+  for place in Place.all.filter(place => place != :input_outside) {
+    if inputs.has(place) {
+      expect copies.save_text(place.name, "P1") fails WouldReplace.an_input
+    } else {
+      expect copies.save_text(place.name, "P1") succeeds
+    }
+  }
+}
+
 fn save_each() -> u8 {
   var copies = Copies.open("out", [], true) catch _ { return 2 }
   var refused: u8 = 0

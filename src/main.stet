@@ -169,12 +169,13 @@ fn tag(reports: [Report], unlisted: [Unlisted], options: TagOptions) -> u8 {
   // No input is replaced, and nor is a copy that this run has saved.
   // - It believes the disk's answers, so another program could still move a file in between.
   claim before io.save(path, _, _) { copies.is_safe_to_save(path) }
+  claim before io.save(path, _, _) { copies.replaces_no_unchanged_input(path) }
   claim before io.save(_, _, _) {
-    every report in reports { copies.look_up(report.path) called }
+    every report in reports { copies.look_up_input(report.path) called }
   }
 
   claim before io.save(_, _, _) {
-    every file in options.spellings { copies.look_up(file.path()) called }
+    every file in options.spellings { copies.look_up_input(file.path()) called }
   }
 
   claim before io.save(_, _, _) {
@@ -212,9 +213,9 @@ fn tag(reports: [Report], unlisted: [Unlisted], options: TagOptions) -> u8 {
   spellings = options.spellings.map(file => file.path())
   var output = Copies.open(options.out.path(), spellings, options.replace)
   prove every i, file in options.spellings { spellings[i] == file.path() }
-  prove every file in options.spellings { copies.look_up(file.path()) called }
+  prove every file in options.spellings { copies.look_up_input(file.path()) called }
   for done, report in reports {
-    invariant every i in 0..done { copies.look_up(reports[i].path) called }
+    invariant every i in 0..done { copies.look_up_input(reports[i].path) called }
 
     output.protect_report(report)
   }
@@ -226,7 +227,7 @@ fn tag(reports: [Report], unlisted: [Unlisted], options: TagOptions) -> u8 {
   for report in reports {
     invariant output.protects_each_target() and output.replaces_others == options.replace
     invariant csv_table.bytes == table_so_far()
-    invariant every input in reports { copies.look_up(input.path) called }
+    invariant every input in reports { copies.look_up_input(input.path) called }
 
     lines = tag_report(report, finder, edit output) catch e {
       reason: LogLine = match e {
