@@ -11,7 +11,8 @@ None.
 4. No symbol is missed, and when several spellings start at the same place, the longest wins.
 5. A tag names the group and the setting that the symbol stands for.
 6. The table lists just the groups that are tagged in each copy.
-7. A run never overwrites one of its inputs, or one report's copy with another's.
+7. A run never overwrites one of its inputs, even one that has been moved, unchanged, since the run
+   began. Nor does it overwrite one report's copy with another's.
 8. A symbol gets the same group and setting wrapped as on one line, but for the rule on one digit.
    A wrap that fits two spellings is read as one space, then as several, and last as nothing after
    a slash.
@@ -24,7 +25,8 @@ None.
 14. A report found in a folder gets the same tags, and the same rows but for its name, as it would
     if given alone.
 15. Each report found is in the table, or is named in a message with exit code 1.
-16. A report is never left out for a reason that isn't true of it.
+16. A report is never left out for a reason that isn't true of it, and reruns that overlap still
+    list all their reports.
 
 ## Other rules
 - A setting's number is its Hall number: its position in the list in International Tables Vol. B.

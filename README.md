@@ -25,6 +25,13 @@ left out. After correcting a report, give `--replace` to replace the file anyway
 replaces an input, or a copy from this run. A new copy or folder has the default permissions, so
 others may be able to read the copy of a private report.
 
+A file that was an input when the run began stays protected under any name, whatever is put at its
+old path, so long as nobody has written to it since. But two kinds of file may be impossible to tell
+from another, so the run can overwrite them if they're moved onto a copy's name while it goes on:
+- An input that's both moved and written to. Changing its time, as `touch` does, counts as writing,
+  and so does moving it from another disk, which makes a new file.
+- A new copy that's moved. It's protected only while it's unchanged and nothing is at its old path.
+
 The exit code is 1 if a report was left out, a given folder has no reports, or a file or a folder
 couldn't be read or written. It's 2 for a mistake in the command line or a spellings file.
 
@@ -248,9 +255,12 @@ characters, with a space for each no-break space (U+00A0 only) and `–` for eac
 - A copy never replaces an input, or another copy from the same run, even under another name. The
   inputs are the spellings files and the reports that were given or found. A file that's passed over
   isn't one, so `--replace` can overwrite an original that's kept in the output folder. This doesn't
-  cover an input that was missing when the run began, or a save that failed. If another run or
-  program replaces or moves such a file meanwhile, it's proved only that no copy replaces what's at
-  the same path, spelled the same way. Other spellings of that path are only tested.
+  cover an input that was missing when the run began, or a save that failed.
+- That holds for an input that's moved or linked meanwhile, whatever is put at its old path, if it
+  keeps its inode, size and time. For any other input or new copy that another program moves or
+  replaces, it's proved only that no copy replaces what's at the same path, spelled the same way.
+  Other spellings of that path are only tested. A file that's moved onto a copy's name just as that
+  copy is being saved isn't covered.
 - Without `--replace`, a file is replaced only if it has just been read, and differs from the new
   copy in nothing but tags. So a tag that you corrected by hand isn't kept. This doesn't cover
   another program that writes the file just after it's read.

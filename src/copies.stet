@@ -85,6 +85,9 @@ pub type Copies {
   subfolders: Set<Text> = Set(),  // those that have been made, since each try costs a sync
   files: Map<FileId, List<(Seen, WouldReplace)>> = Map(),
   places: Map<Text, WouldReplace> = Map(),
+  // An input keeps its size and time under any name. New copies can't be known that way, since
+  // another run may give one's inode to a copy of the same size, within a tick of the disk's clock.
+  inputs: Set<io.Stat> = Set(),
   protects_all: Bool = false,
   unlisted: Set<FileId> = Set(),  // folders whose files may be inputs
 }
@@ -104,11 +107,15 @@ spec fn Copies.protects(self, target: Target) -> Bool {
 
 // Each input and each saved copy is looked up once, and stays protected from then on.
 pub spec fn Copies.protects_each_target(self) -> Bool {
-  every look_up(_) returned target { @protects(target) }
+  (every look_up(_) returned target { @protects(target) })
+    and every look_up_input(_) returned target {
+      if target is :file(input) { @inputs.has(input.stat) }
+    }
 }
 
 pub spec fn Copies.protects_as_much_as(self, earlier: Copies) -> Bool {
   @replaces_others == earlier.replaces_others
+    and (every input in earlier.inputs { @inputs.has(input) })
     and every target: Target { @protects(target) or not earlier.protects(target) }
 }
 
@@ -124,7 +131,7 @@ spec fn is_apart_from(target: Target, path: Path, file: io.Stat) -> Bool {
 }
 
 spec fn Copies.allows(self, path: Path, file: io.Stat) -> Bool {
-  every target: Target {
+  not @inputs.has(file) and every target: Target {
     if @protects(target) { is_apart_from(target, path, file) }
   }
 }
@@ -172,6 +179,7 @@ spec fn Copies.found_unlisted_folder(self) -> Bool {
 // The copy's place is protected, or the disk has just shown that its file is, or wouldn't say.
 spec fn Copies.found_protected_file(self) -> Bool {
   @protects_all
+    or (last occupant returned some(file) and @inputs.has(file))
     or (last places_of returned places and any place in places { @places.has(place) })
     or Seen.is_still returned true
     or Seen.is_still failed _
@@ -190,6 +198,12 @@ fn Copies.protect(edit self, target: Target, reason: WouldReplace) {
   }
 }
 
+fn Copies.protect_input(edit self, path: Path, listed: io.Stat? = none) {
+  target = look_up_input(path, listed)
+  if target is :file(input) { @inputs.add(input.stat) }
+  @protect(target, :an_input)
+}
+
 pub fn Copies.open(folder: Path, inputs: [Path], replaces_others: Bool = false) -> Copies {
   claim if succeeds {
     result.protects_each_target() and result.replaces_others == replaces_others
@@ -201,12 +215,12 @@ pub fn Copies.open(folder: Path, inputs: [Path], replaces_others: Bool = false) 
 
   io.make_folders(folder)
   var copies = Copies { folder, replaces_others }
-  for input in inputs { copies.protect(look_up_input(input), :an_input) }
+  for input in inputs { copies.protect_input(input) }
   copies
 }
 
 pub fn Copies.protect_report(edit self, report: Report) {
-  @protect(look_up_input(report.path, report.listed), :an_input)
+  @protect_input(report.path, report.listed)
 }
 
 // Nobody knows which reports are in a folder that couldn't be listed, so none of its files is
@@ -283,6 +297,7 @@ fn Copies.stat_unprotected(self, path: Path, name: Str) -> io.Stat? {
 
   is_unlisted: Bool? = @is_in_unlisted_folder(name) catch _ { none }
   file = try occupant(path)
+  if @inputs.has(file) { fail WouldReplace.an_input }
   @check_place(path)
   @check_file(file)
   if @protects_all or is_unlisted is none { fail WouldReplace.an_unknown_file }

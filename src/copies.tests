@@ -248,6 +248,26 @@ test "an input that's moved to a copy's place during the run stays"
   expect copies.save_text("a.txt", "P1") fails WouldReplace.an_input
 }
 
+test "a file isn't taken for a new copy or an input whose inode and size it has got"
+    with Fs, Disk, FileInfo, FileControl = FakeDisk.new() {
+  for name in ["in.txt", "out/b.txt"] { Fs.files[name] = copy "P1".bytes }
+  var copies = Copies.open("out", ["in.txt"], each(false, true))
+  copies.save_text("a.txt", "P1")
+
+  // Two copies may be saved within one tick of the disk's clock, but an input is older.
+  (name, delay) = each(("out/a.txt", 0), ("in.txt", 1))
+  path = system.any_path(name)
+  gone = io.stat(path) else panic("the file is missing")
+  var neighbor = Neighbor {}
+  neighbor.rewrite(path)
+  neighbor.rewrite("out/b.txt")
+  time = system.FileTime.from_seconds(gone.modified.seconds + delay, gone.modified.subsecond_nanos)
+  file_details.set_times("out/b.txt", time, time)
+  expect io.stat("out/b.txt") == io.Stat { ..gone, modified: time }
+
+  expect copies.save_text("b.txt", "P1") succeeds
+}
+
 type Shuffle = move(from: Place, to: Place) | link(from: Place, to: Place) | put_new(Place)
 
 // Every file has the same text and time, so only the shuffles say which are inputs.
