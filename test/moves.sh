@@ -55,3 +55,21 @@ ln a.txt out/b.txt
 start a.txt slow b.txt
 sed -i s/P1/P2/ a.txt
 finish P3 P1 a.txt,1,P1,1,1 slow,143,P3,430,1
+
+# The run is held up early, by a spellings file. Another one has already been read.
+new_folder
+echo 'H3 = R3:H' > ours.txt
+start b.txt --spellings ours.txt --spellings slow
+mv ours.txt out/b.txt
+finish '# none' 'H3 = R3:H'
+
+# A report hasn't been read by then, whether it's given or found.
+for given in lab/a.txt lab; do
+  new_folder
+  mkdir lab
+  echo P1 > lab/a.txt
+  start $given b.txt --spellings slow
+  mv lab/a.txt out/b.txt
+  echo P2 > lab/a.txt
+  finish '# none' P1 lab/a.txt,3,P2,3,1
+done
