@@ -145,14 +145,16 @@ pub spec fn is_safe_to_save(path: Path) -> Bool {
     }
 }
 
-// The disk has just said that what's at the path isn't an input as it was looked up. That takes no
-// account of the input's own path, or of what's there now.
+// The disk has just said that what's at the path isn't this input, unchanged. That takes no account
+// of the input's own path, or of what's there now.
+pub spec fn spares(path: Path, input: io.Stat) -> Bool {
+  last occupant(checked) returned found and checked == path and found != input
+}
+
 pub spec fn replaces_no_unchanged_input(path: Path) -> Bool {
-  last occupant(checked) returned found
-    and checked == path
-    and every look_up_input(_) returned target {
-      if target is :file(input) { found != input.stat }
-    }
+  every look_up_input(_) returned target {
+    if target is :file(input) { spares(path, input.stat) }
+  }
 }
 
 // The file that has just been read from this path differs from the new contents only in its tags.

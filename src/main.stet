@@ -170,6 +170,12 @@ fn tag(reports: [Report], unlisted: [Unlisted], options: TagOptions) -> u8 {
   // - It believes the disk's answers, so another program could still move a file in between.
   claim before io.save(path, _, _) { copies.is_safe_to_save(path) }
   claim before io.save(path, _, _) { copies.replaces_no_unchanged_input(path) }
+  claim before io.save(path, _, _) {
+    every report in reports {
+      if report.listed is some(input) { copies.spares(path, input) }
+    }
+  }
+
   claim before io.save(_, _, _) {
     every report in reports { copies.look_up_input(report.path) called }
   }
@@ -348,6 +354,14 @@ fn run(command: Command) -> u8 {
   claim before reports.find(arguments, output) {
     (command is :tag(given, options) and arguments == given and output == options.out.path())
       or (command is :samples(given, _) and arguments == given and output is none)
+  }
+
+  // Each file on the command line is looked up before any folder is listed or any file is read.
+  claim before reports.find(_, _) {
+    tag never called
+      and if command is :tag(given, options) {
+        every file in given + options.spellings { copies.look_up_input(file.path()) called }
+      }
   }
 
   claim before tag(given, unlisted, _) {
