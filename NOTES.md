@@ -47,8 +47,9 @@ None.
   reports are still done, and the table lists only those.
 - Runs into one output folder may overlap, and don't wait for each other. The place of an input or a
   new copy stays protected for the whole run, even if another program puts a new file there.
-- Every folder is listed before any copy is saved. So each report found is an input from the start,
-  a run doesn't find its own copies, and the messages about folders come first.
+- A file on the command line is an input from the run's first moment, and a report that's found is
+  one once its folder is listed. Every folder is listed before any spellings are read or any copy is
+  saved. So a run doesn't find its own copies, and the messages about folders come first.
 - The output folder is passed over however its path is spelled, even through a link. If it's the
   given folder itself, its reports are found, and left out since their copies would replace them.
 - A folder can't be listed if its path is too long, or if anything in it can't be looked up. A file

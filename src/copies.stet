@@ -1,5 +1,6 @@
 // Saves the tagged copies below one folder, without replacing a file that the run or its user
 // needs.
+import cli
 import file_details
 import io
 import ./reports { Report, Unlisted }
@@ -67,6 +68,22 @@ fn look_up(path: Path, listed: io.Stat? = none) -> Target {
 // Claims name this to tell an input from a new copy.
 fn look_up_input(path: Path, listed: io.Stat? = none) -> Target { look_up(path, listed) }
 
+// Says which files these are now, since they may be moved while folders are listed or spellings are
+// read.
+pub fn look_up_inputs(files: [cli.File]) -> List<io.Stat> {
+  claim every file in files { look_up_input(file.path()) called }
+  claim every look_up_input(_) returned target {
+    if target is :file(input) { result.has(input.stat) }
+  }
+
+  var inputs = List<io.Stat>()
+  for file in files {
+    if look_up_input(file.path()) is :file(input) { inputs.push(input.stat) }
+  }
+
+  inputs
+}
+
 // Returns what a save would replace. Claims name this to tell it from the other look-ups.
 fn occupant(path: Path) -> io.Stat? {
   claim if succeeds {
@@ -87,7 +104,7 @@ pub type Copies {
   places: Map<Text, WouldReplace> = Map(),
   // An input keeps its size and time under any name. New copies can't be known that way, since
   // another run may give one's inode to a copy of the same size, within a tick of the disk's clock.
-  inputs: Set<io.Stat> = Set(),
+  pub readonly inputs: Set<io.Stat> = Set(),
   protects_all: Bool = false,
   unlisted: Set<FileId> = Set(),  // folders whose files may be inputs
 }
@@ -223,6 +240,13 @@ pub fn Copies.open(folder: Path, inputs: [Path], replaces_others: Bool = false) 
 
 pub fn Copies.protect_report(edit self, report: Report) {
   @protect_input(report.path, report.listed)
+}
+
+// These were inputs when they were first seen, though their paths may lead to other files by now.
+pub fn Copies.protect_unchanged(edit self, inputs: [io.Stat]) {
+  claim @protects_as_much_as(old self) and every input in inputs { @inputs.has(input) }
+
+  @inputs.extend(inputs)
 }
 
 // Nobody knows which reports are in a folder that couldn't be listed, so none of its files is

@@ -51,7 +51,7 @@ SamplesOptions is cli.Cli {
 
 // Only `tag` changes files, and it runs once.
 claim never uses files except [files.read, tag]
-claim before tag(_, _, _) { tag never called }
+claim before tag(_, _, _, _) { tag never called }
 
 data BadSpellings { file: cli.File, line_number: Int, problem: Problem }
 
@@ -162,14 +162,19 @@ spec fn table_so_far() -> [u8] {
   summary.header.bytes + tag_report.calls.flat_map(call => call.result?.bytes else [])
 }
 
-// A report that fails doesn't stop the others.
-fn tag(reports: [Report], unlisted: [Unlisted], options: TagOptions) -> u8 {
+// A report that fails doesn't stop the others. `at_start` has the files on the command line, as
+// they were when the run began.
+fn tag(reports: [Report], unlisted: [Unlisted], at_start: [io.Stat], options: TagOptions) -> u8 {
   claim never uses files except [files.read, io.make_folders, io.save, io.save_new]
 
   // No input is replaced, and nor is a copy that this run has saved.
   // - It believes the disk's answers, so another program could still move a file in between.
   claim before io.save(path, _, _) { copies.is_safe_to_save(path) }
   claim before io.save(path, _, _) { copies.replaces_no_unchanged_input(path) }
+  claim before io.save(path, _, _) {
+    every input in at_start { copies.spares(path, input) }
+  }
+
   claim before io.save(path, _, _) {
     every report in reports {
       if report.listed is some(input) { copies.spares(path, input) }
@@ -222,16 +227,23 @@ fn tag(reports: [Report], unlisted: [Unlisted], options: TagOptions) -> u8 {
   prove every file in options.spellings { copies.look_up_input(file.path()) called }
   for done, report in reports {
     invariant every i in 0..done { copies.look_up_input(reports[i].path) called }
+    invariant output.protects_each_target()
 
     output.protect_report(report)
   }
 
+  output.protect_unchanged(at_start + reports.filter_map(report => report.listed))
   for folder in unlisted { output.protect_unlisted(folder) }
 
   var exit_code: u8 = 0
   var csv_table: Text = summary.header
   for report in reports {
     invariant output.protects_each_target() and output.replaces_others == options.replace
+    invariant every input in at_start { output.inputs.has(input) }
+    invariant every input in reports {
+      if input.listed is some(file) { output.inputs.has(file) }
+    }
+
     invariant csv_table.bytes == table_so_far()
     invariant every input in reports { copies.look_up_input(input.path) called }
 
@@ -364,7 +376,13 @@ fn run(command: Command) -> u8 {
       }
   }
 
-  claim before tag(given, unlisted, _) {
+  claim before tag(_, _, at_start, _) {
+    every copies.look_up_input(_) returned target {
+      if target is :file(input) { at_start.has(input.stat) }
+    }
+  }
+
+  claim before tag(given, unlisted, _, _) {
     last reports.find returned found and given == found.reports and unlisted == found.unlisted()
   }
 
@@ -376,8 +394,9 @@ fn run(command: Command) -> u8 {
 
   match command {
     :tag(arguments, options) => {
+      at_start = copies.look_up_inputs(arguments + options.spellings)
       found = reports.find(arguments, options.out.path())
-      return max(warn_of(found.problems), tag(found.reports, found.unlisted(), options))
+      return max(warn_of(found.problems), tag(found.reports, found.unlisted(), at_start, options))
     }
     :samples(arguments, options) => {
       found = reports.find(arguments)
