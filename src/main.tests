@@ -459,6 +459,17 @@ test "a copy never replaces any of the spellings files" with scenarios {
   })
 }
 
+test "a spellings file that has a copy's name is still used for the other reports" with scenarios {
+  with_tool(() => {
+    write_files([("b.txt", "Indexed in H3.\n"), ("c.txt", "Also H3.\n")])
+    write_file("out/b.txt", "H3 = R3:H\n")
+    run = run_command("tag b.txt c.txt --spellings out/b.txt --out out --replace")
+    expect run.exit_code == 1 and run.stdout == summary.header + "c.txt,146,R3,433,1\n"
+    expect run.stderr.contains("an input")
+    expect run_command("untag out/b.txt") == CommandResult { stdout: "H3 = R3:H\n" }
+  })
+}
+
 test "settings says what each number stands for" with scenarios {
   with_tool(() => {
     lines = run_command("settings").stdout.lines().map(line => "{line}")
@@ -867,6 +878,32 @@ test "a file in the way of a copy's folder stays, and doesn't stop the others" w
       and run.stdout == summary.header + "archive/1987/r.txt,14,P21/c,82,1\n"
     for (name, _) in years[1..] { expect run.stderr.contains("left out {name}: ") }
     expect read_file("out/1988") == "a file"
+  })
+}
+
+test "a folder that has a copy's name stays, and isn't said to need --replace" with scenarios {
+  with_tool(() => {
+    write_files([("r.txt", "Solved in P21/c.\n"), ("s.txt", "Solved in Pbca.\n")])
+    write_file("out/r.txt/notes.txt", "Notes on P1.\n")
+    for flag in ["", " --replace"] {
+      run = run_command("tag r.txt s.txt --out out" + flag)
+      expect run.exit_code == 1 and run.stdout == summary.header + "s.txt,61,Pbca,290,1\n"
+      expect run.stderr.contains("left out r.txt: ") and run.stderr.contains("not a plain file")
+      expect not run.stderr.contains("--replace")
+    }
+
+    expect run_command("untag out/r.txt/notes.txt") == CommandResult { stdout: "Notes on P1.\n" }
+  })
+}
+
+test "the same goes for the copy of a report that's found" with scenarios {
+  with_tool(() => {
+    write_files([("archive/1987/r.txt", "P 21/n\n"), ("archive/1988/r.txt", "Pnma\n")])
+    write_file("out/1987/r.txt/scan.tif", "a scan\n")
+    run = run_command("tag archive --out out")
+    expect run.exit_code == 1
+    expect run.stdout == summary.header + "archive/1988/r.txt,62,Pnma,292,1\n"
+    expect run.stderr.contains("not a plain file")
   })
 }
 

@@ -52,15 +52,25 @@ for flag in '' --replace; do
 done
 
 # Whatever else has a copy's name stays as it is, and a pipe isn't waited for.
-for make in mkfifo mkdir 'ln -s gone' 'ln -s other.txt' 'ln -s ../report.txt' 'cp report.txt'; do
+for make in mkfifo mkdir 'ln -s gone' 'ln -s other.txt' 'ln -s ../report.txt' 'ln -s /dev/null'; do
   mkdir taken
   $make taken/other.txt
   ls -li taken > before
-  expect_exit 1 tag other.txt --out taken
-  grep -q 'left out other.txt: .*needs --replace' stderr
-  ls -li taken | cmp - before
+  for flag in '' --replace; do
+    expect_exit 1 tag other.txt --out taken $flag
+    echo "sgtag: left out other.txt: what has its copy's name is not a plain file" | diff - stderr
+    ls -li taken | cmp - before
+  done
   rm -r taken
 done
+
+# Only a plain file needs --replace.
+mkdir taken
+cp report.txt taken/other.txt
+ls -li taken > before
+expect_exit 1 tag other.txt --out taken
+grep -q 'left out other.txt: .*needs --replace' stderr
+ls -li taken | cmp - before
 
 # A rerun overlaps another, which may give its b.txt the inode that the first one's a.txt had.
 # Opening the pipe waits until the first has got that far.
