@@ -382,6 +382,11 @@ pub fn Copies.save(edit self, name: Str, report: [u8], contents: [u8]) {
       or (not @replaces_others and found_no_copy_of(report))
   }
 
+  // --replace is called for only by a plain file that has the name itself, and not through a link.
+  claim if fails WouldReplace(:another_text | :an_unreadable_file(_)) {
+    last file_details.metadata(_, follow) returned some(file) and not follow and file.kind == :file
+  }
+
   path = @path_of(name)
   @make_folders_above(name)
   if @replaces_others {

@@ -907,6 +907,75 @@ test "the same goes for the copy of a report that's found" with scenarios {
   })
 }
 
+// What may be in the way of a copy, and what the message then says without --replace.
+table Obstacle    | reason: Str {
+  other_text      | "differs in more than its tags, which needs --replace"
+  unreadable_file | "a file that can't be read"
+  closed_folder   | "access is denied"
+  folder          | "not a plain file"
+  pipe            | "not a plain file"
+  broken_link     | "not a plain file"
+  link_to_itself  | "not a plain file"
+  link_to_copy    | "not a plain file"
+  link_to_other   | "not a plain file"
+  link_to_folder  | "not a plain file"
+  link_out        | "not a plain file"
+}
+
+// Each has a folder of its own, where `copy` has the report's text and `other` has another.
+fn Obstacle.make(self) {
+  folder: Path = "out/{@name}"
+  path: Path = "{folder}/r.txt"
+  match self {
+    :other_text => file_details.make_hard_link("{folder}/other", path)
+    :unreadable_file => {
+      file_details.make_hard_link("{folder}/copy", path)
+      file_details.chmod(path, 0o200)
+    }
+    :closed_folder => file_details.chmod(folder, 0o600)
+    :folder => {}  // It's made by writing a file in it.
+    :pipe => file_details.make_pipe(path, 0o600)
+    :broken_link => file_details.make_symlink("gone", path)
+    :link_to_itself => file_details.make_symlink("r.txt", path)
+    :link_to_copy => file_details.make_symlink("copy", path)
+    :link_to_other => file_details.make_symlink("other", path)
+    :link_to_folder => file_details.make_symlink(".", path)
+    :link_out => file_details.make_symlink("../../quartz.txt", path)
+  }
+}
+
+test "whatever is in a copy's way, the message is true, and asks for --replace just if that helps"
+    with scenarios {
+  with_tool(() => {
+    for obstacle in Obstacle.all {
+      write_file("lab/{obstacle.name}/r.txt", "P1")
+      write_files([("out/{obstacle.name}/copy", "P1"), ("out/{obstacle.name}/other", "P2")])
+    }
+
+    write_file("out/folder/r.txt/notes", "P1")
+    main_host().edit_disk(disk => {
+      with Fs, Disk, FileInfo, FileControl = edit disk {
+        for obstacle in Obstacle.all {
+          obstacle.make() catch e { panic("{e}") }
+        }
+      }
+    })
+
+    plain = run_command("tag lab --out out")
+    forced = run_command("tag lab --out out --replace")
+    expect plain.exit_code == 1 and plain.stdout == summary.header and forced.exit_code == 1
+    for obstacle in Obstacle.all {
+      report = "lab/{obstacle.name}/r.txt"
+      message = plain.stderr.lines().first_where(line => line.contains("left out {report}: "))
+        else panic("{report} has no message")
+      is_saved = forced.stdout.contains(report)
+      expect message.contains(obstacle.reason)
+      expect message.contains("--replace") == is_saved
+      expect forced.stderr.lines().has(message) != is_saved
+    }
+  })
+}
+
 test "a copy replaces no report in a folder that can't be listed, but the rest is done"
     with scenarios {
   with_tool(() => {
