@@ -58,7 +58,10 @@ None.
 - A given folder that can't be listed isn't also said to have no reports. One with no reports but
   for a folder below it that can't be listed gets both messages.
 - The output folder is made if need be. A link, a pipe or a folder that has a copy's name is never
-  replaced, even with `--replace`. No copy is saved through a link that leads out of that folder.
+  replaced, even with `--replace`. The message says `not a plain file`, even if it's an input or
+  leads to one. No copy is saved through a link that leads out of that folder.
+- If a copy's name can't be looked up, as in a folder that can't be entered, the message gives the
+  disk's reason, and doesn't call for `--replace`.
 - Once an input or a new copy can't be looked up, as in a folder that can't be entered, that run
   replaces no file, even with `--replace`, and leaves out the reports that would. An input that's
   missing doesn't count, and nor does one that was found in a folder, even if its path is too long.

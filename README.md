@@ -22,8 +22,9 @@ of a report that's itself an argument has its file name. If the output folder al
 with a copy's name, it's replaced only if removing its tags gives exactly the report, as on a rerun
 with new spellings. Otherwise, or if that file can't be read, it stays as it is, and the report is
 left out. After correcting a report, give `--replace` to replace the file anyway. Even that never
-replaces an input, or a copy from this run. A new copy or folder has the default permissions, so
-others may be able to read the copy of a private report.
+replaces an input, a copy from this run, or anything that's not a plain file, such as a folder, a
+pipe or a symbolic link. A new copy or folder has the default permissions, so others may be able to
+read the copy of a private report.
 
 A file that was an input when the run began stays protected under any name, whatever is put at its
 old path, so long as nobody has written to it since. But two kinds of file may be impossible to tell
@@ -261,6 +262,10 @@ characters, with a space for each no-break space (U+00A0 only) and `–` for eac
   replaces, it's proved only that no copy replaces what's at the same path, spelled the same way.
   Other spellings of that path are only tested. A file that's moved onto a copy's name just as that
   copy is being saved isn't covered.
+- If a folder, a pipe or a symbolic link is found to have a copy's name, the copy is refused as not
+  a plain file, and nothing else is refused for that reason. Only a plain file is refused as one
+  that differs or can't be read. The wording, and that only those two call for `--replace`, are only
+  tested.
 - Without `--replace`, a file is replaced only if it has just been read, and differs from the new
   copy in nothing but tags. So a tag that you corrected by hand isn't kept. This doesn't cover
   another program that writes the file just after it's read.

@@ -3,6 +3,7 @@
 import cli
 import file_details
 import io
+import unix { Metadata }
 import ./reports { Report, Unlisted }
 import ./tags
 
@@ -11,8 +12,11 @@ pub type WouldReplace =
   | another_copy
   | an_unknown_file
   | an_unlisted_file
+  | not_a_plain_file
   | another_text
   | an_unreadable_file(io.Error)
+
+type Protected = WouldReplace where it is :an_input | :another_copy
 
 // Links and letter case give one file many names, but it has one device and inode. Once it's
 // replaced, as by another run, the new file has another inode, and the disk reuses the old one.
@@ -84,13 +88,27 @@ pub fn look_up_inputs(files: [cli.File]) -> List<io.Stat> {
   inputs
 }
 
-// Returns what a save would replace. Claims name this to tell it from the other look-ups.
+fn stat_of(file: Metadata) -> io.Stat {
+  Metadata { kind, size, modified, device, inode, .. } = file
+  io.Stat { kind, size, modified, device, inode }
+}
+
+// Returns the plain file that a save would replace, and refuses anything else that has the name.
 fn occupant(path: Path) -> io.Stat? {
+  claim before file_details.metadata(checked, follow) { checked == path and not follow }
   claim if succeeds {
-    last io.stat(checked) returned found and checked == path and result == found
+    last file_details.metadata returned found and result == found.map(stat_of)
   }
 
-  io.stat(path)
+  claim (fails WouldReplace(:not_a_plain_file)) == found_no_plain_file()
+
+  file = try file_details.metadata(path, follow: false)
+  if file.kind != :file { fail WouldReplace.not_a_plain_file }
+  stat_of(file)
+}
+
+spec fn found_no_plain_file() -> Bool {
+  last file_details.metadata returned some(file) and file.kind != :file
 }
 
 // Each input and each saved copy is protected as a file, and so is its place.
@@ -100,8 +118,8 @@ pub type Copies {
   // A file needn't be a copy of the same report to be replaced.
   pub readonly replaces_others: Bool,
   subfolders: Set<Text> = Set(),  // those that have been made, since each try costs a sync
-  files: Map<FileId, List<(Seen, WouldReplace)>> = Map(),
-  places: Map<Text, WouldReplace> = Map(),
+  files: Map<FileId, List<(Seen, Protected)>> = Map(),
+  places: Map<Text, Protected> = Map(),
   // An input keeps its size and time under any name. New copies can't be known that way, since
   // another run may give one's inode to a copy of the same size, within a tick of the disk's clock.
   pub readonly inputs: Set<io.Stat> = Set(),
@@ -181,12 +199,9 @@ pub spec fn changes_only_tags(path: Path, contents: [u8]) -> Bool {
     and tags.untagged(existing) == tags.untagged(contents)
 }
 
-// What has the copy's name couldn't be read, isn't a plain file, or has another text.
+// The file that has the copy's name couldn't be read, or has another text.
 spec fn found_no_copy_of(report: [u8]) -> Bool {
-  io.stat failed _
-    or io.read failed _
-    or (last occupant returned found and found?.kind != :file)
-    or (last io.read returned existing and tags.untagged(existing) != report)
+  io.read failed _ or (last io.read returned existing and tags.untagged(existing) != report)
 }
 
 // A folder on the way to the copy is one that couldn't be listed, or the disk wouldn't say.
@@ -204,7 +219,7 @@ spec fn Copies.found_protected_file(self) -> Bool {
     or Seen.is_still failed _
 }
 
-fn Copies.protect(edit self, target: Target, reason: WouldReplace) {
+fn Copies.protect(edit self, target: Target, reason: Protected) {
   claim @protects(target) and @protects_as_much_as(old self)
 
   match target {
@@ -278,10 +293,9 @@ fn Copies.is_unlisted(self, folder: Path) -> Bool {
   io.stat(folder) is some(stat) and @unlisted.has(id_of(stat))
 }
 
-// Returns false if the name is taken, even by a link or by a file that another run has just made.
+// Returns false if the name is taken, even by a file that another run has just made.
 fn save_if_free(path: Path, contents: [u8]) -> Bool {
-  found = occupant(path) catch failure { fail WouldReplace.an_unreadable_file(failure) }
-  if found is not none { return false }
+  if occupant(path) is not none { return false }
 
   io.save_new(path, contents) catch io.Error { reason: :exists, .. } { return false }
   true
@@ -331,9 +345,9 @@ fn Copies.stat_unprotected(self, path: Path, name: Str) -> io.Stat? {
   file
 }
 
-// Reading a pipe could wait forever, so only a plain file is read.
-fn Copies.has_copy_of(self, path: Path, name: Str, report: [u8]) -> Bool {
-  @stat_unprotected(path, name)?.kind == :file and tags.remove(io.read(path)) == report
+fn has_copy_of(path: Path, report: [u8]) -> Bool {
+  existing = io.read(path) catch failure { fail WouldReplace.an_unreadable_file(failure) }
+  tags.remove(existing) == report
 }
 
 fn Copies.path_of(self, name: Str) -> Path {
@@ -379,8 +393,12 @@ pub fn Copies.save(edit self, name: Str, report: [u8], contents: [u8]) {
   claim if fails WouldReplace(_) {
     (old self).found_protected_file()
       or (old self).found_unlisted_folder()
+      or found_no_plain_file()
       or (not @replaces_others and found_no_copy_of(report))
   }
+
+  // Whatever isn't a plain file is refused as such, with or without --replace.
+  claim (fails WouldReplace(:not_a_plain_file)) == found_no_plain_file()
 
   // --replace is called for only by a plain file that has the name itself, and not through a link.
   claim if fails WouldReplace(:another_text | :an_unreadable_file(_)) {
@@ -393,11 +411,8 @@ pub fn Copies.save(edit self, name: Str, report: [u8], contents: [u8]) {
     _ = @stat_unprotected(path, name)
     io.save(path, contents)
   } else if not save_if_free(path, contents) {
-    is_copy = @has_copy_of(path, name, report) catch io.Error(failure) {
-      fail WouldReplace.an_unreadable_file(failure)
-    }
-
-    if not is_copy { fail WouldReplace.another_text }
+    if @stat_unprotected(path, name) is none { fail io.error(path, :changed) }
+    if not has_copy_of(path, report) { fail WouldReplace.another_text }
     io.save(path, contents)
   }
 

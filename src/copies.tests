@@ -131,8 +131,12 @@ test "a file that can't be read stays, even if it's a copy of the report"
     with Fs, Disk, FileInfo, FileControl = FakeDisk.new() {
   Fs.files["out/a.txt"] = copy "<sg old>P1".bytes
   var copies = Copies.open("out", [])
-  Fs.denied = ["out/a.txt"]
+  file_details.chmod("out/a.txt", 0o200)
   expect copies.save_text("a.txt", "P1") fails WouldReplace.an_unreadable_file(_)
+
+  // If it can't even be looked up, --replace wouldn't help.
+  Fs.denied = ["out/a.txt"]
+  expect copies.save_text("a.txt", "P1") fails io.Error { reason: :denied, .. }
   expect Fs.files.get("out/a.txt")?.utf8() == "<sg old>P1"
 }
 

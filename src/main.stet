@@ -147,6 +147,7 @@ fn explain(refusal: WouldReplace) -> LogLine {
     :another_copy => "that of a report with the same name"
     :an_unknown_file => "a file that may be an input or a new copy, since a look-up failed"
     :an_unlisted_file => "a file in a folder of reports that can't be listed"
+    :not_a_plain_file => return "what has its copy's name is not a plain file"
     :another_text => "a file that differs in more than its tags"
     :an_unreadable_file(failure) => "a file that can't be read ({failure})"
   }
