@@ -105,6 +105,7 @@ pub fn normalize_utf8(bytes: [u8]) -> Text? {
 
   var at = 0
   while at < bytes.size {
+    // The bytes that have been passed are nearly UTF-8.
     invariant every i in 0..at {
       utf8_whole(bytes, i) or is_inside_char(bytes, i) or bytes[i] is 0x96 | 0xa0
     }
