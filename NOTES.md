@@ -1,7 +1,9 @@
 # Notes
 
 ## Open questions
-None.
+- Should a copy's name that can't even be looked up, as in a folder that can't be entered, get the
+  message for a plain file that can't be read? For now it gets just the disk's reason, since there
+  may be no file there (rule 16), and `--replace` wouldn't help.
 
 ## Rules that must always hold
 1. Removing the tags from a copy gives back the report, byte for byte, whatever was in it, with
@@ -47,6 +49,8 @@ None.
   reports are still done, and the table lists only those.
 - Runs into one output folder may overlap, and don't wait for each other. The place of an input or a
   new copy stays protected for the whole run, even if another program puts a new file there.
+- A file that gets the inode of an input that was removed, and has the same size and time, as after
+  `cp -p`, is taken for that input.
 - A file on the command line is an input from the run's first moment, and a report that's found is
   one once its folder is listed. Every folder is listed before any spellings are read or any copy is
   saved. So a run doesn't find its own copies, and the messages about folders come first.
@@ -60,8 +64,6 @@ None.
 - The output folder is made if need be. A link, a pipe or a folder that has a copy's name is never
   replaced, even with `--replace`. The message says `not a plain file`, even if it's an input or
   leads to one. No copy is saved through a link that leads out of that folder.
-- If a copy's name can't be looked up, as in a folder that can't be entered, the message gives the
-  disk's reason, and doesn't call for `--replace`.
 - Once an input or a new copy can't be looked up, as in a folder that can't be entered, that run
   replaces no file, even with `--replace`, and leaves out the reports that would. An input that's
   missing doesn't count, and nor does one that was found in a folder, even if its path is too long.

@@ -28,7 +28,7 @@ read the copy of a private report.
 
 A file that was an input when the run began stays protected under any name, whatever is put at its
 old path, so long as nobody has written to it since. But two kinds of file may be impossible to tell
-from another, so the run can overwrite them if they're moved onto a copy's name while it goes on:
+from another, so they can be overwritten if they're moved onto a copy's name during the run:
 - An input that's both moved and written to. Changing its time, as `touch` does, counts as writing,
   and so does moving it from another disk, which makes a new file.
 - A new copy that's moved. It's protected only while it's unchanged and nothing is at its old path.
@@ -319,5 +319,5 @@ Only tested:
 A report is held in memory. One of 1 GB, with 23 million symbols, took 7 seconds and 3.6 GB.
 Without `--replace`, so is a file that has its copy's name, and a rerun took 11 seconds and 6.2 GB.
 `samples` took 41 seconds and 6.8 GB for a 1 GB report with 5.7 million samples.
-A folder of 100,000 small reports took `samples` 5 seconds and 141 MB. `tag` took 203 MB and two or
+A folder of 100,000 small reports took `samples` 5 seconds and 141 MB. `tag` took 220 MB and one to
 three minutes, since it waits for each copy to reach the disk.
