@@ -17,6 +17,8 @@ Build it with `stet build -o tmp/sgtag`, and put tmp/sgtag on your PATH.
     $ sgtag settings | grep '^82,'
     82,14,P 1 21/n 1
 
+The output folder is made if need be. A report with no symbols gets one row, with 0 mentions.
+
 `tag` takes any number of reports, in UTF-8 or Latin-1, or folders of them (see Folders). The copy
 of a report that's itself an argument has its file name. If the output folder already has a file
 with a copy's name, it's replaced only if removing its tags gives exactly the report, as on a rerun
@@ -67,8 +69,9 @@ rest is still done. Two given folders share the output folder, so `sgtag tag arc
 archive/1988` would leave out the second `r.txt`. Give the folder above them instead.
 
 ## Tags
-The group is its number from 1 to 230. The setting is its Hall number from 1 to 530, which
-`sgtag settings` lists. A `?` means that the spelling fits several settings, and the first was
+The group is its number from 1 to 230. The setting is its Hall number from 1 to 530, which is its
+position in the list in International Tables Vol. B, and which `sgtag settings` lists.
+A `?` means that the spelling fits several settings, and the first was
 assumed: `Fd-3m` doesn't say which origin it has, but `Fd-3m:2` does. A short monoclinic symbol such
 as `P21/c` means unique axis b where it can, with no `?`.
 
