@@ -68,6 +68,24 @@ test "the table lists just the tags in the copy, for every setting" with scenari
   })
 }
 
+test "ordinary words aren't tagged, though older forms and capitals are" with scenarios {
+  with_tool(() => {
+    words = "An A 2mm film of PCBM and PMMA, with Pb and Am, at 10 Pa by 3 PM. PM3 and PCNA too.\n"
+    write_file("words.txt", words)
+    write_file("old.txt", "PNMA, Cmca, Fm3m and P21/C, but not p21/c.\n")
+    expected = """
+      report,group,symbol,settings,mentions
+      words.txt,,,,0
+      old.txt,14,P21/c,81,1
+      old.txt,62,Pnma,292,1
+      old.txt,64,Cmce,304,1
+      old.txt,225,Fm-3m,523,1
+
+      """
+    expect run_command("tag words.txt old.txt --out out") == CommandResult { stdout: expected }
+  })
+}
+
 test "a symbol with its first part set off is tagged whole" with scenarios {
   with_tool(() => {
     write_file("d.txt", "Space group P 32 21; also P 43 212, P 61 22, P63/m mc and F 41 32.\n")
@@ -224,6 +242,24 @@ test "untag gives back a report, even one that has tags of its own" with scenari
     write_file("tagged.txt", tagged_quartz)
     expect run_command("tag tagged.txt -o out").exit_code == 0
     expect run_command("untag out/tagged.txt") == CommandResult { stdout: tagged_quartz }
+  })
+}
+
+test "untag gives back text that only looks like a tag" with scenarios {
+  with_tool(() => {
+    report = "Density <sg 2> in P-1, </sg> and <sg/>, then <sg"
+    write_file("own.txt", report)
+    expect run_command("tag own.txt --out out")
+      == CommandResult { stdout: summary.header + "own.txt,2,P-1,2,1\n" }
+    expect run_command("untag out/own.txt") == CommandResult { stdout: report }
+  })
+}
+
+test "untag keeps a wrap, a lone < and a <sg that isn't closed" with scenarios {
+  with_tool(() => {
+    input = "Solved in <sg group=\"14\" setting=\"81\">P 21/\r\n c</sg>, a < b, and <sg"
+    expect run_command("untag -", input: input)
+      == CommandResult { stdout: "Solved in P 21/\r\n c, a < b, and <sg" }
   })
 }
 
@@ -402,6 +438,37 @@ test "every spellings file is read, and may use an earlier one's spellings" with
     write_file("a.txt", "H3, H32, H\u{a0}3\u{a0}2 and hex 32")
     expect run_command("tag a.txt --out out --spellings one.txt --spellings two.txt")
       == CommandResult { stdout: summary.header + "a.txt,146,R3,433,1\na.txt,155,R32,444 444?,3\n" }
+  })
+}
+
+test "a spellings file may have a byte-order mark, and mix its line ends" with scenarios {
+  with_tool(() => {
+    write_file("r.txt", "Fd3m, Fd-3m and C-1.\n")
+    write_file("ours.txt", "\u{feff}# Ours\rFd3m = Fd-3m:2\r\nC-1 = P-1?\r")
+    rows = "r.txt,2,P-1,2?,1\nr.txt,227,Fd-3m,525? 526,2\n"
+    expect run_command("tag r.txt --out out --spellings ours.txt")
+      == CommandResult { stdout: summary.header + rows }
+  })
+}
+
+test "samples names the line of a mistake in a spellings file whose lines end in CR"
+    with scenarios {
+  with_tool(() => {
+    write_file("r.txt", "Sample: A\nspace group H3\n")
+    write_file("ours.txt", "H3 = R3:H\rH32 = Q32\r")
+    stderr = "sgtag: ours.txt, line 2: what follows the = isn't a known spelling\n"
+    expect run_command("samples r.txt --spellings ours.txt")
+      == CommandResult { exit_code: 2, stderr }
+  })
+}
+
+test "a spellings file may not move a built-in spelling to another group" with scenarios {
+  with_tool(() => {
+    write_file("r.txt", "Solved in P1.\n")
+    write_file("ours.txt", "# Our printer lost its bars\nP1 = P-1\n")
+    stderr = "sgtag: ours.txt, line 2: that spelling already stands for another group\n"
+    expect run_command("tag r.txt --out out --spellings ours.txt")
+      == CommandResult { exit_code: 2, stderr }
   })
 }
 
@@ -866,6 +933,21 @@ test "a copy replaces no report that's found later, and no copy from another fol
     expect merged.exit_code == 1 and merged.stdout == summary.header + rows
     expect merged.stderr.starts_with("sgtag: left out archive/1988/r.txt: its copy would replace")
     expect run_command("untag out/r.txt").stdout == years[0].1
+  })
+}
+
+test "of two folders' reports with one name, the second is left out even with --replace"
+    with scenarios {
+  files: List<(Str, [u8])> = [
+    ("1987/r.txt", "Pnma\n"),
+    ("1988/r.txt", "C2/c\n"),
+    ("1988/salt, dried.txt", "Pbca\n"),
+  ]
+  scenarios.run(main, autostart: false, files: files, () => {
+    rows = "1987/r.txt,62,Pnma,292,1\n\"1988/salt, dried.txt\",61,Pbca,290,1\n"
+    run = run_command("tag 1987 1988 --out out --replace")
+    expect run.exit_code == 1 and run.stdout == summary.header + rows
+    expect run.stderr.contains("left out 1988/r.txt: ") and run.stderr.contains("same name")
   })
 }
 
