@@ -4,6 +4,7 @@ import cli
 import file_details
 import io
 import unix { Metadata }
+import ./destination { Destination, path_below }
 import ./reports { Report, Unlisted }
 import ./tags
 
@@ -269,28 +270,14 @@ pub fn Copies.protect_unchanged(edit self, inputs: [io.Stat]) {
 pub fn Copies.protect_unlisted(edit self, folder: Unlisted) { @unlisted.add(id_of(folder.stat)) }
 
 // A folder above the output folder doesn't count, since a search from there passes that over.
-fn Copies.is_in_unlisted_folder(self, name: Str) -> Bool {
+fn Copies.is_in_unlisted_folder(self, destination: Destination) -> Bool {
   if @unlisted.is_empty() { return false }
 
-  var below = @without_links(name)
-  while below.cut_last('/') is (above, some(_)) {
-    if @is_unlisted(@path_of(above)) { return true }
-    below = above
+  for folder in destination.enclosing_folders() {
+    if io.stat(folder) is some(stat) and @unlisted.has(id_of(stat)) { return true }
   }
 
-  @is_unlisted(@folder)
-}
-
-// A real path may be too long, so it's used only from the root, where the other way is refused.
-fn Copies.without_links(self, name: Str) -> Text {
-  file_details.resolve_inside_text(@folder, name, :follow) catch failure {
-    if io.real_path(@folder) != "/" { fail failure }
-    io.real_path(@path_of(name)).trim_prefix("/")
-  }
-}
-
-fn Copies.is_unlisted(self, folder: Path) -> Bool {
-  io.stat(folder) is some(stat) and @unlisted.has(id_of(stat))
+  false
 }
 
 // Returns false if the name is taken, even by a file that another run has just made.
@@ -327,22 +314,17 @@ fn Copies.check_file(self, file: io.Stat) {
   }
 }
 
-// Returns what's at the path, unless that's a protected file.
-fn Copies.stat_unprotected(self, path: Path, name: Str) -> io.Stat? {
-  claim if succeeds {
-    last occupant(checked) returned found and checked == path and result == found
-  }
+// Fails if the file that's at the destination is protected. The most exact reason comes first.
+fn Copies.check(self, destination: Destination, file: io.Stat) {
+  claim if succeeds { @allows(destination.path, file) }
 
-  claim if succeeds and result is some(file) { @allows(path, file) }
-
-  is_unlisted: Bool? = @is_in_unlisted_folder(name) catch _ { none }
-  file = try occupant(path)
   if @inputs.has(file) { fail WouldReplace.an_input }
-  @check_place(path)
+  @check_place(destination.path)
   @check_file(file)
-  if @protects_all or is_unlisted is none { fail WouldReplace.an_unknown_file }
-  if is_unlisted == true { fail WouldReplace.an_unlisted_file }
-  file
+  if @protects_all { fail WouldReplace.an_unknown_file }
+
+  is_unlisted = @is_in_unlisted_folder(destination) catch _ { fail WouldReplace.an_unknown_file }
+  if is_unlisted { fail WouldReplace.an_unlisted_file }
 }
 
 fn has_copy_of(path: Path, report: [u8]) -> Bool {
@@ -350,15 +332,22 @@ fn has_copy_of(path: Path, report: [u8]) -> Bool {
   tags.remove(existing) == report
 }
 
-fn Copies.path_of(self, name: Str) -> Path {
-  @folder.inside(name) else fail io.error(@folder, :invalid)
+// Fails unless what's at the destination may be replaced by a copy of this report.
+fn Copies.check_occupant(self, destination: Destination, report: [u8]) {
+  path = destination.path
+  if occupant(path) is some(file) {
+    @check(destination, file)
+    if not @replaces_others and not has_copy_of(path, report) { fail WouldReplace.another_text }
+  } else if not @replaces_others {
+    fail io.error(path, :changed)  // The name was taken a moment ago.
+  }
 }
 
 fn Copies.make_folders_above(edit self, name: Str) {
   (subfolder, some(_)) = name.cut_last('/') else return
   if @subfolders.has(subfolder) { return }
 
-  io.make_folders(@path_of(subfolder))
+  io.make_folders(path_below(@folder, subfolder))
   @subfolders.add(subfolder)
 }
 
@@ -405,14 +394,11 @@ pub fn Copies.save(edit self, name: Str, report: [u8], contents: [u8]) {
     last file_details.metadata(_, follow) returned some(file) and not follow and file.kind == :file
   }
 
-  path = @path_of(name)
+  destination = Destination(@folder, name)
+  path = destination.path
   @make_folders_above(name)
-  if @replaces_others {
-    _ = @stat_unprotected(path, name)
-    io.save(path, contents)
-  } else if not save_if_free(path, contents) {
-    if @stat_unprotected(path, name) is none { fail io.error(path, :changed) }
-    if not has_copy_of(path, report) { fail WouldReplace.another_text }
+  if @replaces_others or not save_if_free(path, contents) {
+    @check_occupant(destination, report)
     io.save(path, contents)
   }
 
