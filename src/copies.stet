@@ -1,11 +1,11 @@
 // Saves the tagged copies below one folder, without replacing a file that the run or its user
 // needs.
-import cli
 import file_details
 import io
 import unix { Metadata }
 import ./destination { Destination, path_below }
-import ./reports { Report, Unlisted }
+import ./identity { FileId, Seen, Target, id_of, look_up, places_of }
+import ./inputs { Inputs, look_up_input }
 import ./tags
 
 pub type WouldReplace =
@@ -18,76 +18,6 @@ pub type WouldReplace =
   | an_unreadable_file(io.Error)
 
 type Protected = WouldReplace where it is :an_input | :another_copy
-
-// Links and letter case give one file many names, but it has one device and inode. Once it's
-// replaced, as by another run, the new file has another inode, and the disk reuses the old one.
-type FileId = (Int, Int)
-
-fn id_of(file: io.Stat) -> FileId { (file.device, file.inode) }
-
-// A file that was seen at a path.
-data Seen { path: Path, stat: io.Stat }
-
-// `file` has the inode that was seen. It's the same file if the path still leads to it, or if it
-// was moved from there, which keeps its size and time.
-fn Seen.is_still(self, file: io.Stat) -> Bool {
-  claim before io.stat(path) { path == @path }
-  claim if succeeds {
-    last io.stat returned found
-      and result
-        == if found is some(now) {
-          (now.device, now.inode) == (file.device, file.inode)
-        } else {
-          @stat == file
-        }
-  }
-
-  if io.stat(@path) is some(now) { id_of(now) == id_of(file) } else { @stat == file }
-}
-
-// What a path is called, whichever file is there. Its real path may be too long to be had.
-fn places_of(path: Path) -> List<Text> {
-  claim result.has(path.display())
-
-  [path.display(), io.real_path(path) catch _ { return [path.display()] }]
-}
-
-// Where a path leads. It's unknown if the disk wouldn't say, and then it might lead to any file.
-type Target = file(Seen) | nothing | unknown
-
-// If the path can't be looked up, a listing may still have said which file it is.
-fn look_up(path: Path, listed: io.Stat? = none) -> Target {
-  claim io.stat(path) called
-  claim every io.stat(_) returned found {
-    result == if found is some(stat) { :file(Seen { path, stat }) } else { :nothing }
-  }
-
-  claim every io.stat(_) failed _ {
-    result == if listed is some(stat) { :file(Seen { path, stat }) } else { :unknown }
-  }
-
-  found = io.stat(path) catch _ { listed else return :unknown }
-  if found is some(stat) { :file(Seen { path, stat }) } else { :nothing }
-}
-
-// Claims name this to tell an input from a new copy.
-fn look_up_input(path: Path, listed: io.Stat? = none) -> Target { look_up(path, listed) }
-
-// Says which files these are now, since they may be moved while folders are listed or spellings are
-// read.
-pub fn look_up_inputs(files: [cli.File]) -> List<io.Stat> {
-  claim every file in files { look_up_input(file.path()) called }
-  claim every look_up_input(_) returned target {
-    if target is :file(input) { result.has(input.stat) }
-  }
-
-  var inputs = List<io.Stat>()
-  for file in files {
-    if look_up_input(file.path()) is :file(input) { inputs.push(input.stat) }
-  }
-
-  inputs
-}
 
 fn stat_of(file: Metadata) -> io.Stat {
   Metadata { kind, size, modified, device, inode, .. } = file
@@ -123,7 +53,7 @@ pub type Copies {
   places: Map<Text, Protected> = Map(),
   // An input keeps its size and time under any name. New copies can't be known that way, since
   // another run may give one's inode to a copy of the same size, within a tick of the disk's clock.
-  pub readonly inputs: Set<io.Stat> = Set(),
+  pub readonly unchanged_inputs: Set<io.Stat> = Set(),
   protects_all: Bool = false,
   unlisted: Set<FileId> = Set(),  // folders whose files may be inputs
 }
@@ -145,13 +75,13 @@ spec fn Copies.protects(self, target: Target) -> Bool {
 pub spec fn Copies.protects_each_target(self) -> Bool {
   (every look_up(_) returned target { @protects(target) })
     and every look_up_input(_) returned target {
-      if target is :file(input) { @inputs.has(input.stat) }
+      if target is :file(input) { @unchanged_inputs.has(input.stat) }
     }
 }
 
 pub spec fn Copies.protects_as_much_as(self, earlier: Copies) -> Bool {
   @replaces_others == earlier.replaces_others
-    and (every input in earlier.inputs { @inputs.has(input) })
+    and (every input in earlier.unchanged_inputs { @unchanged_inputs.has(input) })
     and every target: Target { @protects(target) or not earlier.protects(target) }
 }
 
@@ -167,7 +97,7 @@ spec fn is_apart_from(target: Target, path: Path, file: io.Stat) -> Bool {
 }
 
 spec fn Copies.allows(self, path: Path, file: io.Stat) -> Bool {
-  not @inputs.has(file) and every target: Target {
+  not @unchanged_inputs.has(file) and every target: Target {
     if @protects(target) { is_apart_from(target, path, file) }
   }
 }
@@ -181,16 +111,16 @@ pub spec fn is_safe_to_save(path: Path) -> Bool {
     }
 }
 
-// The disk has just said that what's at the path isn't this input, unchanged. That takes no account
-// of the input's own path, or of what's there now.
-pub spec fn spares(path: Path, input: io.Stat) -> Bool {
-  last occupant(checked) returned found and checked == path and found != input
-}
-
-pub spec fn replaces_no_unchanged_input(path: Path) -> Bool {
-  every look_up_input(_) returned target {
-    if target is :file(input) { spares(path, input.stat) }
-  }
+// The disk has just said that the path is free, or has no input as the run first saw it or later
+// looked it up. That takes no account of the input's own path, or of what's there now.
+pub spec fn replaces_no_unchanged_input(path: Path, inputs: Inputs) -> Bool {
+  last occupant(checked) returned found
+    and checked == path
+    and if found is some(file) {
+      not inputs.first_saw(file) and every look_up_input(_) returned target {
+        if target is :file(input) { input.stat != file }
+      }
+    }
 }
 
 // The file that has just been read from this path differs from the new contents only in its tags.
@@ -214,7 +144,7 @@ spec fn Copies.found_unlisted_folder(self) -> Bool {
 // The copy's place is protected, or the disk has just shown that its file is, or wouldn't say.
 spec fn Copies.found_protected_file(self) -> Bool {
   @protects_all
-    or (last occupant returned some(file) and @inputs.has(file))
+    or (last occupant returned some(file) and @unchanged_inputs.has(file))
     or (last places_of returned places and any place in places { @places.has(place) })
     or Seen.is_still returned true
     or Seen.is_still failed _
@@ -235,39 +165,37 @@ fn Copies.protect(edit self, target: Target, reason: Protected) {
 
 fn Copies.protect_input(edit self, path: Path, listed: io.Stat? = none) {
   target = look_up_input(path, listed)
-  if target is :file(input) { @inputs.add(input.stat) }
+  if target is :file(input) { @unchanged_inputs.add(input.stat) }
   @protect(target, :an_input)
 }
 
-pub fn Copies.open(folder: Path, inputs: [Path], replaces_others: Bool = false) -> Copies {
+// The inputs are looked up once the folder is made, since a path to one may lead through it.
+pub fn Copies.open(folder: Path, inputs: Inputs, replaces_others: Bool = false) -> Copies {
   claim if succeeds {
     result.protects_each_target() and result.replaces_others == replaces_others
   }
 
+  claim if succeeds { inputs.are_looked_up() }
   claim if succeeds {
-    every input in inputs { look_up_input(input) called }
+    every file: io.Stat {
+      if inputs.first_saw(file) { result.unchanged_inputs.has(file) }
+    }
   }
 
   io.make_folders(folder)
   var copies = Copies { folder, replaces_others }
-  for input in inputs { copies.protect_input(input) }
+  for path in inputs.spellings { copies.protect_input(path) }
+  for report in inputs.found.reports {
+    invariant copies.protects_each_target()
+
+    copies.protect_input(report.path, report.listed)
+  }
+
+  copies.unchanged_inputs.extend(inputs.at_start)
+  copies.unchanged_inputs.extend(inputs.found.reports.filter_map(report => report.listed))
+  copies.unlisted = Set.of(inputs.found.unlisted().map(unlisted => id_of(unlisted.stat)))
   copies
 }
-
-pub fn Copies.protect_report(edit self, report: Report) {
-  @protect_input(report.path, report.listed)
-}
-
-// These were inputs when they were first seen, though their paths may lead to other files by now.
-pub fn Copies.protect_unchanged(edit self, inputs: [io.Stat]) {
-  claim @protects_as_much_as(old self) and every input in inputs { @inputs.has(input) }
-
-  @inputs.extend(inputs)
-}
-
-// Nobody knows which reports are in a folder that couldn't be listed, so none of its files is
-// replaced.
-pub fn Copies.protect_unlisted(edit self, folder: Unlisted) { @unlisted.add(id_of(folder.stat)) }
 
 // A folder above the output folder doesn't count, since a search from there passes that over.
 fn Copies.is_in_unlisted_folder(self, destination: Destination) -> Bool {
@@ -318,7 +246,7 @@ fn Copies.check_file(self, file: io.Stat) {
 fn Copies.check(self, destination: Destination, file: io.Stat) {
   claim if succeeds { @allows(destination.path, file) }
 
-  if @inputs.has(file) { fail WouldReplace.an_input }
+  if @unchanged_inputs.has(file) { fail WouldReplace.an_input }
   @check_place(destination.path)
   @check_file(file)
   if @protects_all { fail WouldReplace.an_unknown_file }

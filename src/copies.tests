@@ -1,5 +1,11 @@
 import system { FakeDisk }
 import server/scenarios { check_all_or_nothing, check_concurrent }
+import ./reports { Found, Unlisted }
+
+// Opens the output folder of a run that has these inputs.
+fn open_with(folder: Path, paths: [Path], replaces_others: Bool = false) -> Copies {
+  Copies.open(folder, Inputs { spellings: paths }, replaces_others)
+}
 
 // Saves the copy of a report that has no symbols.
 fn Copies.save_text(edit self, name: Str, text: Str) { @save(name, text, text) }
@@ -7,7 +13,7 @@ fn Copies.save_text(edit self, name: Str, text: Str) { @save(name, text, text) }
 // This stands in for main, which would build its searcher again for every fault that's tried.
 fn save_one_copy() -> u8 {
   [flag, report] = Env.args() else return 2
-  var copies = Copies.open("out", ["a.txt"], flag == "--replace") catch _ { return 1 }
+  var copies = open_with("out", ["a.txt"], flag == "--replace") catch _ { return 1 }
   copies.save("a.txt", report, "<sg new>{report}") catch _ { return 1 }
   0
 }
@@ -28,7 +34,7 @@ test "of two runs at once, neither replaces the other's copy of another report" 
 
 fn save_in_subfolder() -> u8 {
   [name] = Env.args() else return 2
-  var copies = Copies.open("out", []) catch _ { return 1 }
+  var copies = open_with("out", []) catch _ { return 1 }
   copies.save_text("1987/spring/{name}", name) catch _ { return 1 }
   0
 }
@@ -54,7 +60,7 @@ test "a file is replaced just if it's the report with tags" (had: List<Piece>, o
   report = each(copy untagged, copy existing, concat([text_of(other)]), untagged + ['\n'])
   contents = tags.add(report, [])
   Fs.files["out/a.txt"] = existing
-  var copies = Copies.open("out", [])
+  var copies = open_with("out", [])
   if report == untagged {
     copies.save("a.txt", report, contents)
     expect Fs.files.get("out/a.txt") == contents
@@ -75,7 +81,7 @@ test "whichever call fails, no input, saved copy or other text is replaced"
   Fs.failing_calls = [good_calls]
 
   replaces_others = each(false, true)
-  var copies = Copies.open("out", ["a.txt", "1987/a.txt", "out/b.txt"], replaces_others) catch _ {
+  var copies = open_with("out", ["a.txt", "1987/a.txt", "out/b.txt"], replaces_others) catch _ {
     return
   }
 
@@ -103,7 +109,7 @@ test "whichever call fails, no input, saved copy or other text is replaced"
 test "after an input's look-up fails, new copies are saved but no file is replaced"
     with Fs, Disk, FileInfo, FileControl = FakeDisk.new() {
   Fs.files["out/old.txt"] = copy "an old copy".bytes
-  var copies = Copies.open("out", [], each(false, true))
+  var copies = open_with("out", [], each(false, true))
   Fs.failing_calls = [0]
   copies.protect(look_up("a.txt"), :an_input)
 
@@ -114,7 +120,7 @@ test "after an input's look-up fails, new copies are saved but no file is replac
 test "an input that's missing doesn't stop an old copy from being replaced"
     with Fs, Disk, FileInfo, FileControl = FakeDisk.new() {
   Fs.files["out/a.txt"] = copy "<sg old>a new copy".bytes
-  var copies = Copies.open("out", ["gone.txt"], each(false, true))
+  var copies = open_with("out", ["gone.txt"], each(false, true))
   expect copies.save_text("a.txt", "a new copy") succeeds
 }
 
@@ -122,7 +128,7 @@ test "an input that's out of reach could be any file, so none is replaced"
     with Fs, Disk, FileInfo, FileControl = FakeDisk.new() {
   for name in ["secret.txt", "out/a.txt"] { Fs.files[name] = [] }
   Fs.denied = ["secret.txt"]
-  var copies = Copies.open("out", ["secret.txt"], each(false, true))
+  var copies = open_with("out", ["secret.txt"], each(false, true))
   expect copies.save_text("a.txt", "a new copy") fails WouldReplace.an_unknown_file
   expect copies.save_text("new.txt", "a new copy") succeeds
 }
@@ -130,7 +136,7 @@ test "an input that's out of reach could be any file, so none is replaced"
 test "a file that can't be read stays, even if it's a copy of the report"
     with Fs, Disk, FileInfo, FileControl = FakeDisk.new() {
   Fs.files["out/a.txt"] = copy "<sg old>P1".bytes
-  var copies = Copies.open("out", [])
+  var copies = open_with("out", [])
   file_details.chmod("out/a.txt", 0o200)
   expect copies.save_text("a.txt", "P1") fails WouldReplace.an_unreadable_file(_)
 
@@ -144,25 +150,26 @@ test "on a disk that ignores case, a name in capitals is the same file"
     with Fs, Disk, FileInfo, FileControl = FakeDisk.new() {
   Fs.ignores_case = true
   Fs.files["out/b.txt"] = []
-  var copies = Copies.open("out", ["out/b.txt"], each(false, true))
+  var copies = open_with("out", ["out/b.txt"], each(false, true))
   copies.save_text("a.txt", "a copy")
   if each(false, true) { io.save("out/a.txt", "a copy") }  // Another run replaces it.
   expect copies.save_text("A.TXT", "a copy") fails WouldReplace.another_copy
   expect copies.save_text("B.TXT", "a copy") fails WouldReplace.an_input
 }
 
-fn Copies.cannot_list(edit self, folder: Path) {
-  stat = io.stat(folder) else panic("the folder is missing")
-  @protect_unlisted(Unlisted { stat, name: "{folder}", failure: io.error(folder, :denied) })
+// Opens the output folder of a run that couldn't list this folder of reports.
+fn open_with_unlisted(folder: Path, unlisted: Path, replaces_others: Bool) -> Copies {
+  stat = io.stat(unlisted) else panic("the folder is missing")
+  problem = Unlisted { stat, name: "{unlisted}", failure: io.error(unlisted, :denied) }
+  Copies.open(folder, Inputs { found: Found { problems: [:unlisted(problem)] } }, replaces_others)
 }
 
 test "a file stays just if it's below a folder that can't be listed, whichever link leads to it"
     with Fs, Disk, FileInfo, FileControl = FakeDisk.new() {
   for name in ["out/a/b/r.txt", "out/c/r.txt"] { Fs.files[name] = copy "P1".bytes }
   file_details.make_symlink("a/b", "out/link")
-  var copies = Copies.open("out", [], each(false, true))
   unlisted = each(".", "out", "out/a", "out/a/b", "out/c")
-  copies.cannot_list(system.any_path(unlisted))
+  var copies = open_with_unlisted("out", system.any_path(unlisted), each(false, true))
 
   name = each("a/b/r.txt", "link/r.txt")
   if unlisted is "." | "out/c" {
@@ -175,8 +182,7 @@ test "a file stays just if it's below a folder that can't be listed, whichever l
 test "the same goes if the output folder is the root"
     with Fs, Disk, FileInfo, FileControl = FakeDisk.new() {
   for name in ["a/r.txt", "c/r.txt"] { Fs.files[name] = copy "P1".bytes }
-  var copies = Copies.open("/", [], each(false, true))
-  copies.cannot_list("a")
+  var copies = open_with_unlisted("/", "a", each(false, true))
   expect copies.save_text("here/a/r.txt", "P1") fails WouldReplace.an_unlisted_file
   expect copies.save_text("here/c/r.txt", "P1") succeeds
 }
@@ -219,7 +225,7 @@ test "whatever is replaced meanwhile, a copy is refused just where an input or a
   for place in Place.all { Fs.files[place.path] = copy "P1".bytes }
   Fs.files["in.txt"] = copy "a report that's longer".bytes
   file_details.make_symlink(".", "out/here")
-  var copies = Copies.open("out", ["out/in.txt", "in.txt"], each(false, true))
+  var copies = open_with("out", ["out/in.txt", "in.txt"], each(false, true))
 
   var neighbor = Neighbor {}, saved = List<Place>()
   for step in steps.first_items(12) {
@@ -246,7 +252,7 @@ test "whatever is replaced meanwhile, a copy is refused just where an input or a
 test "an input that's moved to a copy's place during the run stays"
     with Fs, Disk, FileInfo, FileControl = FakeDisk.new() {
   Fs.files["in.txt"] = copy "P1".bytes
-  var copies = Copies.open("out", ["in.txt"], each(false, true))
+  var copies = open_with("out", ["in.txt"], each(false, true))
   io.rename("in.txt", "out/a.txt")
   if each(false, true) { io.save("in.txt", "a new report") }
   expect copies.save_text("a.txt", "P1") fails WouldReplace.an_input
@@ -255,7 +261,7 @@ test "an input that's moved to a copy's place during the run stays"
 test "a file isn't taken for a new copy or an input whose inode and size it has got"
     with Fs, Disk, FileInfo, FileControl = FakeDisk.new() {
   for name in ["in.txt", "out/b.txt"] { Fs.files[name] = copy "P1".bytes }
-  var copies = Copies.open("out", ["in.txt"], each(false, true))
+  var copies = open_with("out", ["in.txt"], each(false, true))
   copies.save_text("a.txt", "P1")
 
   // Two copies may be saved within one tick of the disk's clock, but an input is older.
@@ -279,7 +285,7 @@ test "however files are moved and linked, a copy is refused just where an input 
   shuffles: List<Shuffle>,
 ) with Fs, Disk, FileInfo, FileControl = FakeDisk.new() {
   for place in Place.all { Fs.files[place.path] = copy "P1".bytes }
-  var copies = Copies.open("out", ["out/in.txt", "in.txt"], each(false, true))
+  var copies = open_with("out", ["out/in.txt", "in.txt"], each(false, true))
 
   var inputs: List<Place> = [:input_inside, :input_outside]
 
@@ -321,7 +327,7 @@ test "however files are moved and linked, a copy is refused just where an input 
 }
 
 fn save_each() -> u8 {
-  var copies = Copies.open("out", [], true) catch _ { return 2 }
+  var copies = open_with("out", [], true) catch _ { return 2 }
   var refused: u8 = 0
   for name in Env.args() {
     copies.save_text(name, name) catch _ { refused += 1 }

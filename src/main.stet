@@ -7,7 +7,9 @@ import system
 import ./catalog { BadLine, Catalog, Problem }
 import ./copies { Copies, WouldReplace }
 import ./encodings
-import ./reports { FolderProblem, Report, Unlisted }
+import ./identity
+import ./inputs { Inputs, look_up_input }
+import ./reports { FolderProblem, Report }
 import ./samples { Wording }
 import ./search { Finder }
 import ./settings
@@ -51,7 +53,7 @@ SamplesOptions is cli.Cli {
 
 // Only `tag` changes files, and it runs once.
 claim never uses files except [files.read, tag]
-claim before tag(_, _, _, _) { tag never called }
+claim before tag(_, _) { tag never called }
 
 data BadSpellings { file: cli.File, line_number: Int, problem: Problem }
 
@@ -163,39 +165,22 @@ spec fn table_so_far() -> [u8] {
   summary.header.bytes + tag_report.calls.flat_map(call => call.result?.bytes else [])
 }
 
-// A report that fails doesn't stop the others. `at_start` has the files on the command line, as
-// they were when the run began.
-fn tag(reports: [Report], unlisted: [Unlisted], at_start: [io.Stat], options: TagOptions) -> u8 {
+// A report that fails doesn't stop the others.
+fn tag(inputs: Inputs, options: TagOptions) -> u8 {
+  spec reports = inputs.found.reports
   claim never uses files except [files.read, io.make_folders, io.save, io.save_new]
 
   // No input is replaced, and nor is a copy that this run has saved.
   // - It believes the disk's answers, so another program could still move a file in between.
   claim before io.save(path, _, _) { copies.is_safe_to_save(path) }
-  claim before io.save(path, _, _) { copies.replaces_no_unchanged_input(path) }
-  claim before io.save(path, _, _) {
-    every input in at_start { copies.spares(path, input) }
-  }
-
-  claim before io.save(path, _, _) {
-    every report in reports {
-      if report.listed is some(input) { copies.spares(path, input) }
-    }
+  claim before io.save(path, _, _) { copies.replaces_no_unchanged_input(path, inputs) }
+  claim before io.save(_, _, _) { inputs.are_looked_up() }
+  claim before io.save(_, _, _) {
+    after io.save(saved, _, _) returned _ { identity.look_up(saved) called }
   }
 
   claim before io.save(_, _, _) {
-    every report in reports { copies.look_up_input(report.path) called }
-  }
-
-  claim before io.save(_, _, _) {
-    every file in options.spellings { copies.look_up_input(file.path()) called }
-  }
-
-  claim before io.save(_, _, _) {
-    after io.save(saved, _, _) returned _ { copies.look_up(saved) called }
-  }
-
-  claim before io.save(_, _, _) {
-    after io.save_new(saved, _, _) returned _ { copies.look_up(saved) called }
+    after io.save_new(saved, _, _) returned _ { identity.look_up(saved) called }
   }
 
   // Without --replace, a file that's already there changes only in its tags.
@@ -222,31 +207,16 @@ fn tag(reports: [Report], unlisted: [Unlisted], at_start: [io.Stat], options: Ta
   claim if succeeds { result <= 1 }
 
   finder = Finder.of(load_catalog(options.spellings).meanings)
-  spellings = options.spellings.map(file => file.path())
-  var output = Copies.open(options.out.path(), spellings, options.replace)
-  prove every i, file in options.spellings { spellings[i] == file.path() }
-  prove every file in options.spellings { copies.look_up_input(file.path()) called }
-  for done, report in reports {
-    invariant every i in 0..done { copies.look_up_input(reports[i].path) called }
-    invariant output.protects_each_target()
-
-    output.protect_report(report)
-  }
-
-  output.protect_unchanged(at_start + reports.filter_map(report => report.listed))
-  for folder in unlisted { output.protect_unlisted(folder) }
-
+  var output = Copies.open(options.out.path(), inputs, options.replace)
   var exit_code: u8 = 0
   var csv_table: Text = summary.header
-  for report in reports {
+  for report in inputs.found.reports {
     invariant output.protects_each_target() and output.replaces_others == options.replace
-    invariant every input in at_start { output.inputs.has(input) }
-    invariant every input in reports {
-      if input.listed is some(file) { output.inputs.has(file) }
+    invariant inputs.are_looked_up() and every file: io.Stat {
+      if inputs.first_saw(file) { output.unchanged_inputs.has(file) }
     }
 
     invariant csv_table.bytes == table_so_far()
-    invariant every input in reports { copies.look_up_input(input.path) called }
 
     lines = tag_report(report, finder, edit output) catch e {
       reason: LogLine = match e {
@@ -373,18 +343,15 @@ fn run(command: Command) -> u8 {
   claim before reports.find(_, _) {
     tag never called
       and if command is :tag(given, options) {
-        every file in given + options.spellings { copies.look_up_input(file.path()) called }
+        every file in given + options.spellings { look_up_input(file.path()) called }
       }
   }
 
-  claim before tag(_, _, at_start, _) {
-    every copies.look_up_input(_) returned target {
-      if target is :file(input) { at_start.has(input.stat) }
-    }
-  }
-
-  claim before tag(given, unlisted, _, _) {
-    last reports.find returned found and given == found.reports and unlisted == found.unlisted()
+  claim before tag(inputs, options) {
+    inputs.has_each_looked_up()
+      and inputs.spellings == options.spellings.map(file => file.path())
+      and last reports.find returned found
+      and inputs.found == found
   }
 
   claim before list_samples(given, _) {
@@ -395,9 +362,8 @@ fn run(command: Command) -> u8 {
 
   match command {
     :tag(arguments, options) => {
-      at_start = copies.look_up_inputs(arguments + options.spellings)
-      found = reports.find(arguments, options.out.path())
-      return max(warn_of(found.problems), tag(found.reports, found.unlisted(), at_start, options))
+      inputs = Inputs.find(arguments, options.spellings, options.out.path())
+      return max(warn_of(inputs.found.problems), tag(inputs, options))
     }
     :samples(arguments, options) => {
       found = reports.find(arguments)
