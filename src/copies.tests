@@ -111,7 +111,7 @@ test "after an input's look-up fails, new copies are saved but no file is replac
   Fs.files["out/old.txt"] = copy "an old copy".bytes
   var copies = open_with("out", [], each(false, true))
   Fs.failing_calls = [0]
-  copies.protect(look_up("a.txt"), :an_input)
+  copies.protection = Protection.of(Inputs { spellings: ["a.txt"] })
 
   expect copies.save_text("old.txt", "a new copy") fails WouldReplace.an_unknown_file
   expect copies.save_text("new.txt", "a new copy") succeeds

@@ -5,10 +5,11 @@ import cli
 import io
 import system
 import ./catalog { BadLine, Catalog, Problem }
-import ./copies { Copies, WouldReplace }
+import ./copies { Copies }
 import ./encodings
 import ./identity
 import ./inputs { Inputs, look_up_input }
+import ./protection { WouldReplace }
 import ./reports { FolderProblem, Report }
 import ./samples { Wording }
 import ./search { Finder }
@@ -134,7 +135,7 @@ fn tag_report(report: Report, finder: Finder, edit output: Copies) -> Text {
   }
 
   claim succeeds == Copies.save returned _
-  claim output.protects_each_target() and output.protects_as_much_as(old output)
+  claim output.stays_protected_since(old output)
 
   text = read_report(report)
   mentions = finder.mentions(text)
@@ -172,8 +173,8 @@ fn tag(inputs: Inputs, options: TagOptions) -> u8 {
 
   // No input is replaced, and nor is a copy that this run has saved.
   // - It believes the disk's answers, so another program could still move a file in between.
-  claim before io.save(path, _, _) { copies.is_safe_to_save(path) }
-  claim before io.save(path, _, _) { copies.replaces_no_unchanged_input(path, inputs) }
+  claim before io.save(path, _, _) { copies.avoids_paths_and_inodes_in_use(path) }
+  claim before io.save(path, _, _) { copies.avoids_moved_inputs(path, inputs) }
   claim before io.save(_, _, _) { inputs.are_looked_up() }
   claim before io.save(_, _, _) {
     after io.save(saved, _, _) returned _ { identity.look_up(saved) called }
@@ -211,11 +212,8 @@ fn tag(inputs: Inputs, options: TagOptions) -> u8 {
   var exit_code: u8 = 0
   var csv_table: Text = summary.header
   for report in inputs.found.reports {
-    invariant output.protects_each_target() and output.replaces_others == options.replace
-    invariant inputs.are_looked_up() and every file: io.Stat {
-      if inputs.first_saw(file) { output.unchanged_inputs.has(file) }
-    }
-
+    invariant output.protection.covers_each_look_up() and output.replaces_others == options.replace
+    invariant inputs.are_looked_up() and output.protection.covers_first_sight(inputs)
     invariant csv_table.bytes == table_so_far()
 
     lines = tag_report(report, finder, edit output) catch e {
