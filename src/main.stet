@@ -4,7 +4,6 @@
 import cli
 import io
 import system
-import ./catalog { BadLine, Catalog, Problem }
 import ./copies { Copies }
 import ./encodings
 import ./identity
@@ -14,9 +13,9 @@ import ./reports { FolderProblem, Report }
 import ./samples { Wording }
 import ./search { Finder }
 import ./settings
-import ./spellings_file { Line }
 import ./summary
 import ./tags
+import ./user_spellings { BadSpellings, load_catalog }
 
 // Tags the Hermann–Mauguin space group symbols in plain-text reports.
 // A folder stands for the .txt files in it, at any depth.
@@ -55,47 +54,6 @@ SamplesOptions is cli.Cli {
 // Only `tag` changes files, and it runs once.
 claim never uses files except [files.read, tag]
 claim before tag(_, _) { tag never called }
-
-data BadSpellings { file: cli.File, line_number: Int, problem: Problem }
-
-fn read_spellings(file: cli.File) -> List<Line> {
-  claim before io.reader(path) { path == file.path() }
-  claim if succeeds {
-    last io.Reader.read_all returned bytes and result == spellings_file.parse(bytes)
-  }
-
-  spellings_file.parse(io.reader(file.path()).read_all())
-}
-
-fn load_catalog(files: [cli.File]) -> Catalog {
-  // The lines of every file are added to the built-in spellings, in the order given.
-  claim before read_spellings(file) { files.get(read_spellings.calls.size) == file }
-  claim before Catalog.add_lines(known, lines) {
-    identical(known, catalog.built_in())
-      and read_spellings.calls.size == files.size
-      and lines == read_spellings.calls.flat_map(call => call.result else [])
-  }
-
-  claim if succeeds {
-    any Catalog.add_lines(known, _) returned _ { identical(result, known) }
-  }
-
-  var parsed = List<List<Line>>()
-  for file in files {
-    invariant parsed.flat_map(lines => lines)
-      == read_spellings.calls.flat_map(call => call.result else [])
-
-    parsed.push(read_spellings(file))
-  }
-
-  var known = catalog.built_in()
-  known.add_lines(parsed.flat_map(lines => lines)) catch BadLine { number, problem } {
-    (index, line_number) = spellings_file.locate(parsed, number)
-    fail BadSpellings { file: files[index], line_number, problem }
-  }
-
-  known
-}
 
 // In a file's name, a byte that isn't UTF-8 comes as a private-use character, which nobody can
 // read.
