@@ -4,12 +4,13 @@
 import cli
 import io
 import system
+import ./batch { LeftOut, Table, read_report, shown_name, warn_of }
 import ./copies { Copies }
 import ./encodings
 import ./identity
 import ./inputs { Inputs, look_up_input }
 import ./protection { WouldReplace }
-import ./reports { FolderProblem, Report }
+import ./reports { Report }
 import ./samples { Wording }
 import ./search { Finder }
 import ./settings
@@ -55,27 +56,6 @@ SamplesOptions is cli.Cli {
 claim never uses files except [files.read, tag]
 claim before tag(_, _) { tag never called }
 
-// In a file's name, a byte that isn't UTF-8 comes as a private-use character, which nobody can
-// read.
-fn shown_name(report: Report) -> Text { encodings.decode(system.raw_name_bytes(report.name)) }
-
-fn read_report(report: Report) -> List<u8> {
-  text = io.reader(report.path).read_all()
-  if encodings.looks_like_utf_16(text) {
-    name = system.unquoted_line(report.name)
-    Log.line("sgtag: {name} looks like UTF-16, so save it as UTF-8 to have its symbols found")
-  }
-
-  text
-}
-
-// Says why the report isn't in the table, and returns the exit code.
-fn leave_out(report: Report, reason: LogLine) -> u8 {
-  claim io.report called
-
-  io.report(1, "sgtag: left out {system.unquoted_line(report.name)}: {reason}")
-}
-
 // Saves the report's copy, and returns its lines of the table.
 fn tag_report(report: Report, finder: Finder, edit output: Copies) -> Text {
   claim before io.reader(path) { path == report.path }
@@ -98,26 +78,32 @@ fn tag_report(report: Report, finder: Finder, edit output: Copies) -> Text {
   text = read_report(report)
   mentions = finder.mentions(text)
   proof tags.removing_undoes_adding(text, mentions)
-  output.save(report.copy_name, text, tags.add(text, mentions))
+  output.save(report.copy_name, text, tags.add(text, mentions)) catch WouldReplace(refusal) {
+    fail LeftOut { reason: explain(refusal) }
+  }
+
   summary.lines(shown_name(report), mentions)
 }
 
 fn explain(refusal: WouldReplace) -> LogLine {
-  file: LogLine = match refusal {
-    :an_input => "an input"
-    :another_copy => "that of a report with the same name"
-    :an_unknown_file => "a file that may be an input or a new copy, since a look-up failed"
-    :an_unlisted_file => "a file in a folder of reports that can't be listed"
-    :not_a_plain_file => return "what has its copy's name is not a plain file"
-    :another_text => "a file that differs in more than its tags"
-    :an_unreadable_file(failure) => "a file that can't be read ({failure})"
+  match refusal {
+    :an_input => never_allowed("an input")
+    :another_copy => never_allowed("that of a report with the same name")
+    :an_unknown_file =>
+      never_allowed("a file that may be an input or a new copy, since a look-up failed")
+    :an_unlisted_file => never_allowed("a file in a folder of reports that can't be listed")
+    :not_a_plain_file => "what has its copy's name is not a plain file"
+    :another_text => needs_replace("a file that differs in more than its tags")
+    :an_unreadable_file(failure) => needs_replace("a file that can't be read ({failure})")
   }
+}
 
-  if refusal is :another_text | :an_unreadable_file(_) {
-    "its copy would replace {file}, which needs --replace"
-  } else {
-    "its copy would replace {file}, which even --replace doesn't allow"
-  }
+fn never_allowed(file: LogLine) -> LogLine {
+  "its copy would replace {file}, which even --replace doesn't allow"
+}
+
+fn needs_replace(file: LogLine) -> LogLine {
+  "its copy would replace {file}, which needs --replace"
 }
 
 spec fn table_so_far() -> [u8] {
@@ -162,38 +148,22 @@ fn tag(inputs: Inputs, options: TagOptions) -> u8 {
   claim if succeeds { (result == 0) == tag_report never failed }
 
   // Each of the others is named in a message.
-  claim after tag_report(report) failed _ { leave_out(report) called }
+  claim after tag_report(report) failed _ { batch.leave_out(report) called }
   claim if succeeds { result <= 1 }
 
   finder = Finder.of(load_catalog(options.spellings).meanings)
   var output = Copies.open(options.out.path(), inputs, options.replace)
-  var exit_code: u8 = 0
-  var csv_table: Text = summary.header
+  var csv_table = Table(summary.header)
   for report in inputs.found.reports {
     invariant output.protection.covers_each_look_up() and output.replaces_others == options.replace
     invariant inputs.are_looked_up() and output.protection.covers_first_sight(inputs)
-    invariant csv_table.bytes == table_so_far()
+    invariant csv_table.text.bytes == table_so_far()
 
-    lines = tag_report(report, finder, edit output) catch e {
-      reason: LogLine = match e {
-        io.Error(failure) => "{failure}"
-        WouldReplace(file) => explain(file)
-      }
-
-      exit_code = leave_out(report, reason)
-      continue
-    }
-
-    csv_table.add(lines)
+    csv_table.add(report, () => tag_report(report, finder, edit output))
   }
 
-  // The table comes last, so that a reader who stops early doesn't stop the copies.
-  io.with_stdout(add => add(csv_table))
-  exit_code
+  csv_table.print()
 }
-
-// Its tags would be read as words, and its rows would repeat its report's.
-data TaggedCopy {}
 
 fn report_samples(report: Report, finder: Finder, wording: Wording) -> Text {
   claim before io.reader(path) { path == report.path }
@@ -204,7 +174,12 @@ fn report_samples(report: Report, finder: Finder, wording: Wording) -> Text {
   }
 
   text = read_report(report)
-  if tags.has_opening_tag(text) { fail TaggedCopy {} }
+
+  // Its tags would be read as words, and its rows would repeat its report's.
+  if tags.has_opening_tag(text) {
+    fail LeftOut { reason: "it looks like a tagged copy, so give the original, or untag it first" }
+  }
+
   samples.lines(shown_name(report), text, finder, wording)
 }
 
@@ -229,31 +204,19 @@ fn list_samples(reports: [Report], options: SamplesOptions) -> u8 {
   claim if succeeds { (result == 0) == report_samples never failed }
 
   // Each of the others is named in a message.
-  claim after report_samples(report) failed _ { leave_out(report) called }
+  claim after report_samples(report) failed _ { batch.leave_out(report) called }
   claim if succeeds { result <= 1 }
 
   finder = Finder.of(load_catalog(options.spellings).meanings)
   wording = Wording.of(options.labels.map(as_in_report), options.cues.map(as_in_report))
-  var exit_code: u8 = 0
-  var csv_table: Text = samples.header
+  var csv_table = Table(samples.header)
   for report in reports {
-    invariant csv_table.bytes == samples_so_far()
+    invariant csv_table.text.bytes == samples_so_far()
 
-    lines = report_samples(report, finder, wording) catch e {
-      reason: LogLine = match e {
-        io.Error(failure) => "{failure}"
-        TaggedCopy(_) => "it looks like a tagged copy, so give the original, or untag it first"
-      }
-
-      exit_code = leave_out(report, reason)
-      continue
-    }
-
-    csv_table.add(lines)
+    csv_table.add(report, () => report_samples(report, finder, wording))
   }
 
-  io.with_stdout(add => add(csv_table))
-  exit_code
+  csv_table.print()
 }
 
 fn untag(file: Path?) {
@@ -263,22 +226,6 @@ fn untag(file: Path?) {
 
   text = io.reader_or_stdin(file).read_all()
   io.with_stdout(add => add(tags.remove(text)))
-}
-
-// Prints a message for each problem, and returns the exit code.
-fn warn_of(problems: [FolderProblem]) -> u8 {
-  claim io.report.calls.size == problems.size
-  claim result == if problems.is_empty() { 0 } else { 1 }
-
-  var exit_code: u8 = 0
-  for problem in problems {
-    exit_code = io.report(1, match problem {
-      :unlisted(folder) => "sgtag: can't list {system.unquoted_line(folder.name)}: {folder.failure}"
-      :no_reports(name) => "sgtag: found no reports in {system.unquoted_line(name)}"
-    })
-  }
-
-  exit_code
 }
 
 // The reports and the problems are those of the arguments, and neither part's exit code is lost.
