@@ -71,3 +71,10 @@ pub fn warn_of(problems: [FolderProblem]) -> u8 {
 
   exit_code
 }
+
+// Each problem with the arguments' folders has had its message, and makes the exit code 1.
+pub spec fn is_all_reported(exit_code: u8) -> Bool {
+  last reports.find returned found
+    and warn_of(found.problems) called
+    and (exit_code == 1 or exit_code == 0 and found.problems.is_empty())
+}

@@ -5,6 +5,8 @@ import system
 import server/scenarios {
   CommandResult, main_host, read_file, read_file_bytes, run_command, write_file,
 }
+import ./samples
+import ./summary
 
 const quartz = "Quartz is P 32 2 1.\r\n"
 const tagged_quartz = "Quartz is <sg group=\"154\" setting=\"443\">P 32 2 1</sg>.\r\n"
