@@ -5,8 +5,6 @@ import system
 import server/scenarios {
   CommandResult, main_host, read_file, read_file_bytes, run_command, write_file,
 }
-import ./samples
-import ./summary
 
 const quartz = "Quartz is P 32 2 1.\r\n"
 const tagged_quartz = "Quartz is <sg group=\"154\" setting=\"443\">P 32 2 1</sg>.\r\n"
@@ -15,6 +13,15 @@ fn with_tool(scene: fn()) {
   files: List<(Str, [u8])> = [("quartz.txt", quartz), ("1987/quartz.txt", "Or P3121?")]
   scenarios.run(main, autostart: false, files: files, scene)
 }
+
+// Returns what `tag` prints, if its table has these rows.
+fn tag_table(rows: [Str]) -> Text { table_of("report,group,symbol,settings,mentions", rows) }
+
+fn samples_table(rows: [Str]) -> Text {
+  table_of("report,sample,group,symbol,settings,lines,check", rows)
+}
+
+fn table_of(header: Str, rows: [Str]) -> Text { "{header}\n" + rows.map(row => "{row}\n").join("") }
 
 test "the spec's spellings are tagged in a copy" with scenarios {
   with_tool(() => {
@@ -33,14 +40,12 @@ test "the table has the groups of each report" with scenarios {
   with_tool(() => {
     write_file("a.txt", "Pnma, once P21/n and then P 21/c")
     write_file("blank.txt", "")
-    expected = """
-      report,group,symbol,settings,mentions
-      a.txt,14,P21/c,81 82,2
-      a.txt,62,Pnma,292,1
-      blank.txt,,,,0
-      1987/quartz.txt,152,P3121,441,1
-
-      """
+    expected = tag_table([
+      "a.txt,14,P21/c,81 82,2",
+      "a.txt,62,Pnma,292,1",
+      "blank.txt,,,,0",
+      "1987/quartz.txt,152,P3121,441,1",
+    ])
     expect run_command("tag a.txt blank.txt 1987/quartz.txt -o out")
       == CommandResult { stdout: expected }
     expect read_file("out/blank.txt") == ""
@@ -75,15 +80,13 @@ test "ordinary words aren't tagged, though older forms and capitals are" with sc
     words = "An A 2mm film of PCBM and PMMA, with Pb and Am, at 10 Pa by 3 PM. PM3 and PCNA too.\n"
     write_file("words.txt", words)
     write_file("old.txt", "PNMA, Cmca, Fm3m and P21/C, but not p21/c.\n")
-    expected = """
-      report,group,symbol,settings,mentions
-      words.txt,,,,0
-      old.txt,14,P21/c,81,1
-      old.txt,62,Pnma,292,1
-      old.txt,64,Cmce,304,1
-      old.txt,225,Fm-3m,523,1
-
-      """
+    expected = tag_table([
+      "words.txt,,,,0",
+      "old.txt,14,P21/c,81,1",
+      "old.txt,62,Pnma,292,1",
+      "old.txt,64,Cmce,304,1",
+      "old.txt,225,Fm-3m,523,1",
+    ])
     expect run_command("tag words.txt old.txt --out out") == CommandResult { stdout: expected }
   })
 }
@@ -92,18 +95,16 @@ test "a symbol with its first part set off is tagged whole" with scenarios {
   with_tool(() => {
     write_file("d.txt", "Space group P 32 21; also P 43 212, P 61 22, P63/m mc and F 41 32.\n")
     write_file("e.txt", "P4(3) 2(1)2, Fd 3m and F d -3m :2. In P1 21 reflections were lost.\n")
-    expected = """
-      report,group,symbol,settings,mentions
-      d.txt,96,P43212,373,1
-      d.txt,154,P3221,443,1
-      d.txt,178,P6122,472,1
-      d.txt,194,P63/mmc,488,1
-      d.txt,210,F4132,506,1
-      e.txt,1,P1,1,1
-      e.txt,96,P43212,373,1
-      e.txt,227,Fd-3m,525? 526,2
-
-      """
+    expected = tag_table([
+      "d.txt,96,P43212,373,1",
+      "d.txt,154,P3221,443,1",
+      "d.txt,178,P6122,472,1",
+      "d.txt,194,P63/mmc,488,1",
+      "d.txt,210,F4132,506,1",
+      "e.txt,1,P1,1,1",
+      "e.txt,96,P43212,373,1",
+      "e.txt,227,Fd-3m,525? 526,2",
+    ])
     expect run_command("tag d.txt e.txt --out out") == CommandResult { stdout: expected }
   })
 }
@@ -115,16 +116,14 @@ test "a slash may have a space on one side, and a screw axis be in TeX or HTML" 
     write_file("slash.txt", slashes)
     screws = `Refined in P2$_1$/c and P2$_{1}$2$_{1}$2$_{1}$, then in P6<sub>3</sub>/ m.`
     write_file("screw.txt", screws)
-    expected = """
-      report,group,symbol,settings,mentions
-      slash.txt,4,P21,6,1
-      slash.txt,14,P21/c,81 82,3
-      slash.txt,194,P63/mmc,488,1
-      screw.txt,14,P21/c,81,1
-      screw.txt,19,P212121,115,1
-      screw.txt,176,P63/m,470,1
-
-      """
+    expected = tag_table([
+      "slash.txt,4,P21,6,1",
+      "slash.txt,14,P21/c,81 82,3",
+      "slash.txt,194,P63/mmc,488,1",
+      "screw.txt,14,P21/c,81,1",
+      "screw.txt,19,P212121,115,1",
+      "screw.txt,176,P63/m,470,1",
+    ])
     expect run_command("tag slash.txt screw.txt --out out") == CommandResult { stdout: expected }
   })
 }
@@ -133,17 +132,15 @@ test "a bar may be a macron on either side of its digit, or any hyphen" with sce
   with_tool(() => {
     report = "P1¯, P ¯1, P4¯21c, R3¯c:H, Pm\u{2011}3m, Fm3¯m and Ia\u{2010}3d, all held at P 1 bar."
     write_file("bar.txt", report)
-    expected = """
-      report,group,symbol,settings,mentions
-      bar.txt,1,P1,1,1
-      bar.txt,2,P-1,2,2
-      bar.txt,114,P-421c,391,1
-      bar.txt,167,R-3c,460,1
-      bar.txt,221,Pm-3m,517,1
-      bar.txt,225,Fm-3m,523,1
-      bar.txt,230,Ia-3d,530,1
-
-      """
+    expected = tag_table([
+      "bar.txt,1,P1,1,1",
+      "bar.txt,2,P-1,2,2",
+      "bar.txt,114,P-421c,391,1",
+      "bar.txt,167,R-3c,460,1",
+      "bar.txt,221,Pm-3m,517,1",
+      "bar.txt,225,Fm-3m,523,1",
+      "bar.txt,230,Ia-3d,530,1",
+    ])
     expect run_command("tag bar.txt --out out") == CommandResult { stdout: expected }
   })
 }
@@ -153,16 +150,14 @@ test "a bar may be a word, after a hyphen, in brackets or in capitals" with scen
     report = "P1-bar, P1(bar), P1BAR, P 1-BAR and P1(BAR).\n"
       + "R3BARM, P 21/A 3BAR, Fd3-barm:2 and P4(bar)2(1)c.\nNot P 1 bar, P1-barium or P1BARE.\n"
     write_file("bars.txt", report)
-    expected = """
-      report,group,symbol,settings,mentions
-      bars.txt,1,P1,1,2
-      bars.txt,2,P-1,2,5
-      bars.txt,114,P-421c,391,1
-      bars.txt,166,R-3m,458?,1
-      bars.txt,205,Pa-3,501,1
-      bars.txt,227,Fd-3m,526,1
-
-      """
+    expected = tag_table([
+      "bars.txt,1,P1,1,2",
+      "bars.txt,2,P-1,2,5",
+      "bars.txt,114,P-421c,391,1",
+      "bars.txt,166,R-3m,458?,1",
+      "bars.txt,205,Pa-3,501,1",
+      "bars.txt,227,Fd-3m,526,1",
+    ])
     expect run_command("tag bars.txt --out out") == CommandResult { stdout: expected }
   })
 }
@@ -172,14 +167,12 @@ test "samples reads a bar that's a word as part of its symbol" with scenarios {
     report = "Sample: A\nspace group P1(bar) (No. 2)\nSample: B\nspace group P1 or P1-bar.\n"
       + "Sample: C\nspace group P 21/A\n3BAR\n"
     write_file("r.txt", report)
-    expected = """
-      report,sample,group,symbol,settings,lines,check
-      r.txt,A,2,P-1,2,2,
-      r.txt,B,1,P1,1,4,several
-      r.txt,B,2,P-1,2,4,several
-      r.txt,C,205,Pa-3,501,6,wrapped
-
-      """
+    expected = samples_table([
+      "r.txt,A,2,P-1,2,2,",
+      "r.txt,B,1,P1,1,4,several",
+      "r.txt,B,2,P-1,2,4,several",
+      "r.txt,C,205,Pa-3,501,6,wrapped",
+    ])
     expect run_command("samples r.txt") == CommandResult { stdout: expected }
   })
 }
@@ -188,8 +181,12 @@ test "a symbol that runs on to the next line is one mention" with scenarios {
   with_tool(() => {
     write_file("a.txt", "The crystals are orthorhombic, space group P 21\n21 21, with Z = 4.\n")
     write_file("e.txt", "P4(3) 2(1)2 and P 31\n21.\n")
-    rows = "a.txt,19,P212121,115,1\ne.txt,96,P43212,373,1\ne.txt,152,P3121,441,1\n"
-    expect run_command("tag a.txt e.txt -o out") == CommandResult { stdout: summary.header + rows }
+    expected = tag_table([
+      "a.txt,19,P212121,115,1",
+      "e.txt,96,P43212,373,1",
+      "e.txt,152,P3121,441,1",
+    ])
+    expect run_command("tag a.txt e.txt -o out") == CommandResult { stdout: expected }
     expect read_file("out/a.txt")
       == "The crystals are orthorhombic, space group "
         + "<sg group=\"19\" setting=\"115\">P 21\n21 21</sg>, with Z = 4.\n"
@@ -201,8 +198,9 @@ test "a wrap may have any line break and indent, and untag gives them back" with
     report = "Form one is P 21/\r\n    c and form two is P \r\n\t21/n. The salt is F m -3\rm,\r\n"
       + "and the spinel is F d\r\n-3 m\r\n:2.\r\n"
     write_file("b.txt", report)
-    rows = "b.txt,14,P21/c,81 82,2\nb.txt,225,Fm-3m,523,1\nb.txt,227,Fd-3m,526,1\n"
-    expect run_command("tag b.txt -o out") == CommandResult { stdout: summary.header + rows }
+    expected =
+      tag_table(["b.txt,14,P21/c,81 82,2", "b.txt,225,Fm-3m,523,1", "b.txt,227,Fd-3m,526,1"])
+    expect run_command("tag b.txt -o out") == CommandResult { stdout: expected }
     expect run_command("untag out/b.txt") == CommandResult { stdout: report }
   })
 }
@@ -211,9 +209,12 @@ test "a wrap doesn't add just one digit to a whole spelling" with scenarios {
   with_tool(() => {
     write_file("list.txt", "2. Space group: P21\n3. Cell: see below\n")
     write_file("end.txt", "Solved in P 21 21\n2. Also tried P 1 21/c\n1.\n")
-    rows = "list.txt,4,P21,6,1\nend.txt,14,P21/c,81,1\nend.txt,18,P21212,112,1\n"
-    expect run_command("tag list.txt end.txt -o out")
-      == CommandResult { stdout: summary.header + rows }
+    expected = tag_table([
+      "list.txt,4,P21,6,1",
+      "end.txt,14,P21/c,81,1",
+      "end.txt,18,P21212,112,1",
+    ])
+    expect run_command("tag list.txt end.txt -o out") == CommandResult { stdout: expected }
   })
 }
 
@@ -222,9 +223,13 @@ test "a blank line or a gap between columns ends a symbol" with scenarios {
     write_file("blank.txt", "Solved in P 21\n \n21 21 were measured.\n")
     write_file("columns.txt", "P 21   21 21\nP 21\t21 21\n")
     write_file("touch.txt", "Solved in P 21\n21 21st time lucky.\n")
-    rows = "blank.txt,4,P21,6,1\ncolumns.txt,4,P21,6,2\ntouch.txt,4,P21,6,1\n"
+    expected = tag_table([
+      "blank.txt,4,P21,6,1",
+      "columns.txt,4,P21,6,2",
+      "touch.txt,4,P21,6,1",
+    ])
     expect run_command("tag blank.txt columns.txt touch.txt -o out")
-      == CommandResult { stdout: summary.header + rows }
+      == CommandResult { stdout: expected }
   })
 }
 
@@ -233,7 +238,7 @@ test "a user's spellings may be wrapped" with scenarios {
     write_file("ours.txt", "H 3 2 = R32:H\nP 21 upon c = P21/c\n")
     write_file("c.txt", "Indexed in H\n  3 2, or in P 21 upon\nc.\n")
     expect run_command("tag c.txt -o out --spellings ours.txt")
-      == CommandResult { stdout: summary.header + "c.txt,14,P21/c,81,1\nc.txt,155,R32,444,1\n" }
+      == CommandResult { stdout: tag_table(["c.txt,14,P21/c,81,1", "c.txt,155,R32,444,1"]) }
   })
 }
 
@@ -252,7 +257,7 @@ test "untag gives back text that only looks like a tag" with scenarios {
     report = "Density <sg 2> in P-1, </sg> and <sg/>, then <sg"
     write_file("own.txt", report)
     expect run_command("tag own.txt --out out")
-      == CommandResult { stdout: summary.header + "own.txt,2,P-1,2,1\n" }
+      == CommandResult { stdout: tag_table(["own.txt,2,P-1,2,1"]) }
     expect run_command("untag out/own.txt") == CommandResult { stdout: report }
   })
 }
@@ -281,7 +286,7 @@ test "a user's spellings are found in a Latin-1 report" with scenarios {
     write_file("ours.txt", "P1¯ = P-1\nP2¹/c = P21/c\n")
     write_file("old.txt", concat(["P1", macron, " or P2", raised_one, "/c"]))
     expect run_command("tag old.txt -o out -s ours.txt")
-      == CommandResult { stdout: summary.header + "old.txt,2,P-1,2,1\nold.txt,14,P21/c,81,1\n" }
+      == CommandResult { stdout: tag_table(["old.txt,2,P-1,2,1", "old.txt,14,P21/c,81,1"]) }
   })
 }
 
@@ -295,9 +300,9 @@ test "a no-break space is a space, in a symbol, around a wrap and in the spellin
       )
     write_file("gaps.txt", report)
     write_file("ours.txt", "H 3 2 = R32:H\nhex~32~=~H~3 2?\n".bytes.replace("~", space))
-    rows = "gaps.txt,4,P21,6,1\ngaps.txt,19,P212121,115,3\ngaps.txt,155,R32,444 444?,2\n"
-    expect run_command("tag gaps.txt -o out -s ours.txt")
-      == CommandResult { stdout: summary.header + rows }
+    expected =
+      tag_table(["gaps.txt,4,P21,6,1", "gaps.txt,19,P212121,115,3", "gaps.txt,155,R32,444 444?,2"])
+    expect run_command("tag gaps.txt -o out -s ours.txt") == CommandResult { stdout: expected }
     expect tags.remove(read_file_bytes("out/gaps.txt") else panic("the copy is missing")) == report
   })
 }
@@ -307,7 +312,7 @@ test "the dash that Windows writes is a bar, and the copy keeps its byte" with s
     symbol = concat(["Pm", [u8(0x96)], "3m"])
     write_file("a.txt", symbol)
     expect run_command("tag a.txt -o out")
-      == CommandResult { stdout: summary.header + "a.txt,221,Pm-3m,517,1\n" }
+      == CommandResult { stdout: tag_table(["a.txt,221,Pm-3m,517,1"]) }
     expect read_file_bytes("out/a.txt")
       == concat([`<sg group="221" setting="517">`, symbol, "</sg>"])
   })
@@ -334,7 +339,7 @@ test "a UTF-16 report is copied, with a warning" with scenarios {
     utf_16: [u8; 6] = [0xff, 0xfe, 'P', 0, '1', 0]
     write_file("a.txt", utf_16)
     expect run_command("tag a.txt -o out") == CommandResult {
-      stdout: summary.header + "a.txt,,,,0\n",
+      stdout: tag_table(["a.txt,,,,0"]),
       stderr: "sgtag: a.txt looks like UTF-16, so save it as UTF-8 to have its symbols found\n",
     }
 
@@ -347,7 +352,7 @@ test "a UTF-16 report with no byte-order mark gets the warning too" with scenari
     utf_16: [u8; 4] = each(['P', 0, '1', 0], [0, 'P', 0, '1'])
     write_file("a.txt", utf_16)
     expect run_command("tag a.txt -o out") == CommandResult {
-      stdout: summary.header + "a.txt,,,,0\n",
+      stdout: tag_table(["a.txt,,,,0"]),
       stderr: "sgtag: a.txt looks like UTF-16, so save it as UTF-8 to have its symbols found\n",
     }
   })
@@ -358,7 +363,7 @@ test "a report that can't be read doesn't stop the others" with scenarios {
     run = run_command("tag gone.txt quartz.txt -o out")
     expect run.exit_code == 1
     expect run.stderr == "sgtag: left out gone.txt: \"gone.txt\": no such file or folder\n"
-    expect run.stdout == summary.header + "quartz.txt,154,P3221,443,1\n"
+    expect run.stdout == tag_table(["quartz.txt,154,P3221,443,1"])
     expect read_file("out/quartz.txt") == tagged_quartz
   })
 }
@@ -380,12 +385,12 @@ test "a copy replaces an original report of its name only with --replace" with s
     run = run_command("tag 1988/a.txt 1988/b.txt --out 1987")
     expect read_file("1987/a.txt") == "The 1987 sample is Pnma.\n"
     expect run.exit_code == 1
-    expect run.stdout == summary.header + "1988/b.txt,15,C2/c,90,1\n"
+    expect run.stdout == tag_table(["1988/b.txt,15,C2/c,90,1"])
     expect run.stderr.contains("left out 1988/a.txt") and run.stderr.contains("--replace")
 
     forced = run_command("tag 1988/a.txt 1987/b.txt --out 1987 --replace")
     expect forced.exit_code == 1 and forced.stderr.contains("input")
-    expect forced.stdout == summary.header + "1988/a.txt,14,P21/c,81,1\n"
+    expect forced.stdout == tag_table(["1988/a.txt,14,P21/c,81,1"])
     expect run_command("untag 1987/a.txt").stdout == "The 1988 sample is P21/c.\n"
   })
 }
@@ -395,7 +400,7 @@ test "a rerun replaces a copy that differs only in its tags" with scenarios {
     write_file("a.txt", "Solved in P21/ c.\n")
     write_file("out/a.txt", "Solved in <sg group=\"4\" setting=\"6\">P21</sg>/ c.\n")
     expect run_command("tag a.txt --out out")
-      == CommandResult { stdout: summary.header + "a.txt,14,P21/c,81,1\n" }
+      == CommandResult { stdout: tag_table(["a.txt,14,P21/c,81,1"]) }
     expect read_file("out/a.txt") == "Solved in <sg group=\"14\" setting=\"81\">P21/ c</sg>.\n"
   })
 }
@@ -419,7 +424,7 @@ test "a copy doesn't replace one from this run, even of the same text" with scen
     run = run_command("tag quartz.txt 1987/quartz.txt -o out")
     expect run.exit_code == 1
     expect run.stderr.contains("its copy would replace that of a report with the same name")
-    expect run.stdout == summary.header + "quartz.txt,154,P3221,443,1\n"
+    expect run.stdout == tag_table(["quartz.txt,154,P3221,443,1"])
   })
 }
 
@@ -439,7 +444,7 @@ test "every spellings file is read, and may use an earlier one's spellings" with
     write_file("two.txt", "hex\u{a0}32 = H 3 2?\nH32 = R32:H\n")
     write_file("a.txt", "H3, H32, H\u{a0}3\u{a0}2 and hex 32")
     expect run_command("tag a.txt --out out --spellings one.txt --spellings two.txt")
-      == CommandResult { stdout: summary.header + "a.txt,146,R3,433,1\na.txt,155,R32,444 444?,3\n" }
+      == CommandResult { stdout: tag_table(["a.txt,146,R3,433,1", "a.txt,155,R32,444 444?,3"]) }
   })
 }
 
@@ -447,9 +452,9 @@ test "a spellings file may have a byte-order mark, and mix its line ends" with s
   with_tool(() => {
     write_file("r.txt", "Fd3m, Fd-3m and C-1.\n")
     write_file("ours.txt", "\u{feff}# Ours\rFd3m = Fd-3m:2\r\nC-1 = P-1?\r")
-    rows = "r.txt,2,P-1,2?,1\nr.txt,227,Fd-3m,525? 526,2\n"
+    expected = tag_table(["r.txt,2,P-1,2?,1", "r.txt,227,Fd-3m,525? 526,2"])
     expect run_command("tag r.txt --out out --spellings ours.txt")
-      == CommandResult { stdout: summary.header + rows }
+      == CommandResult { stdout: expected }
   })
 }
 
@@ -497,7 +502,7 @@ test "lines mean the same however they're shared among three files" with scenari
 
     run = run_command("tag a.txt -o out -s 0.txt -s 1.txt -s 2.txt")
     if last_line == "y = x?" {
-      expect run == CommandResult { stdout: summary.header + "a.txt,146,R3,433 433?,3\n" }
+      expect run == CommandResult { stdout: tag_table(["a.txt,146,R3,433 433?,3"]) }
     } else {
       index = files.find_last_where(file => file.size > 0) else panic("the lines are in no file")
       expect run.exit_code == 2
@@ -533,7 +538,7 @@ test "a spellings file that has a copy's name is still used for the other report
     write_files([("b.txt", "Indexed in H3.\n"), ("c.txt", "Also H3.\n")])
     write_file("out/b.txt", "H3 = R3:H\n")
     run = run_command("tag b.txt c.txt --spellings out/b.txt --out out --replace")
-    expect run.exit_code == 1 and run.stdout == summary.header + "c.txt,146,R3,433,1\n"
+    expect run.exit_code == 1 and run.stdout == tag_table(["c.txt,146,R3,433,1"])
     expect run.stderr.contains("an input")
     expect run_command("untag out/b.txt") == CommandResult { stdout: "H3 = R3:H\n" }
   })
@@ -564,17 +569,15 @@ test "samples counts only the first symbol within reach of a cue" with scenarios
       + "Subspace group P2 and space grouping P2\nSample: dots\nSPACEGROUP....... P 21/n\n"
       + "Space group No. 14, P21/c\n_symmetry_space_group_name_H-M 'P 1 21/c 1'\n"
     write_file("reach.txt", report)
-    expected = """
-      report,sample,group,symbol,settings,lines,check
-      reach.txt,five,62,Pnma,292,2,
-      reach.txt,six,,,,,none
-      reach.txt,stop,,,,,none
-      reach.txt,blank,,,,,none
-      reach.txt,last,,,,,none
-      reach.txt,C2,,,,,none
-      reach.txt,dots,14,P21/c,81 82,16 17 18,
-
-      """
+    expected = samples_table([
+      "reach.txt,five,62,Pnma,292,2,",
+      "reach.txt,six,,,,,none",
+      "reach.txt,stop,,,,,none",
+      "reach.txt,blank,,,,,none",
+      "reach.txt,last,,,,,none",
+      "reach.txt,C2,,,,,none",
+      "reach.txt,dots,14,P21/c,81 82,16 17 18,",
+    ])
     expect run_command("samples reach.txt") == CommandResult { stdout: expected }
   })
 }
@@ -585,13 +588,11 @@ test "headings with the same name are one sample" with scenarios {
       + "\u{c}sample:B7, space group Pnma\rSee Sample: Z for space group Pnma or P n m a.\r"
       + "Sample: 1,2-diol\tpage 2\rSpace\u{a0}group P-1 and C2\r"
     write_file("names.txt", report)
-    expected = """
-      report,sample,group,symbol,settings,lines,check
-      names.txt,,227,Fd-3m,525?,1,
-      names.txt,"1,2-diol",2,P-1,2,3 7,
-      names.txt,B7,62,Pnma,292,4 5,
-
-      """
+    expected = samples_table([
+      "names.txt,,227,Fd-3m,525?,1,",
+      "names.txt,\"1,2-diol\",2,P-1,2,3 7,",
+      "names.txt,B7,62,Pnma,292,4 5,",
+    ])
     expect run_command("samples names.txt") == CommandResult { stdout: expected }
   })
 }
@@ -601,10 +602,14 @@ test "samples has a row for each report that can be read" with scenarios {
     write_file("1988/r.txt", "\u{feff}Sample: A\nSpace group P212121\n")
     write_file("1987/r.txt", "Refined in P21/c.\n")
     write_file("empty.txt", "")
-    rows = "1988/r.txt,A,19,P212121,115,2,\n1987/r.txt,,,,,,none\nempty.txt,,,,,,none\n"
+    expected = samples_table([
+      "1988/r.txt,A,19,P212121,115,2,",
+      "1987/r.txt,,,,,,none",
+      "empty.txt,,,,,,none",
+    ])
     expect run_command("samples 1988/r.txt missing.txt 1987/r.txt empty.txt") == CommandResult {
       exit_code: 1,
-      stdout: samples.header + rows,
+      stdout: expected,
       stderr: "sgtag: left out missing.txt: \"missing.txt\": no such file or folder\n",
     }
   })
@@ -620,7 +625,7 @@ test "samples treats bad spellings and UTF-16 as tag does" with scenarios {
     utf_16: [u8; 6] = [0xff, 0xfe, 'P', 0, '1', 0]
     write_file("a.txt", utf_16)
     expect run_command("samples a.txt") == CommandResult {
-      stdout: samples.header + "a.txt,,,,,,none\n",
+      stdout: samples_table(["a.txt,,,,,,none"]),
       stderr: run_command("tag a.txt -o out").stderr,
     }
   })
@@ -632,7 +637,7 @@ test "a label, a cue and a name may be in UTF-8 or Latin-1" with scenarios {
     typed = system.decode_file_name(each(concat(["ü\u{a0}"]), concat([[u8(0xfc), 0xa0]])))
     write_file("a.txt", "Men~Nr M~1\nPer~Gruppe Pnma".bytes.replace("~", stored))
     expect run_command("samples a.txt --label 'Men{typed}Nr' --cue 'Per{typed}Gruppe'")
-      == CommandResult { stdout: samples.header + "a.txt,Mü 1,62,Pnma,292,2,\n" }
+      == CommandResult { stdout: samples_table(["a.txt,Mü 1,62,Pnma,292,2,"]) }
   })
 }
 
@@ -648,7 +653,7 @@ test "tag takes no notice of samples, cues or numbers" with scenarios {
   with_tool(() => {
     write_file("r.txt", "Sample: AW-112\nSpace group P21/c (No. 15). Atom C2 is split.\n")
     expect run_command("tag r.txt --out out")
-      == CommandResult { stdout: summary.header + "r.txt,5,C2,9,1\nr.txt,14,P21/c,81,1\n" }
+      == CommandResult { stdout: tag_table(["r.txt,5,C2,9,1", "r.txt,14,P21/c,81,1"]) }
   })
 }
 
@@ -662,14 +667,12 @@ test "samples lists the groups that are stated for each sample" with scenarios {
       + "It was solved in the centrosymmetric space\ngroup C 2/c.\n\nSample: AW-114\n"
       + "Twinned. Atom I4 is disordered.\n"
     write_file("r.txt", report)
-    expected = """
-      report,sample,group,symbol,settings,lines,check
-      r.txt,AW-112,14,P21/c,81,5,
-      r.txt,AW-113,9,Cc,39,9,several
-      r.txt,AW-113,15,C2/c,90,9 11,several
-      r.txt,AW-114,,,,,none
-
-      """
+    expected = samples_table([
+      "r.txt,AW-112,14,P21/c,81,5,",
+      "r.txt,AW-113,9,Cc,39,9,several",
+      "r.txt,AW-113,15,C2/c,90,9 11,several",
+      "r.txt,AW-114,,,,,none",
+    ])
     expect run_command("samples r.txt") == CommandResult { stdout: expected }
   })
 }
@@ -680,15 +683,13 @@ test "labels, cues and spellings may be added" with scenarios {
       + "  in P2, Pm, or P2/m.\nSample: K3\nSpace group Pbca\n"
     write_file("own.txt", report)
     write_file("ours.txt", "H3 = R3:H\n")
-    expected = """
-      report,sample,group,symbol,settings,lines,check
-      own.txt,7,146,R3,433,2 3,
-      own.txt,K2,3,P2,3,6,several
-      own.txt,K2,6,Pm,18,6,several
-      own.txt,K2,10,P2/m,57,6,several
-      own.txt,K3,61,Pbca,290,8,
-
-      """
+    expected = samples_table([
+      "own.txt,7,146,R3,433,2 3,",
+      "own.txt,K2,3,P2,3,6,several",
+      "own.txt,K2,6,Pm,18,6,several",
+      "own.txt,K2,10,P2/m,57,6,several",
+      "own.txt,K3,61,Pbca,290,8,",
+    ])
     expect run_command(
       "samples own.txt --label Probe --label 'Probe Nr.' --cue Raumgruppe --cue 'refined in' --spellings ours.txt"
     ) == CommandResult { stdout: expected }
@@ -701,16 +702,14 @@ test "samples warns of a symbol that may have been misread" with scenarios {
       + "Sample: c\r\nSpace group P 21\r\n3\r\nSample: d\r\nSpace group P 21\r\n"
       + "  21 21, no.\r\n18, or P 1 bar\r\nSample: e\r\nSpace group   Pbca (#61)   8\r\n"
     write_file("check.txt", report)
-    expected = """
-      report,sample,group,symbol,settings,lines,check
-      check.txt,a,1,P1,1,2,number
-      check.txt,b,4,P21,6,4,short
-      check.txt,c,4,P21,6,6,short
-      check.txt,d,1,P1,1,11,short several
-      check.txt,d,19,P212121,115,9,number wrapped several
-      check.txt,e,61,Pbca,290,13,
-
-      """
+    expected = samples_table([
+      "check.txt,a,1,P1,1,2,number",
+      "check.txt,b,4,P21,6,4,short",
+      "check.txt,c,4,P21,6,6,short",
+      "check.txt,d,1,P1,1,11,short several",
+      "check.txt,d,19,P212121,115,9,number wrapped several",
+      "check.txt,e,61,Pbca,290,13,",
+    ])
     expect run_command("samples check.txt") == CommandResult { stdout: expected }
   })
 }
@@ -723,18 +722,16 @@ test "samples warns of a symbol that a stray character or a decimal may have cha
       + "Sample: E\nspace group P2_1_/c\nSample: F\nspace group P21\u{2044}c\n"
       + "Sample: G\nspace group P21\u{202f}21\u{202f}21\nSample: H\nspace group P1\u{8}¯\n"
     write_file("near.txt", report)
-    expected = """
-      report,sample,group,symbol,settings,lines,check
-      near.txt,A,198,P213,492,2,short
-      near.txt,B,155,R32,444?,4,short
-      near.txt,C,3,P2,3,6,short
-      near.txt,D,146,R3,433?,8,short
-      near.txt,E,4,P21,6,10,short
-      near.txt,F,4,P21,6,12,short
-      near.txt,G,4,P21,6,14,short
-      near.txt,H,1,P1,1,16,short
-
-      """
+    expected = samples_table([
+      "near.txt,A,198,P213,492,2,short",
+      "near.txt,B,155,R32,444?,4,short",
+      "near.txt,C,3,P2,3,6,short",
+      "near.txt,D,146,R3,433?,8,short",
+      "near.txt,E,4,P21,6,10,short",
+      "near.txt,F,4,P21,6,12,short",
+      "near.txt,G,4,P21,6,14,short",
+      "near.txt,H,1,P1,1,16,short",
+    ])
     expect run_command("samples near.txt") == CommandResult { stdout: expected }
   })
 }
@@ -748,18 +745,16 @@ test "a symbol doesn't look short before its number, punctuation or the report's
       + "Sample: F\nspace group P21/n. 25 reflections\r\n"
       + "Sample: G\nspace group Pm-3 m\r\nSample: H\nspace group P-1"
     write_file("whole.txt", report)
-    expected = """
-      report,sample,group,symbol,settings,lines,check
-      whole.txt,A,14,P21/c,81,2,
-      whole.txt,B,62,Pnma,292,4,number
-      whole.txt,C,19,P212121,115,6,
-      whole.txt,D,61,Pbca,290,8,
-      whole.txt,E,15,C2/c,90,10,
-      whole.txt,F,14,P21/c,82,12,
-      whole.txt,G,200,Pm-3,494,14,
-      whole.txt,H,2,P-1,2,16,
-
-      """
+    expected = samples_table([
+      "whole.txt,A,14,P21/c,81,2,",
+      "whole.txt,B,62,Pnma,292,4,number",
+      "whole.txt,C,19,P212121,115,6,",
+      "whole.txt,D,61,Pbca,290,8,",
+      "whole.txt,E,15,C2/c,90,10,",
+      "whole.txt,F,14,P21/c,82,12,",
+      "whole.txt,G,200,Pm-3,494,14,",
+      "whole.txt,H,2,P-1,2,16,",
+    ])
     expect run_command("samples whole.txt") == CommandResult { stdout: expected }
   })
 }
@@ -777,13 +772,11 @@ fn write_files(files: [(Text, Text)]) {
 test "samples takes folders, each at its place among the arguments" with scenarios {
   with_tool(() => {
     write_files(years)
-    expected = """
-      report,sample,group,symbol,settings,lines,check
-      archive/1988/r.txt,B7,62,Pnma,292,2,
-      archive/1988/spring/R2.TXT,B9,,,,,none
-      archive/1987/r.txt,A1,14,P21/c,82,2,
-
-      """
+    expected = samples_table([
+      "archive/1988/r.txt,B7,62,Pnma,292,2,",
+      "archive/1988/spring/R2.TXT,B9,,,,,none",
+      "archive/1987/r.txt,A1,14,P21/c,82,2,",
+    ])
     expect run_command("samples archive/1988/ archive/1987") == CommandResult { stdout: expected }
   })
 }
@@ -795,18 +788,20 @@ test "samples leaves out the tagged copies in a folder" with scenarios {
       "Sample: A\nspace group Cc or C2/c\nSample: B\nThe space group is P21/c\n",
     )
     write_file("a/z.txt", "Sample: Z\nspace group Pnma\n")
-    tagged =
-      "a/r.txt,9,Cc,39,1\na/r.txt,14,P21/c,81,1\na/r.txt,15,C2/c,90,1\na/z.txt,62,Pnma,292,1\n"
-    expect run_command("tag a --out a/tagged") == CommandResult { stdout: summary.header + tagged }
+    tagged = tag_table([
+      "a/r.txt,9,Cc,39,1",
+      "a/r.txt,14,P21/c,81,1",
+      "a/r.txt,15,C2/c,90,1",
+      "a/z.txt,62,Pnma,292,1",
+    ])
+    expect run_command("tag a --out a/tagged") == CommandResult { stdout: tagged }
 
-    expected = """
-      report,sample,group,symbol,settings,lines,check
-      a/r.txt,A,9,Cc,39,2,several
-      a/r.txt,A,15,C2/c,90,2,several
-      a/r.txt,B,14,P21/c,81,4,
-      a/z.txt,Z,62,Pnma,292,2,
-
-      """
+    expected = samples_table([
+      "a/r.txt,A,9,Cc,39,2,several",
+      "a/r.txt,A,15,C2/c,90,2,several",
+      "a/r.txt,B,14,P21/c,81,4,",
+      "a/z.txt,Z,62,Pnma,292,2,",
+    ])
     run = run_command("samples a")
     expect run.exit_code == 1 and run.stdout == expected
     expect run.stderr.lines().size == 2
@@ -820,10 +815,10 @@ test "samples leaves out a tagged copy that's given, though tag takes it" with s
     write_file("copy.txt", "Sample: A\nspace group <sg group=\"2\" setting=\"2\">P-1</sg>\n")
     write_file("note.txt", "Density <sg of brine.\nspace group Pbca\n")
     run = run_command("samples copy.txt note.txt")
-    expect run.exit_code == 1 and run.stdout == samples.header + "note.txt,,61,Pbca,290,2,\n"
+    expect run.exit_code == 1 and run.stdout == samples_table(["note.txt,,61,Pbca,290,2,"])
     expect run.stderr.contains("left out copy.txt: ")
     expect run_command("tag copy.txt --out again")
-      == CommandResult { stdout: summary.header + "copy.txt,2,P-1,2,1\n" }
+      == CommandResult { stdout: tag_table(["copy.txt,2,P-1,2,1"]) }
   })
 }
 
@@ -833,7 +828,7 @@ test "a folder with no reports doesn't stop the others" with scenarios {
     write_file("1991/t.txt", "Sample: C3\nspace group C2/c (No. 15)\n")
     expect run_command("samples scans 1991") == CommandResult {
       exit_code: 1,
-      stdout: samples.header + "1991/t.txt,C3,15,C2/c,90,2,\n",
+      stdout: samples_table(["1991/t.txt,C3,15,C2/c,90,2,"]),
       stderr: "sgtag: found no reports in scans\n",
     }
   })
@@ -853,22 +848,23 @@ test "a folder that can't be listed is named, and doesn't stop the others" with 
     write_files(years)
     make_unlistable("archive/1987")
     run = run_command("samples {each("archive", "archive/", "archive/1987 archive/1988")}")
-    rows = "archive/1988/r.txt,B7,62,Pnma,292,2,\narchive/1988/spring/R2.TXT,B9,,,,,none\n"
+    expected = samples_table([
+      "archive/1988/r.txt,B7,62,Pnma,292,2,",
+      "archive/1988/spring/R2.TXT,B9,,,,,none",
+    ])
     stderr = "sgtag: can't list archive/1987: \"archive/1987\": access is denied\n"
-    expect run == CommandResult { exit_code: 1, stdout: samples.header + rows, stderr }
+    expect run == CommandResult { exit_code: 1, stdout: expected, stderr }
   })
 }
 
 test "each copy has its report's path below the folder" with scenarios {
   with_tool(() => {
     write_files(years)
-    expected = """
-      report,group,symbol,settings,mentions
-      archive/1987/r.txt,14,P21/c,82,1
-      archive/1988/r.txt,62,Pnma,292,1
-      archive/1988/spring/R2.TXT,,,,0
-
-      """
+    expected = tag_table([
+      "archive/1987/r.txt,14,P21/c,82,1",
+      "archive/1988/r.txt,62,Pnma,292,1",
+      "archive/1988/spring/R2.TXT,,,,0",
+    ])
     expect run_command("tag archive --out tagged") == CommandResult { stdout: expected }
     for (name, text) in years {
       expect run_command("untag {name.replace("archive", "tagged")}").stdout == text
@@ -891,17 +887,15 @@ test "a folder stands for its .txt files in byte order, and no argument is passe
       ("box/.old/k.txt", "Cc\n"),
     ])
 
-    expected = """
-      report,group,symbol,settings,mentions
-      box/z.cif,14,P21/c,81,1
-      box/B.Txt,62,Pnma,292,1
-      box/a.txt,61,Pbca,290,1
-      box/a/b.txt,15,C2/c,90,1
-      box/a0.txt,2,P-1,2,1
-      box/d.txt/e.txt,19,P212121,115,1
-      box/.old/k.txt,9,Cc,39,1
-
-      """
+    expected = tag_table([
+      "box/z.cif,14,P21/c,81,1",
+      "box/B.Txt,62,Pnma,292,1",
+      "box/a.txt,61,Pbca,290,1",
+      "box/a/b.txt,15,C2/c,90,1",
+      "box/a0.txt,2,P-1,2,1",
+      "box/d.txt/e.txt,19,P212121,115,1",
+      "box/.old/k.txt,9,Cc,39,1",
+    ])
     expect run_command("tag box/z.cif box box/.old --out out") == CommandResult { stdout: expected }
     expect run_command("untag out/z.cif") == CommandResult { stdout: "P 1 21/c 1\n" }
     expect run_command("untag out/k.txt") == CommandResult { stdout: "Cc\n" }
@@ -913,9 +907,12 @@ test "the output folder is passed over, but not another of its name" with scenar
     write_file("lab/1990/s.txt", "The spinel is Fd3m.\n")
     write_file("lab/1990/done/u.txt", "Solved in Pbca.\n")
     write_file("lab/done/earlier.txt", "Solved in <sg group=\"62\" setting=\"292\">Pnma</sg>.\n")
-    rows = "lab/1990/done/u.txt,61,Pbca,290,1\nlab/1990/s.txt,227,Fd-3m,525?,1\n"
+    expected = tag_table([
+      "lab/1990/done/u.txt,61,Pbca,290,1",
+      "lab/1990/s.txt,227,Fd-3m,525?,1",
+    ])
     for out in ["./lab/done", "lab/1990/../done/"] {
-      expect run_command("tag lab --out {out}") == CommandResult { stdout: summary.header + rows }
+      expect run_command("tag lab --out {out}") == CommandResult { stdout: expected }
     }
   })
 }
@@ -926,13 +923,16 @@ test "a copy replaces no report that's found later, and no copy from another fol
     write_files(years)
     flag = each("", " --replace")
     run = run_command("tag archive/1987 archive/1988 --out archive/1988{flag}")
-    expect run.exit_code == 1 and run.stdout == summary.header
+    expect run.exit_code == 1 and run.stdout == tag_table([])
     expect run.stderr.count("its copy would replace an input") == 3
     for (name, text) in years { expect read_file(name) == text }
 
     merged = run_command("tag archive/1987 archive/1988 --out out{flag}")
-    rows = "archive/1987/r.txt,14,P21/c,82,1\narchive/1988/spring/R2.TXT,,,,0\n"
-    expect merged.exit_code == 1 and merged.stdout == summary.header + rows
+    expected = tag_table([
+      "archive/1987/r.txt,14,P21/c,82,1",
+      "archive/1988/spring/R2.TXT,,,,0",
+    ])
+    expect merged.exit_code == 1 and merged.stdout == expected
     expect merged.stderr.starts_with("sgtag: left out archive/1988/r.txt: its copy would replace")
     expect run_command("untag out/r.txt").stdout == years[0].1
   })
@@ -946,9 +946,9 @@ test "of two folders' reports with one name, the second is left out even with --
     ("1988/salt, dried.txt", "Pbca\n"),
   ]
   scenarios.run(main, autostart: false, files: files, () => {
-    rows = "1987/r.txt,62,Pnma,292,1\n\"1988/salt, dried.txt\",61,Pbca,290,1\n"
+    expected = tag_table(["1987/r.txt,62,Pnma,292,1", "\"1988/salt, dried.txt\",61,Pbca,290,1"])
     run = run_command("tag 1987 1988 --out out --replace")
-    expect run.exit_code == 1 and run.stdout == summary.header + rows
+    expect run.exit_code == 1 and run.stdout == expected
     expect run.stderr.contains("left out 1988/r.txt: ") and run.stderr.contains("same name")
   })
 }
@@ -958,8 +958,7 @@ test "a file in the way of a copy's folder stays, and doesn't stop the others" w
     write_files(years)
     write_file("out/1988", "a file")
     run = run_command("tag archive --out out" + each("", " --replace"))
-    expect run.exit_code == 1
-      and run.stdout == summary.header + "archive/1987/r.txt,14,P21/c,82,1\n"
+    expect run.exit_code == 1 and run.stdout == tag_table(["archive/1987/r.txt,14,P21/c,82,1"])
     for (name, _) in years[1..] { expect run.stderr.contains("left out {name}: ") }
     expect read_file("out/1988") == "a file"
   })
@@ -971,7 +970,7 @@ test "a folder that has a copy's name stays, and isn't said to need --replace" w
     write_file("out/r.txt/notes.txt", "Notes on P1.\n")
     for flag in ["", " --replace"] {
       run = run_command("tag r.txt s.txt --out out" + flag)
-      expect run.exit_code == 1 and run.stdout == summary.header + "s.txt,61,Pbca,290,1\n"
+      expect run.exit_code == 1 and run.stdout == tag_table(["s.txt,61,Pbca,290,1"])
       expect run.stderr.contains("left out r.txt: ") and run.stderr.contains("not a plain file")
       expect not run.stderr.contains("--replace")
     }
@@ -986,7 +985,7 @@ test "the same goes for the copy of a report that's found" with scenarios {
     write_file("out/1987/r.txt/scan.tif", "a scan\n")
     run = run_command("tag archive --out out")
     expect run.exit_code == 1
-    expect run.stdout == summary.header + "archive/1988/r.txt,62,Pnma,292,1\n"
+    expect run.stdout == tag_table(["archive/1988/r.txt,62,Pnma,292,1"])
     expect run.stderr.contains("not a plain file")
   })
 }
@@ -1047,7 +1046,7 @@ test "whatever is in a copy's way, the message is true, and asks for --replace j
 
     plain = run_command("tag lab --out out")
     forced = run_command("tag lab --out out --replace")
-    expect plain.exit_code == 1 and plain.stdout == summary.header and forced.exit_code == 1
+    expect plain.exit_code == 1 and plain.stdout == tag_table([]) and forced.exit_code == 1
     for obstacle in Obstacle.all {
       report = "lab/{obstacle.name}/r.txt"
       message = plain.stderr.lines().first_where(line => line.contains("left out {report}: "))
@@ -1068,7 +1067,7 @@ test "a copy replaces no report in a folder that can't be listed, but the rest i
     make_unlistable("out/1987")
     run = run_command("tag new out/1987 --out out" + each("", " --replace"))
     expect read_file("out/1987/r.txt") == "P1"
-    expect run.exit_code == 1 and run.stdout == summary.header + "new/1988/r.txt,1,P1,1,1\n"
+    expect run.exit_code == 1 and run.stdout == tag_table(["new/1988/r.txt,1,P1,1,1"])
     expect run.stderr.contains("left out new/1987/r.txt: its copy would replace a file in a folder")
   })
 }
@@ -1079,7 +1078,7 @@ test "a rerun replaces its copies, even if they're below a folder that can't be 
     write_files([("lab/r.txt", "P1"), ("lab/locked/out/r.txt", "P1")])
     make_unlistable("lab/locked")
     run = run_command("tag lab --out lab/locked/out")
-    expect run.exit_code == 1 and run.stdout == summary.header + "lab/r.txt,1,P1,1,1\n"
+    expect run.exit_code == 1 and run.stdout == tag_table(["lab/r.txt,1,P1,1,1"])
   })
 }
 
@@ -1105,7 +1104,7 @@ test "a folder whose path is too long keeps its files, even if a copy's path to 
     write_files([("a/{folder}/r.txt", "P1"), ("a/s.txt.bak", "P1")])
     run = run_command("tag new {"a/../".repeat(800)}a --out ." + each("", " --replace"))
     expect read_file("a/{folder}/r.txt") == "P1"
-    expect run.exit_code == 1 and run.stdout == summary.header + "new/a/s.txt,1,P1,1,1\n"
+    expect run.exit_code == 1 and run.stdout == tag_table(["new/a/s.txt,1,P1,1,1"])
     expect run.stderr.contains("r.txt: its copy would replace a file in a folder")
   })
 }
