@@ -21,16 +21,16 @@ pub fn Wording.of(more_labels: [Text], more_cues: [Text]) -> Wording {
 }
 
 // Returns each sample's statements by its name, in order of first appearance.
-fn share_out(stated: [Statement], found: [Heading]) -> Map<Text, List<Statement>> {
-  proved require headings.are_in_order(found) and statements.are_in_order(stated)
-  claim result.size > 0 and every heading in found { result.has(heading.name) }
+fn share_out(stated: [Statement], all_headings: [Heading]) -> Map<Text, List<Statement>> {
+  proved require headings.are_in_order(all_headings) and statements.are_in_order(stated)
+  claim result.size > 0 and every heading in all_headings { result.has(heading.name) }
   claim every name, own in result {
-    (any heading in found { heading.name == name })
-      or (name == "" and (found.is_empty() or own.size > 0))
+    (any heading in all_headings { heading.name == name })
+      or (name == "" and (all_headings.is_empty() or own.size > 0))
   }
 
   claim every name, own in result {
-    own == stated.filter(statement => is_in_sample(found, statement.mention.start, name))
+    own == stated.filter(statement => is_in_sample(all_headings, statement.mention.start, name))
   }
 
   claim every statement in stated {
@@ -41,35 +41,39 @@ fn share_out(stated: [Statement], found: [Heading]) -> Map<Text, List<Statement>
   }
 
   var samples = Map<Text, List<Statement>>()
-  if found.is_empty() or (stated.first() is some(first) and first.mention.start < found[0].start) {
+  if all_headings.is_empty()
+      or (stated.first() is some(first) and first.mention.start < all_headings[0].start) {
     samples[""] = []
   }
 
-  for heading in found {
+  for heading in all_headings {
     invariant every name, _ in samples {
-      name == "" or any other in found { other.name == name }
+      name == "" or any other in all_headings { other.name == name }
     }
 
     samples[heading.name] = []
   }
 
   // The sample with an empty name needs no heading if it has the first statement.
-  prove if samples.has("") and found.size > 0 and not found.any(heading => heading.name == "") {
-    stated.size > 0 and is_in_sample(found, stated[0].mention.start, "")
+  prove if samples.has("")
+      and all_headings.size > 0
+      and not all_headings.any(heading => heading.name == "") {
+    stated.size > 0 and is_in_sample(all_headings, stated[0].mention.start, "")
   }
 
   spec headed = samples
   for done, statement in stated {
     invariant every name: Text { samples.has(name) == headed.has(name) }
     invariant every name, own in samples {
-      own == stated[..done].filter(earlier => is_in_sample(found, earlier.mention.start, name))
+      own
+        == stated[..done].filter(earlier => is_in_sample(all_headings, earlier.mention.start, name))
     }
 
-    samples[headings.over(found, statement.mention.start)?.name else ""].push(statement)
+    samples[headings.over(all_headings, statement.mention.start)?.name else ""].push(statement)
   }
 
   prove every statement in stated {
-    name = headings.over(found, statement.mention.start)?.name else ""
+    name = headings.over(all_headings, statement.mention.start)?.name else ""
     samples.get(name) is some(own) and own.has(statement)
   }
 
@@ -147,9 +151,9 @@ fn table_of(report: Str, text: Str, finder: Finder, wording: Wording) -> List<Li
     share_out(statements.find(text, finder.mentions_in_text(text), in_text, wording.cues), in_text)
   claim result == samples.entry_list().flat_map(sample => rows_of(report, sample.key, sample.value))
 
-  found = headings.find(text, wording.labels)
-  stated = statements.find(text, finder.mentions_in_text(text), found, wording.cues)
-  share_out(stated, found)
+  all_headings = headings.find(text, wording.labels)
+  stated = statements.find(text, finder.mentions_in_text(text), all_headings, wording.cues)
+  share_out(stated, all_headings)
     .entry_list()
     .flat_map(sample => rows_of(report, sample.key, sample.value))
 }

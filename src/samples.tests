@@ -164,14 +164,14 @@ fn Model.stated(self, symbols: [Symbol]) -> List<Symbol> {
   stated
 }
 
-fn Model.is_short(self, end: Int) -> Bool {
+fn Model.has_more_after(self, end: Int) -> Bool {
   @chars.get(end) == '/' or @after_gap([end]).any(next => {
     (@text(end, next) == " " or @breaks_in(end, next) == 1)
       and (@chars.get(next) is some('0'..='9') or @after([next], ["bar"]).size > 0)
   })
 }
 
-fn Model.runs_on(self, symbol: Symbol) -> Bool {
+fn Model.is_touched(self, symbol: Symbol) -> Bool {
   next = @text(symbol.end, symbol.end + 1)
   is_decimal = next is "." | "," and @chars.get(symbol.end + 1) is some('0'..='9')
   is_stray = next != "" and not " \t\r\n\u{c}.,;:?!)]'\"".contains(next)
@@ -182,7 +182,7 @@ fn Model.row(self, own: [Symbol], has_others: Bool) -> List<Text> {
   group = own[0].meaning.group
   warnings: List<(Text, Bool)> = [
     ("number", own.any(s => @number(s) is some((digits, _)) and digits.to_int() != Int(group))),
-    ("short", own.any(s => @is_short(s.end) or @runs_on(s))),
+    ("short", own.any(s => @has_more_after(s.end) or @is_touched(s))),
     ("wrapped", own.any(s => @breaks_in(s.start, s.end) > 0)),
     ("several", has_others),
   ]

@@ -90,57 +90,60 @@ spec fn Finder.word_starts_at(self, text: [u8], start: Int) -> Bool {
 }
 
 // The readings that are whole spellings end just where the spellings that start here do.
-spec fn Finder.lists_every_spelling(self, found: [Reading], text: [u8], start: Int) -> Bool {
-  readings.are_true(found, @trie, text, start) and every end in start..text.size + 1 {
-    @is_spelling(text, start, end) == any reading in found {
+spec fn Finder.lists_every_spelling(self, candidates: [Reading], text: [u8], start: Int) -> Bool {
+  readings.are_true(candidates, @trie, text, start) and every end in start..text.size + 1 {
+    @is_spelling(text, start, end) == any reading in candidates {
       reading.end == end and @trie.spelling_at(reading.node) is not none
     }
   }
 }
 
 // A lone digit at the start of a line is more likely to number an item of a list.
-fn Finder.is_lone_digit(self, text: [u8], found: [Reading], end: Int) -> Bool {
+fn Finder.is_lone_digit(self, text: [u8], candidates: [Reading], end: Int) -> Bool {
   proved require 0 < end <= text.size
-  proved require every reading in found {
+  proved require every reading in candidates {
     @trie.has_node(reading.node) and 0 <= reading.end <= text.size
   }
 
   claim every start in 0..end {
-    if @lists_every_spelling(found, text, start) { result == @wraps_one_digit(text, start, end) }
+    if @lists_every_spelling(candidates, text, start) {
+      result == @wraps_one_digit(text, start, end)
+    }
   }
 
-  text[end - 1].is_digit() and found.any(shorter => {
+  text[end - 1].is_digit() and candidates.any(shorter => {
     @trie.spelling_at(shorter.node) is not none and wrap_end(text, shorter.end) == end - 1
   })
 }
 
-// Of two readings with the same end, the earlier wins. `found` is only a list to work in.
-fn Finder.mention_at(self, text: [u8], start: Int, edit found: List<Reading>) -> Mention? {
+// Of two readings with the same end, the earlier wins. `candidates` is only a list to work in.
+fn Finder.mention_at(self, text: [u8], start: Int, edit candidates: List<Reading>) -> Mention? {
   require 0 <= start < text.size
   claim if result is some(mention) { mention.start == start and @is_longest_word(text, mention) }
   claim if result is none { not @word_starts_at(text, start) }
 
   if not can_start_word(text, start) { return none }
-  readings.find(@trie, text, start, edit found)
-  prove @lists_every_spelling(found, text, start)
+  readings.find(@trie, text, start, edit candidates)
+  prove @lists_every_spelling(candidates, text, start)
 
   // The longer readings tend to come last, so going backward saves testing the shorter ones.
   var longest: Mention? = none
-  for at, reading in reverse found {
+  for at, reading in reverse candidates {
     invariant if longest is some(mention) {
       mention.start == start and @is_known_word(text, mention)
     }
 
-    invariant every i in at..found.size {
-      if @trie.spelling_at(found[i].node) is not none and @is_word(text, start, found[i].end) {
-        longest is some(mention) and found[i].end <= mention.end
+    invariant every i in at..candidates.size {
+      if @trie.spelling_at(candidates[i].node) is not none
+          and @is_word(text, start, candidates[i].end) {
+        longest is some(mention) and candidates[i].end <= mention.end
       }
     }
 
     index = @trie.spelling_at(reading.node) else continue
     if reading.end >= (longest?.end else start)
         and can_end_word(text, reading.end)
-        and not @is_lone_digit(text, found, reading.end) {
+        and not @is_lone_digit(text, candidates, reading.end) {
       longest = Mention { start, end: reading.end, meaning: @meanings[index] }
     }
   }
@@ -148,7 +151,7 @@ fn Finder.mention_at(self, text: [u8], start: Int, edit found: List<Reading>) ->
   longest
 }
 
-fn Finder.next_mention(self, text: [u8], from: Int, edit found: List<Reading>) -> Mention? {
+fn Finder.next_mention(self, text: [u8], from: Int, edit candidates: List<Reading>) -> Mention? {
   require 0 <= from <= text.size
   claim if result is some(mention) { from <= mention.start and @is_longest_word(text, mention) }
   claim every skipped in from..(result?.start else text.size) { not @word_starts_at(text, skipped) }
@@ -163,7 +166,7 @@ fn Finder.next_mention(self, text: [u8], from: Int, edit found: List<Reading>) -
       wraps.first_byte_is_written(spelling, text, at, end)
     }
 
-    if @is_first_byte[text[at]] and @mention_at(text, at, edit found) is some(mention) {
+    if @is_first_byte[text[at]] and @mention_at(text, at, edit candidates) is some(mention) {
       return mention
     }
   }
@@ -192,7 +195,7 @@ pub fn Finder.mentions_in_text(self, text: [u8]) -> List<Mention> {
     // Nothing that starts before `at` has been missed.
     invariant every start in 0..at {
       if @word_starts_at(text, start) {
-        any found in mentions { found.start <= start < found.end }
+        any earlier in mentions { earlier.start <= start < earlier.end }
       }
     }
 
@@ -204,11 +207,11 @@ pub fn Finder.mentions_in_text(self, text: [u8]) -> List<Mention> {
 }
 
 // The mentions are those that were found in the normalized text, at the same places in the report.
-pub spec fn are_located(mentions: [Mention], found: [Mention], report: [u8]) -> Bool {
-  mentions.size == found.size and every i in 0..found.size {
-    mentions[i].meaning == found[i].meaning
-      and is_same_place(report, mentions[i].start, found[i].start)
-      and is_same_place(report, mentions[i].end, found[i].end)
+pub spec fn are_located(mentions: [Mention], in_text: [Mention], report: [u8]) -> Bool {
+  mentions.size == in_text.size and every i in 0..in_text.size {
+    mentions[i].meaning == in_text[i].meaning
+      and is_same_place(report, mentions[i].start, in_text[i].start)
+      and is_same_place(report, mentions[i].end, in_text[i].end)
   }
 }
 
@@ -227,10 +230,10 @@ pub fn Finder.mentions(self, report: [u8]) -> List<Mention> {
 
   text = encodings.normalize(report)
   var mentions = @mentions_in_text(text), place = Place {}
-  spec found = mentions
+  spec in_text = mentions
   for index in 0..mentions.size {
     // The earlier mentions have been moved to the report, and the rest are still in the text.
-    invariant are_located(mentions[..index], found[..index], report)
+    invariant are_located(mentions[..index], in_text[..index], report)
     invariant are_apart(mentions[..index], place.in_report)
 
     edit mention = mentions[index]
@@ -241,8 +244,8 @@ pub fn Finder.mentions(self, report: [u8]) -> List<Mention> {
   prove every i, mention in mentions {
     not is_joined_before(report, mention.start) and not is_joined_after(report, mention.end)
   } by {
-    encodings.boundaries_are_kept(report, mention.start, found[i].start)
-    encodings.boundaries_are_kept(report, mention.end, found[i].end)
+    encodings.boundaries_are_kept(report, mention.start, in_text[i].start)
+    encodings.boundaries_are_kept(report, mention.end, in_text[i].end)
   }
 
   mentions

@@ -39,8 +39,13 @@ fn number_after(text: [u8], symbol_end: Int) -> Number? {
   }
 }
 
+// The warning `short`, for a symbol that ends here. Its number may touch it, as in P21/c(No. 14).
+fn looks_short(text: [u8], end: Int, number: Number?) -> Bool {
+  is_before_symbol_part(text, end) or (number is none and touches_stray_character(text, end))
+}
+
 // What follows a symbol that ends here may be more of it, in a spelling that isn't listed.
-fn looks_short(text: [u8], end: Int) -> Bool {
+fn is_before_symbol_part(text: [u8], end: Int) -> Bool {
   if text.get(end) == '/' { return true }
 
   next = wrap_end(text, end) else if text.get(end) == ' ' { end + 1 } else { return false }
@@ -50,7 +55,7 @@ fn looks_short(text: [u8], end: Int) -> Bool {
 const after_whole_symbol = ascii_set(" \t\n\u{c}.,;:?!)]'\"")
 
 // A symbol that ends here touches a stray character, or its last digit may be that of a decimal.
-fn runs_on(text: [u8], end: Int) -> Bool {
+fn touches_stray_character(text: [u8], end: Int) -> Bool {
   next = text.get(end) else return false
   not after_whole_symbol.has(next) or (next is '.' | ',' and text.get(end + 1) is some('0'..='9'))
 }
@@ -79,7 +84,7 @@ fn Statement.of(text: [u8], mention: Mention, line: Int, number: Number?) -> Sta
     mention,
     line,
     has_other_number: number is some(given) and given.value != Int(mention.meaning.group),
-    looks_short: looks_short(text, mention.end) or (number is none and runs_on(text, mention.end)),
+    looks_short: looks_short(text, mention.end, number),
     is_wrapped: text[mention.start..mention.end].has('\n'),
   }
 }
@@ -96,7 +101,7 @@ spec fn follows_cue(
   text: [u8],
   mentions: [Mention],
   index: Int,
-  found: [Heading],
+  all_headings: [Heading],
   all_cues: [Cue],
 ) -> Bool {
   opaque
@@ -104,18 +109,24 @@ spec fn follows_cue(
   any end in 1..text.size + 1 {
     is_first_from(mentions, index, end)
       and cues.one_leads_to(all_cues, text, end, mentions[index].start)
-      and every heading in found { not (end <= heading.start <= mentions[index].start) }
+      and every heading in all_headings { not (end <= heading.start <= mentions[index].start) }
   }
 }
 
-fn is_cued(text: [u8], mentions: [Mention], index: Int, found: [Heading], all_cues: [Cue]) -> Bool {
+fn is_cued(
+  text: [u8],
+  mentions: [Mention],
+  index: Int,
+  all_headings: [Heading],
+  all_cues: [Cue],
+) -> Bool {
   proved require 0 <= index < mentions.size and search.are_apart(mentions, text.size)
-  proved require headings.are_in_order(found)
-  claim result == follows_cue(text, mentions, index, found, all_cues)
+  proved require headings.are_in_order(all_headings)
+  claim result == follows_cue(text, mentions, index, all_headings, all_cues)
 
   start = mentions[index].start
   previous_start = mentions.get(index - 1)?.start else 0
-  sample_start = headings.over(found, start)?.start else 0
+  sample_start = headings.over(all_headings, start)?.start else 0
   cues.reach(all_cues, text, max(previous_start, sample_start), start)
 }
 
@@ -143,13 +154,18 @@ pub spec fn are_in_order(stated: [Statement]) -> Bool {
 }
 
 // The mentions and the headings are those of this plain text.
-pub fn find(text: [u8], mentions: [Mention], found: [Heading], all_cues: [Cue]) -> List<Statement> {
-  proved require search.are_apart(mentions, text.size) and headings.are_in_order(found)
+pub fn find(
+  text: [u8],
+  mentions: [Mention],
+  all_headings: [Heading],
+  all_cues: [Cue],
+) -> List<Statement> {
+  proved require search.are_apart(mentions, text.size) and headings.are_in_order(all_headings)
   proved require every mention in mentions { mention.start < mention.end }
   claim are_in_order(result)
   claim every index, mention in mentions {
     (any statement in result { statement.mention == mention })
-      == (follows_cue(text, mentions, index, found, all_cues)
+      == (follows_cue(text, mentions, index, all_headings, all_cues)
         or continues_list(text, mentions, index, result))
   }
 
@@ -176,14 +192,14 @@ pub fn find(text: [u8], mentions: [Mention], found: [Heading], all_cues: [Cue]) 
 
     invariant every index in 0..done {
       (any statement in stated { statement.mention == mentions[index] })
-        == (follows_cue(text, mentions, index, found, all_cues)
+        == (follows_cue(text, mentions, index, all_headings, all_cues)
           or continues_list(text, mentions, index, stated))
     }
 
     is_listed = open_ends.any(end => end <= mention.start and joins_list(text, end, mention.start))
     prove every index in 0..done { mentions[index].start < mention.start }
     open_ends.retain(end => end > mention.start)
-    if not is_listed and not is_cued(text, mentions, done, found, all_cues) { continue }
+    if not is_listed and not is_cued(text, mentions, done, all_headings, all_cues) { continue }
 
     open_ends.push(mention.end)
     number = number_after(text, mention.end)
