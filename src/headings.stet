@@ -1,5 +1,6 @@
 // Finds the headings that share out a report among its samples.
-import ./prose { blanks, has_phrase_at }
+import ./prose { has_phrase_at }
+import ./whitespace { blanks }
 
 pub const built_in_label = "Sample:"
 

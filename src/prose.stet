@@ -5,8 +5,7 @@ part proofs/prose
 import unicode
 import ./boundary { can_end_word, can_start_word, char_ending_at }
 import ./encodings
-
-pub const blanks = ascii_set(" \t")
+import ./whitespace { blanks, unify_line_breaks }
 
 pub spec fn with_line_feeds(report: [u8]) -> [u8] {
   report.replace("\r\n", "\n").replace("\r", "\n")
@@ -15,7 +14,7 @@ pub spec fn with_line_feeds(report: [u8]) -> [u8] {
 pub fn plain_text(report: [u8]) -> Text {
   claim result.bytes == encodings.normalized(with_line_feeds(report))
 
-  encodings.normalize(report.replace("\r\n", "\n").replace("\r", "\n"))
+  encodings.normalize(unify_line_breaks(report))
 }
 
 // `at` is inside a word or a character.

@@ -1,6 +1,7 @@
 // Reads a user's file of spellings, whose lines are blank, # comments or SPELLING = SYMBOL.
 import unicode
 import ./encodings
+import ./whitespace { unify_line_breaks }
 
 // A ? after the symbol marks its setting as assumed.
 pub data Entry { spelling: Text, symbol: Text, is_assumed: Bool }
@@ -11,7 +12,7 @@ pub fn parse(file: [u8]) -> List<Line> {
   claim result.size == lines_in(file).size
   claim every i, bytes in lines_in(file) { result[i].is_read_from(bytes) }
 
-  text = file.replace("\u{feff}", "").replace("\r\n", "\n").replace("\r", "\n")
+  text = unify_line_breaks(file.replace("\u{feff}", ""))
   text.split('\n').list().map(bytes => parse_line(bytes))
 }
 

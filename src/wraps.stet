@@ -2,8 +2,7 @@
 //
 // A wrap is one line break, with all the spaces and tabs around it. It stands for a space inside a
 // spelling, or comes directly after a slash.
-
-const blanks = ascii_set(" \t")
+import ./whitespace { blanks }
 
 fn is_whitespace(byte: u8) -> Bool { byte is ' ' | '\t' | '\r' | '\n' }
 
