@@ -1,12 +1,13 @@
 // The table of which groups each sample was reported in, as CSV.
 import csv
 import ./cues { Cue }
+import ./groups { Row, tally }
 import ./headings { Heading, is_in_sample }
 import ./prose
 import ./search { Finder }
 import ./settings
+import ./spreadsheet { as_csv }
 import ./statements { Statement }
-import ./summary { Row }
 import ./tags
 
 pub const header = "report,sample,group,symbol,settings,lines,check\n"
@@ -115,7 +116,7 @@ spec fn is_shown_by(row: Row, own: [Statement], has_others: Bool, cells: [Text])
 
 // A sample that states nothing still gets a row.
 fn rows_of(report: Str, sample: Str, stated: [Statement]) -> List<List<Text>> {
-  spec tallied = summary.tally(stated.map(statement => statement.mention))
+  spec tallied = tally(stated.map(statement => statement.mention))
   claim result.size > 0 and every cells in result {
     cells.size == 7 and cells[0] == report and cells[1] == sample
   }
@@ -135,7 +136,7 @@ fn rows_of(report: Str, sample: Str, stated: [Statement]) -> List<List<Text>> {
 
   if stated.is_empty() { return [[report, sample, "", "", "", "", "none"]] }
 
-  rows = summary.tally(stated.map(statement => statement.mention))
+  rows = tally(stated.map(statement => statement.mention))
   by_group = stated.group_by(statement => statement.mention.meaning.group)
   rows.map(row => {
     own = by_group[row.group]
@@ -168,7 +169,7 @@ pub fn lines(name: Str, report: [u8], finder: Finder, wording: Wording) -> Text 
     true,
   )
 
-  summary.as_csv(table_of(name, prose.plain_text(report), finder, wording))
+  as_csv(table_of(name, prose.plain_text(report), finder, wording))
 }
 
 // The table is the same whether lines end in LF, CR LF or CR, and so is what's left out of it.

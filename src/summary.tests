@@ -1,3 +1,5 @@
+import ./catalog { Meaning }
+
 fn mentions_of(meanings: [Meaning]) -> List<Mention> {
   meanings.map(meaning => Mention { start: 0, end: 0, meaning })
 }
