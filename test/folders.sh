@@ -1,19 +1,12 @@
 #!/bin/sh
 # Runs the built program, $PROGRAM, on real folders, with links, a pipe and awkward names.
 set -eu
+. "$(dirname "$0")/helpers.sh"
 
-# Runs the program, checks its exit code, and saves the names in its table in `names`.
-expect_exit() {
-  expected_code=$1
-  shift
-  code=0
-  "$PROGRAM" "$@" > stdout 2> stderr || code=$?
-  if [ "$code" != "$expected_code" ]; then
-    echo "$*: expected exit code $expected_code, but got $code: $(cat stderr)"
-    exit 1
-  fi
-
+# The last run's table has just the reports that are named on standard input, in that order.
+expect_reports() {
   sed '1d; s/,.*//' stdout > names
+  diff - names
 }
 
 # Links and a pipe are passed over silently, and so is the output folder, even by another name.
@@ -27,13 +20,13 @@ mkfifo lab/pipe.txt
 ln -s lab/done shortcut
 for out in lab/done shortcut "$PWD/lab/done/."; do
   expect_exit 0 tag lab --out "$out"
-  echo lab/1987/r.txt | diff - names
+  echo lab/1987/r.txt | expect_reports
   test ! -s stderr
 done
 
 # None of them is passed over as an argument.
 expect_exit 0 tag lab/link.txt lab/outside --out tagged
-printf '%s\n' lab/link.txt lab/outside/e.txt | diff - names
+printf '%s\n' lab/link.txt lab/outside/e.txt | expect_reports
 cmp tagged/link.txt tagged/e.txt
 expect_exit 1 tag lab lab/done --out lab/done
 grep -q 'left out lab/done/earlier.txt: .* an input' stderr
@@ -79,9 +72,9 @@ done
 
 printf '%s\n' large/*/*.txt "large/${deep}r.txt" | LC_ALL=C sort > expected
 expect_exit 0 samples large
-cmp names expected
+expect_reports < expected
 expect_exit 0 tag large --out large/tagged
-cmp names expected
+expect_reports < expected
 cmp "large/tagged/${deep}r.txt" large/tagged/1999/100.txt
 
 # Even root can't list a folder whose path is too long. The rest is still done, and done again.
@@ -90,7 +83,7 @@ echo P1 > endless/r.txt
 for out in rest rest . .; do
   expect_exit 1 tag endless --out $out
   grep -q "can't list endless/x" stderr
-  echo endless/r.txt | diff - names
+  echo endless/r.txt | expect_reports
 done
 
 rm -r endless

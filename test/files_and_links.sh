@@ -1,18 +1,8 @@
 #!/bin/sh
-# Runs the built program, $PROGRAM, on real files and links. It starts in an empty folder.
+# Runs the built program, $PROGRAM, on real files: odd bytes and names, links and other things in
+# a copy's way, and a rerun that overlaps another.
 set -eu
-
-# Runs the program, saves what it prints in stdout and stderr, and checks its exit code.
-expect_exit() {
-  expected_code=$1
-  shift
-  code=0
-  "$PROGRAM" "$@" > stdout 2> stderr || code=$?
-  if [ "$code" != "$expected_code" ]; then
-    echo "$*: expected exit code $expected_code, but got $code: $(cat stderr)"
-    exit 1
-  fi
-}
+. "$(dirname "$0")/helpers.sh"
 
 # Both untag and sed give back a report that has Latin-1, a NUL, CR LF and text like a tag.
 printf 'P 21/c, a = 5 \305\r\n\000 <sg x>Fd-3m</sg> <s' > report.txt

@@ -1,5 +1,5 @@
 #!/bin/sh
-# Runs the built program, $PROGRAM, on large reports, including ones that could slow a search.
+# Runs the built program's tag and untag on large reports, including ones that could slow a search.
 set -eu
 
 line='Sample 12 is in P 21/c, a = 5.43 Å. An earlier fit in P2₁2₁2₁ at 10 Pa was poor.'
