@@ -99,7 +99,7 @@ letter such as `ß` and a no-break space happen to be one UTF-8 letter, so a sym
 them is missed.
 
 These are left out, since they usually mean something else: `A 2`, `A 2mm`, `Am`, `An`, `Pa`, `Pb`,
-`PCBM`, `PCNA`, `PM3`, `PMMA`, and two letters that are both capitals, such as `PM`. `tag` doesn't
+`PCNA`, `PM3`, `PMMA`, and two letters that are both capitals, such as `PM`. `tag` doesn't
 read the context, so an atom that's labelled `C2` is tagged as group 5, a letter's `Cc:` as
 group 9, and `P3 21 reflections` as P321. Groups below 75 don't have that spacing, so
 `P1 21 reflections` is P1.

@@ -23,9 +23,7 @@ pub fn Meaning.setting_label(self) -> Text {
 pub type Catalog { pub readonly meanings: Map<Text, Meaning> }
 
 // In a lab report, these are far more often a word, a unit, an element or an abbreviation.
-const ordinary_words: List<Text> = [
-  "A 2", "A 2mm", "Am", "An", "Pa", "Pb", "PCBM", "PCNA", "PM3", "PMMA",
-]
+const ordinary_words: List<Text> = ["A 2", "A 2mm", "Am", "An", "Pa", "Pb", "PCNA", "PM3", "PMMA"]
 
 pub fn built_in() -> Catalog {
   var catalog = Catalog { meanings: Map() }

@@ -139,8 +139,6 @@ test "just the documented spellings are built in, each for the first setting tha
   }
 
   meanings = built_in().meanings
-
-  // README.md also names PCBM, which no setting spells.
   left_out: List<Text> = ["A 2", "A 2mm", "Am", "An", "PCNA", "PM3", "PMMA", "Pa", "Pb"]
   expect fitting.keys().filter(spelling => not meanings.has(spelling)).sorted() == left_out
   for spelling, meaning in meanings {

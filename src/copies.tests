@@ -179,7 +179,7 @@ test "a file stays just if it's below a folder that can't be listed, whichever l
   }
 }
 
-test "the same goes if the output folder is the root"
+test "a file below a folder that can't be listed stays, even if the output folder is the root"
     with Fs, Disk, FileInfo, FileControl = FakeDisk.new() {
   for name in ["a/r.txt", "c/r.txt"] { Fs.files[name] = copy "P1".bytes }
   var copies = open_with_unlisted("/", "a", each(false, true))

@@ -19,7 +19,7 @@ fn Planted.below(self) -> Text {
   folders.join("") + file_names[@file % file_names.size]
 }
 
-// The ticket's rule, read from a file's path alone.
+// Says whether a file is a report, from its path alone.
 fn is_wanted(below: Str, skips_output: Bool) -> Bool {
   below.last_bytes(4).equals_no_case_ascii(".txt")
     and not "/{below}".contains("/.")

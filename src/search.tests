@@ -90,7 +90,7 @@ test "a three-part symbol means the same in each spacing that its group allows, 
         typed = "{start}{rest}{choice}"
         if meaning.group < 75 and rest == " {second}{third}" {
           expect not meanings.has(typed)
-        } else if not ["A 2mm", "PCBM", "PCNA", "PMMA"].has(typed) {
+        } else if not ["A 2mm", "PCNA", "PMMA"].has(typed) {
           expect finder.mentions(typed) == [Mention { start: 0, end: typed.size, meaning }]
         }
       }

@@ -222,7 +222,8 @@ test "a folder that has a copy's name stays, and isn't said to need --replace" w
   })
 }
 
-test "the same goes for the copy of a report that's found" with scenarios {
+test "a folder that has the name of a found report's copy is said not to be a plain file"
+    with scenarios {
   with_tool(() => {
     write_files([("archive/1987/r.txt", "P 21/n\n"), ("archive/1988/r.txt", "Pnma\n")])
     write_file("out/1987/r.txt/scan.tif", "a scan\n")
