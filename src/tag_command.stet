@@ -95,6 +95,9 @@ fn process_all(inputs: Inputs, options: TagOptions) -> u8 {
     invariant inputs.are_looked_up() and output.protection.covers_first_sight(inputs)
     invariant csv_table.text.bytes == table_so_far()
 
+    // Without this, the claim on the exit code is proved only by the longer search.
+    invariant csv_table.exit_code == 1 or process_report never failed
+
     csv_table.add(report, () => process_report(report, finder, edit output))
   }
 
